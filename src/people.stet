@@ -1,0 +1,52 @@
+// The people who use the service, with their roles, teams and tokens. Admins manage them.
+import codec
+import error
+import json { Json }
+import server/auth
+import server/http { Created, Reply, Request, Response, Staff }
+import server/store
+import server/verbs { Verbs }
+import ./names { Name }
+import ./state { database }
+
+pub type Role = developer | approver | release_manager
+pub type Roles = List<Role> where it.size <= 3
+pub type Teams = List<Name> where it.size <= 100
+
+// `token_hash` is none once their token is revoked.
+pub data Person { roles: Roles, teams: Teams, token_hash: Text? }
+pub data PersonIndexes { token_hash: store.Index<Text> }
+
+pub PersonIndexes is store.Indexes<Text, Person> {
+  fn add_keys(edit self, _name: Text, person: Person) {
+    if person.token_hash is some(hash) { @token_hash.add_unique(hash) }
+  }
+}
+
+pub fn add_routes(edit router: http.Router<Text>) { router.write("POST /people", add) }
+
+data PersonView is Json { name: Text, roles: List<Role>, teams: List<Text>, has_token: Bool }
+
+fn view(name: Str, person: Person) -> PersonView {
+  PersonView {
+    name,
+    roles: person.roles,
+    teams: person.teams,
+    has_token: person.token_hash is not none,
+  }
+}
+
+data NewPerson is Json { name: Name, roles: Roles, teams: Teams = [] }
+
+fn add(caller: Staff<Text>, request: Request, new: NewPerson) -> Response {
+  token = auth.new_token()
+  database.write(request, caller, (state, _) => {
+    if state.people.has(new.name) {
+      fail error.conflict("that name is taken", code: "name_taken")
+    }
+
+    person = Person { roles: new.roles, teams: new.teams, token_hash: codec.hex(token.hash) }
+    state.people.insert(new.name, person)
+    Created(view(new.name, person)).respond().with_token("token", token)
+  })
+}
