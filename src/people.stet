@@ -3,17 +3,19 @@ import codec
 import error
 import json { Json }
 import server/auth
-import server/http { Created, Reply, Request, Response, Staff }
+import server/http { Created, Reply, Request, Response, SignedIn, Staff }
 import server/store
 import server/verbs { Verbs }
 import ./names { Name }
+import ./paging { Page, Wanted }
 import ./state { database }
 
 pub type Role = developer | approver | release_manager
 pub type Roles = List<Role> where it.size <= 3
 pub type Teams = List<Name> where it.size <= 100
 
-// `token_hash` is none once their token is revoked.
+// `token_hash` is none once their token is revoked. Nobody is ever removed, so that a name in an
+// old record can't come to mean someone else.
 pub data Person { roles: Roles, teams: Teams, token_hash: Text? }
 pub data PersonIndexes { token_hash: store.Index<Text> }
 
@@ -23,7 +25,13 @@ pub PersonIndexes is store.Indexes<Text, Person> {
   }
 }
 
-pub fn add_routes(edit router: http.Router<Text>) { router.write("POST /people", add) }
+pub fn add_routes(edit router: http.Router<Text>) {
+  router.read("GET /people", list)
+  router.write("POST /people", add)
+  router.write("PUT /people/:name", set_access)
+  router.write("POST /people/:name/token", replace_token)
+  router.write("DELETE /people/:name/token", revoke_token)
+}
 
 data PersonView is Json { name: Text, roles: List<Role>, teams: List<Text>, has_token: Bool }
 
@@ -34,6 +42,13 @@ fn view(name: Str, person: Person) -> PersonView {
     teams: person.teams,
     has_token: person.token_hash is not none,
   }
+}
+
+fn list(_: SignedIn<Text>, request: Request, wanted: Wanted) -> Page<PersonView> {
+  database.read(request, state => {
+    page = state.people.all().page(wanted.from, wanted.limit, (name, person) => view(name, person))
+    Page { items: page.items, next: page.next }
+  })
 }
 
 data NewPerson is Json { name: Name, roles: Roles, teams: Teams = [] }
@@ -48,5 +63,37 @@ fn add(caller: Staff<Text>, request: Request, new: NewPerson) -> Response {
     person = Person { roles: new.roles, teams: new.teams, token_hash: codec.hex(token.hash) }
     state.people.insert(new.name, person)
     Created(view(new.name, person)).respond().with_token("token", token)
+  })
+}
+
+data Access is Json { roles: Roles, teams: Teams }
+
+fn set_access(caller: Staff<Text>, request: Request, name: Name, access: Access) -> Response {
+  database.write(request, caller, (state, _) => {
+    person = Person {
+      ..error.found(state.people.get(name)),
+      roles: access.roles,
+      teams: access.teams,
+    }
+
+    state.people.put(name, person)
+    http.json_of(200, view(name, person))
+  })
+}
+
+fn replace_token(caller: Staff<Text>, request: Request, name: Name) -> Response {
+  token = auth.new_token()
+  database.write(request, caller, (state, _) => {
+    person = Person { ..error.found(state.people.get(name)), token_hash: codec.hex(token.hash) }
+    state.people.put(name, person)
+    Created(view(name, person)).respond().with_token("token", token)
+  })
+}
+
+fn revoke_token(caller: Staff<Text>, request: Request, name: Name) -> Response {
+  database.write(request, caller, (state, tx) => {
+    tx.allow_when_full()
+    state.people.put(name, Person { ..error.found(state.people.get(name)), token_hash: none })
+    http.empty(204)
   })
 }

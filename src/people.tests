@@ -30,3 +30,38 @@ test "a token is never saved" {
     expect count_writes_containing(reply.text_at("token")) == 0
   })
 }
+
+test "an admin changes someone's roles and teams, and they can't do that themselves" {
+  with_server(() => {
+    ann = add_person("ann", ["developer"], ["shop"])
+    access = `{"roles":["approver"],"teams":["bank"]}`
+    expect ann.put("/people/ann", access).status() == 403
+    expect admin().put("/people/bo", access).status() == 404
+    expect admin().put("/people/ann", access).status() == 200
+    expect ann.get("/people").json_at("items")
+      == `[{"name":"ann","roles":["approver"],"teams":["bank"],"has_token":true}]`
+  })
+}
+
+test "a token stops working once it's replaced or revoked" {
+  with_server(() => {
+    first = add_person("ann", [])
+    second = with_token("ann", admin().post("/people/ann/token", "").text_at("token"))
+    expect first.get("/people").status() == 401
+    expect second.get("/people").status() == 200
+
+    expect admin().delete("/people/ann/token").status() == 204
+    expect second.get("/people").status() == 401
+  })
+}
+
+test "people are listed in pages" {
+  with_server(() => {
+    for name in ["cy", "ann", "bo"] { _ = add_person(name, []) }
+    first = admin().get("/people?limit=2")
+    expect first.int_at("items.size") == 2 and first.text_at("items.0.name") == "ann"
+
+    second = admin().get("/people?limit=2&from={first.text_at("next")}")
+    expect second.text_at("items.0.name") == "cy" and second.json_at("next") == "null"
+  })
+}
