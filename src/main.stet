@@ -8,11 +8,13 @@ import server/config
 import server/http
 import server/saved_state
 import ./access { admin_role }
+import ./history
 import ./people
 import ./state { database }
 
 fn add_routes(edit router: http.Router<Text>) {
   people.add_routes(edit router)
+  history.add_routes(edit router)
   router.health("/healthz", () => true)
 }
 

@@ -6,6 +6,7 @@ import server/auth
 import server/http { Created, Reply, Request, Response, SignedIn, Staff }
 import server/store
 import server/verbs { Verbs }
+import ./history { AccessGiven, OfPerson }
 import ./names { Name }
 import ./paging { Page, Wanted }
 import ./state { database }
@@ -55,13 +56,15 @@ data NewPerson is Json { name: Name, roles: Roles, teams: Teams = [] }
 
 fn add(caller: Staff<Text>, request: Request, new: NewPerson) -> Response {
   token = auth.new_token()
-  database.write(request, caller, (state, _) => {
+  database.write(request, caller, (state, tx) => {
     if state.people.has(new.name) {
       fail error.conflict("that name is taken", code: "name_taken")
     }
 
     person = Person { roles: new.roles, teams: new.teams, token_hash: codec.hex(token.hash) }
     state.people.insert(new.name, person)
+    given = AccessGiven { person: new.name, roles: new.roles, teams: new.teams }
+    history.record(edit state, tx, :person_added(given))
     Created(view(new.name, person)).respond().with_token("token", token)
   })
 }
@@ -69,23 +72,21 @@ fn add(caller: Staff<Text>, request: Request, new: NewPerson) -> Response {
 data Access is Json { roles: Roles, teams: Teams }
 
 fn set_access(caller: Staff<Text>, request: Request, name: Name, access: Access) -> Response {
-  database.write(request, caller, (state, _) => {
-    person = Person {
-      ..error.found(state.people.get(name)),
-      roles: access.roles,
-      teams: access.teams,
-    }
-
+  database.write(request, caller, (state, tx) => {
+    Access { roles, teams } = access
+    person = Person { ..error.found(state.people.get(name)), roles, teams }
     state.people.put(name, person)
+    history.record(edit state, tx, :access_changed(AccessGiven { person: name, roles, teams }))
     http.json_of(200, view(name, person))
   })
 }
 
 fn replace_token(caller: Staff<Text>, request: Request, name: Name) -> Response {
   token = auth.new_token()
-  database.write(request, caller, (state, _) => {
+  database.write(request, caller, (state, tx) => {
     person = Person { ..error.found(state.people.get(name)), token_hash: codec.hex(token.hash) }
     state.people.put(name, person)
+    history.record(edit state, tx, :token_replaced(OfPerson { person: name }))
     Created(view(name, person)).respond().with_token("token", token)
   })
 }
@@ -94,6 +95,7 @@ fn revoke_token(caller: Staff<Text>, request: Request, name: Name) -> Response {
   database.write(request, caller, (state, tx) => {
     tx.allow_when_full()
     state.people.put(name, Person { ..error.found(state.people.get(name)), token_hash: none })
+    history.record(edit state, tx, :token_revoked(OfPerson { person: name }))
     http.empty(204)
   })
 }

@@ -3,10 +3,12 @@ import error
 import server/saved_state { Tx }
 import server/store
 import ./access { admin_role }
+import ./history { Event, EventIndexes }
 import ./people { Person, PersonIndexes }
 
 pub type State {
   pub people: store.Table<Text, Person, store.InMemory, PersonIndexes> = store.Table(),
+  pub history: store.Table<Int, Event, store.InMemory, EventIndexes> = store.Table(),
 }
 
 pub State is store.Tables
@@ -20,11 +22,27 @@ pub State is saved_state.Stored {
     if @people.get(user.id)?.token_hash != hash { fail error.new(401, code: "token_revoked") }
   }
 
+  // Each of these is tested at every change. Those with a `proved require` are also proved of every
+  // route.
   fn rules(before: State, after: State, edit tx: Tx) {
     // A new table won't compile until it's listed here.
-    State { people } = after
+    State { people, history: events } = after
 
-    by_admin = people.all_changes(before.people, (_, _, _) => tx.role == admin_role)
-    tx.guard_rule("only an admin changes people", by_admin)
+    by_admin = people.all_changes(before.people, (_, _, _) => tx.role >= admin_role)
+    kept_by_admin = tx.keeps_rule("only an admin changes people", by_admin)
+    proved require kept_by_admin
+
+    is_recorded =
+      events.size() > before.history.size() or people.all_changes(before.people, (_, _, _) => false)
+    kept_recorded = tx.keeps_rule("every change is in the history", is_recorded)
+    proved require kept_recorded
+
+    only_added_to = events.all_changes(before.history, (_, was, now) => {
+      was is none and now is some(event) and event.by == tx.user_id and event.at == tx.now
+    })
+
+    kept_only_added_to =
+      tx.keeps_rule("the history is only added to, in the caller's name", only_added_to)
+    proved require kept_only_added_to
   }
 }

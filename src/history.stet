@@ -1,0 +1,66 @@
+// The audit history. Each change adds an event in the same transaction, and none is ever edited.
+import json { Json }
+import server/http { Request, SignedIn }
+import server/saved_state { Tx }
+import server/store
+import server/verbs { Verbs }
+import ./paging { Page, PageSize }
+import ./people { Role }
+import ./state { database, State }
+
+pub data Event { at: Moment, by: Text, action: Action }
+
+pub type Action =
+  | person_added(AccessGiven)
+  | access_changed(AccessGiven)
+  | token_replaced(OfPerson)
+  | token_revoked(OfPerson)
+
+pub Action is Json { tag = :member("type") }
+
+pub data AccessGiven { person: Text, roles: List<Role>, teams: List<Text> }
+pub data OfPerson { person: Text }
+
+// What an event is about, as `?about=` names it.
+fn Action.subjects(self) -> List<Text> {
+  match self {
+    :person_added(it) | :access_changed(it) => ["person:{it.person}"]
+    :token_replaced(it) | :token_revoked(it) => ["person:{it.person}"]
+  }
+}
+
+pub data EventIndexes { subject: store.Index<Text> }
+
+pub EventIndexes is store.Indexes<Int, Event> {
+  fn add_keys(edit self, _number: Int, event: Event) {
+    for subject in event.action.subjects() { @subject.add(subject) }
+  }
+}
+
+// Events are numbered from 1, with no gaps.
+pub fn record(edit state: State, tx: Tx, take action: Action) {
+  state.history.insert(state.history.size() + 1, Event { at: tx.now, by: tx.user_id, action })
+}
+
+pub fn add_routes(edit router: http.Router<Text>) { router.read("GET /history", list) }
+
+data Search is http.Query { about: Text? = none, from: Text = "", limit: PageSize = 50 }
+data EventView is Json { number: Int, at: Moment, by: Text, action: Action }
+
+fn view(number: Int, event: Event) -> EventView {
+  EventView { number, at: event.at, by: event.by, action: event.action }
+}
+
+fn list(_: SignedIn<Text>, request: Request, search: Search) -> Page<EventView> {
+  database.read(request, state => {
+    page = if search.about is some(subject) {
+      events = state.history.all_with_key(it => it.subject, subject)
+      events.reversed().page(search.from, search.limit, (number, event) => view(number, event))
+    } else {
+      events = state.history.all()
+      events.reversed().page(search.from, search.limit, (number, event) => view(number, event))
+    }
+
+    Page { items: page.items, next: page.next }
+  })
+}

@@ -1,0 +1,48 @@
+// These tests break each rule in `State.rules` on purpose. The routes never do, so nothing else
+// would notice if one were weakened.
+import ./history
+import ./people { Role }
+
+fn person(roles: List<Role>) -> Person { Person { roles, teams: ["shop"], token_hash: none } }
+
+fn sample() -> State {
+  var state = State {}
+  state.people.put("dev", person([:developer]))
+  state.people.put("approver", person([:approver]))
+  state.people.put("manager", person([:release_manager]))
+  history.record(edit state, tx_for("admin"), :token_revoked(history.OfPerson { person: "dev" }))
+  state
+}
+
+fn tx_for(user: Str) -> Tx {
+  saved_state.fake_tx(user, Moment.epoch(), role: if user == "admin" { admin_role } else { 0 })
+}
+
+// Returns the name of the rule that an edit of the sample breaks, or "" if it breaks none.
+fn broken_rule(user: Str, make_edit: fn(edit State), is_recorded: Bool = true) -> Text {
+  before = sample()
+  var after = copy before, tx = tx_for(user)
+  make_edit(edit after)
+  if is_recorded {
+    history.record(edit after, tx, :token_revoked(history.OfPerson { person: "dev" }))
+  }
+
+  saved_state.run_rules(before, after, edit tx)
+  if tx.broken_rule is some(rule) { "{rule.text()}" } else { "" }
+}
+
+test "only an admin changes people" {
+  expect broken_rule("admin", state => state.people.put("dev", person([:approver]))) == ""
+  expect broken_rule("dev", state => state.people.put("dev", person([:approver])))
+    == "only an admin changes people"
+}
+
+test "every change is in the history" {
+  expect broken_rule("admin", state => state.people.put("new", person([])), is_recorded: false)
+    == "every change is in the history"
+}
+
+test "the history is never rewritten" {
+  expect broken_rule("admin", state => _ = state.history.update(1, event => event.by = "dev"))
+    == "the history is only added to, in the caller's name"
+}
