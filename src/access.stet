@@ -1,4 +1,34 @@
-// Who may do what. Everyone who's signed in may read everything.
+// Who may do what. Everyone who's signed in may read everything. Roles and teams are read inside
+// each change, so a request that was waiting can't use one that has just been taken away.
+import error
+import server/saved_state { Tx }
+import ./people { Role }
+import ./state { State }
 
 // The server library's role for an admin. Admins manage people, and have no part in releases.
 pub const admin_role = 1
+
+pub fn has_role(state: State, name: Str, role: Role) -> Bool {
+  claim result == (state.people.row(name) is some(person) and person.roles.has(role))
+
+  state.people.get(name) is some(person) and person.roles.has(role)
+}
+
+pub fn is_on_team(state: State, name: Str, team: Text) -> Bool {
+  claim result == (state.people.row(name) is some(person) and person.teams.has(team))
+
+  state.people.get(name) is some(person) and person.teams.has(team)
+}
+
+pub fn require_role(state: State, tx: Tx, role: Role) {
+  if not has_role(state, tx.user_id, role) {
+    fail error.forbidden("this takes the role {role}", code: "wrong_role")
+  }
+}
+
+pub fn require_developer_on(state: State, tx: Tx, team: Text) {
+  require_role(state, tx, :developer)
+  if not is_on_team(state, tx.user_id, team) {
+    fail error.forbidden("you aren't on the team that owns this", code: "wrong_team")
+  }
+}

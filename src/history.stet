@@ -7,6 +7,7 @@ import server/verbs { Verbs }
 import ./paging { Page, PageSize }
 import ./people { Role }
 import ./state { database, State }
+import ./versions { Version }
 
 pub data Event { at: Moment, by: Text, action: Action }
 
@@ -15,17 +16,23 @@ pub type Action =
   | access_changed(AccessGiven)
   | token_replaced(OfPerson)
   | token_revoked(OfPerson)
+  | service_added(ServiceAdded)
+  | build_added(OfBuild)
 
 pub Action is Json { tag = :member("type") }
 
 pub data AccessGiven { person: Text, roles: List<Role>, teams: List<Text> }
 pub data OfPerson { person: Text }
+pub data ServiceAdded { service: Text, team: Text }
+pub data OfBuild { service: Text, version: Version }
 
 // What an event is about, as `?about=` names it.
 fn Action.subjects(self) -> List<Text> {
   match self {
     :person_added(it) | :access_changed(it) => ["person:{it.person}"]
     :token_replaced(it) | :token_revoked(it) => ["person:{it.person}"]
+    :service_added(it) => ["service:{it.service}"]
+    :build_added(it) => ["service:{it.service}"]
   }
 }
 

@@ -10,10 +10,12 @@ import server/saved_state
 import ./access { admin_role }
 import ./history
 import ./people
+import ./services
 import ./state { database }
 
 fn add_routes(edit router: http.Router<Text>) {
   people.add_routes(edit router)
+  services.add_routes(edit router)
   history.add_routes(edit router)
   router.health("/healthz", () => true)
 }

@@ -5,9 +5,13 @@ import server/store
 import ./access { admin_role }
 import ./history { Event, EventIndexes }
 import ./people { Person, PersonIndexes }
+import ./services { Build, Service }
+import ./versions { Version }
 
 pub type State {
   pub people: store.Table<Text, Person, store.InMemory, PersonIndexes> = store.Table(),
+  pub services: store.Table<Text, Service> = store.Table(),
+  pub builds: store.Table<(Text, Version), Build> = store.Table(),
   pub history: store.Table<Int, Event, store.InMemory, EventIndexes> = store.Table(),
 }
 
@@ -26,14 +30,21 @@ pub State is saved_state.Stored {
   // route.
   fn rules(before: State, after: State, edit tx: Tx) {
     // A new table won't compile until it's listed here.
-    State { people, history: events } = after
+    State { people, services, builds, history: events } = after
 
     by_admin = people.all_changes(before.people, (_, _, _) => tx.role >= admin_role)
     kept_by_admin = tx.keeps_rule("only an admin changes people", by_admin)
     proved require kept_by_admin
 
-    is_recorded =
-      events.size() > before.history.size() or people.all_changes(before.people, (_, _, _) => false)
+    are_fixed = services.all_old_rows(before.services, _ => false)
+      and builds.all_old_rows(before.builds, _ => false)
+    kept_fixed = tx.keeps_rule("services and builds never change", are_fixed)
+    proved require kept_fixed
+
+    is_unchanged = people.all_changes(before.people, (_, _, _) => false)
+      and services.all_changes(before.services, (_, _, _) => false)
+      and builds.all_changes(before.builds, (_, _, _) => false)
+    is_recorded = events.size() > before.history.size() or is_unchanged
     kept_recorded = tx.keeps_rule("every change is in the history", is_recorded)
     proved require kept_recorded
 

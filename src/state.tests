@@ -3,6 +3,8 @@
 import ./history
 import ./people { Role }
 
+const v1 = Version { major: 1, minor: 0, patch: 0 }
+
 fn person(roles: List<Role>) -> Person { Person { roles, teams: ["shop"], token_hash: none } }
 
 fn sample() -> State {
@@ -10,6 +12,8 @@ fn sample() -> State {
   state.people.put("dev", person([:developer]))
   state.people.put("approver", person([:approver]))
   state.people.put("manager", person([:release_manager]))
+  state.services.put("api", Service { team: "shop" })
+  state.builds.put(("api", v1), Build { needs: Map() })
   history.record(edit state, tx_for("admin"), :token_revoked(history.OfPerson { person: "dev" }))
   state
 }
@@ -35,6 +39,12 @@ test "only an admin changes people" {
   expect broken_rule("admin", state => state.people.put("dev", person([:approver]))) == ""
   expect broken_rule("dev", state => state.people.put("dev", person([:approver])))
     == "only an admin changes people"
+}
+
+test "services and builds never change" {
+  rule = "services and builds never change"
+  expect broken_rule("dev", state => state.services.put("api", Service { team: "bank" })) == rule
+  expect broken_rule("dev", state => state.builds.remove(("api", v1))) == rule
 }
 
 test "every change is in the history" {

@@ -1,0 +1,127 @@
+// Services, each owned by a team, and their builds.
+import error
+import json { Json }
+import server/http { Created, Reply, Request, Response, SignedIn }
+import server/verbs { Verbs }
+import ./access
+import ./history { OfBuild, ServiceAdded }
+import ./names { Name }
+import ./paging { Page, Wanted }
+import ./state { database, State }
+import ./versions { Range, Version }
+
+// With the limit on a build's needs, this bounds the work of judging a request.
+const max_services = 2_000
+
+pub data Service { team: Name }
+
+// The services that have to run in the same ring as a build, and the versions that it can use.
+pub type Needs = Map<Name, Range> where it.size <= 100
+
+// A build never changes, since it was judged and approved as it is.
+pub data Build { needs: Needs }
+
+pub fn add_routes(edit router: http.Router<Text>) {
+  router.read("GET /services", list)
+  router.write("POST /services", add)
+  router.read("GET /services/:service/builds", list_builds)
+  router.read("GET /services/:service/builds/:version", show_build)
+  router.write("POST /services/:service/builds", add_build)
+}
+
+data NamedService is Json { name: Name, team: Name }
+
+fn list(_: SignedIn<Text>, request: Request, wanted: Wanted) -> Page<NamedService> {
+  database.read(request, state => {
+    page = state.services.all()
+      .page(wanted.from, wanted.limit, (name, service) => NamedService { name, team: service.team })
+    Page { items: page.items, next: page.next }
+  })
+}
+
+fn add(caller: SignedIn<Text>, request: Request, new: NamedService) -> Response {
+  database.write(request, caller, (state, tx) => {
+    access.require_developer_on(state, tx, new.team)
+    if state.services.has(new.name) {
+      fail error.conflict("that name is taken", code: "name_taken")
+    }
+
+    if state.services.size() >= max_services {
+      fail error.conflict("there can be at most {max_services} services", code: "over_quota")
+    }
+
+    state.services.insert(new.name, Service { team: new.team })
+    history.record(edit state, tx, :service_added(ServiceAdded {
+      service: new.name,
+      team: new.team,
+    }))
+
+    Created(new).respond()
+  })
+}
+
+data BuildView is Json { service: Text, version: Version, needs: Needs }
+
+fn view_build(service: Str, version: Version, build: Build) -> BuildView {
+  BuildView { service, version, needs: build.needs }
+}
+
+fn list_builds(
+  _: SignedIn<Text>,
+  request: Request,
+  service: Name,
+  wanted: Wanted,
+) -> Page<BuildView> {
+  database.read(request, state => {
+    _ = error.found(state.services.get(service))
+    builds = state.builds.all().under(service).reversed()
+    page = builds.page(
+      wanted.from,
+      wanted.limit,
+      ((_, version), build) => view_build(service, version, build),
+    )
+    Page { items: page.items, next: page.next }
+  })
+}
+
+fn show_build(_: SignedIn<Text>, request: Request, service: Name, version: Version) -> BuildView {
+  database.read(
+    request,
+    state => view_build(service, version, error.found(state.builds.get((service, version)))),
+  )
+}
+
+data NewBuild is Json { version: Version, needs: Needs = Map() }
+
+fn add_build(caller: SignedIn<Text>, request: Request, service: Name, new: NewBuild) -> Response {
+  database.write(request, caller, (state, tx) => {
+    NewBuild { version, needs } = new
+    access.require_developer_on(state, tx, error.found(state.services.get(service)).team)
+    check_needs(state, service, needs)
+    if state.builds.has((service, version)) {
+      fail error.conflict("that version is taken, and a build can't change", code: "version_taken")
+    }
+
+    build = Build { needs }
+    state.builds.insert((service, version), build)
+    history.record(edit state, tx, :build_added(OfBuild { service, version }))
+    Created(view_build(service, version, build)).respond()
+  })
+}
+
+// A build can't be mended later, so this refuses what can only be a slip.
+fn check_needs(state: State, service: Str, needs: Needs) {
+  for needed, range in needs {
+    problem = if needed == service {
+      error.bad_request("a build can't need its own service", code: "needs_itself")
+    } else if not state.services.has(needed) {
+      error.bad_request("there's no such service", code: "unknown_service")
+    } else if range.below is some(limit) and limit <= range.at_least {
+      error.bad_request("below has to be newer than at_least", code: "empty_range")
+    } else {
+      continue
+    }
+
+    fail error.with_field(problem, "needs.{needed}")
+  }
+}
