@@ -6,6 +6,7 @@ import server/store
 import server/verbs { Verbs }
 import ./paging { Page, PageSize }
 import ./people { Role }
+import ./rings { Share }
 import ./state { database, State }
 import ./versions { Version }
 
@@ -18,6 +19,8 @@ pub type Action =
   | token_revoked(OfPerson)
   | service_added(ServiceAdded)
   | build_added(OfBuild)
+  | ring_added(RingSettings)
+  | ring_changed(RingSettings)
 
 pub Action is Json { tag = :member("type") }
 
@@ -25,6 +28,7 @@ pub data AccessGiven { person: Text, roles: List<Role>, teams: List<Text> }
 pub data OfPerson { person: Text }
 pub data ServiceAdded { service: Text, team: Text }
 pub data OfBuild { service: Text, version: Version }
+pub data RingSettings { ring: Text, share: Share, approvals: Int }
 
 // What an event is about, as `?about=` names it.
 fn Action.subjects(self) -> List<Text> {
@@ -33,6 +37,7 @@ fn Action.subjects(self) -> List<Text> {
     :token_replaced(it) | :token_revoked(it) => ["person:{it.person}"]
     :service_added(it) => ["service:{it.service}"]
     :build_added(it) => ["service:{it.service}"]
+    :ring_added(it) | :ring_changed(it) => ["ring:{it.ring}"]
   }
 }
 

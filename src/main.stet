@@ -10,12 +10,14 @@ import server/saved_state
 import ./access { admin_role }
 import ./history
 import ./people
+import ./rings
 import ./services
 import ./state { database }
 
 fn add_routes(edit router: http.Router<Text>) {
   people.add_routes(edit router)
   services.add_routes(edit router)
+  rings.add_routes(edit router)
   history.add_routes(edit router)
   router.health("/healthz", () => true)
 }

@@ -5,6 +5,7 @@ import server/store
 import ./access { admin_role }
 import ./history { Event, EventIndexes }
 import ./people { Person, PersonIndexes }
+import ./rings { Ring }
 import ./services { Build, Service }
 import ./versions { Version }
 
@@ -12,6 +13,7 @@ pub type State {
   pub people: store.Table<Text, Person, store.InMemory, PersonIndexes> = store.Table(),
   pub services: store.Table<Text, Service> = store.Table(),
   pub builds: store.Table<(Text, Version), Build> = store.Table(),
+  pub rings: store.Table<Text, Ring> = store.Table(),
   pub history: store.Table<Int, Event, store.InMemory, EventIndexes> = store.Table(),
 }
 
@@ -30,7 +32,7 @@ pub State is saved_state.Stored {
   // route.
   fn rules(before: State, after: State, edit tx: Tx) {
     // A new table won't compile until it's listed here.
-    State { people, services, builds, history: events } = after
+    State { people, services, builds, rings, history: events } = after
 
     by_admin = people.all_changes(before.people, (_, _, _) => tx.role >= admin_role)
     kept_by_admin = tx.keeps_rule("only an admin changes people", by_admin)
@@ -41,9 +43,21 @@ pub State is saved_state.Stored {
     kept_fixed = tx.keeps_rule("services and builds never change", are_fixed)
     proved require kept_fixed
 
+    is_manager = access.has_role(before, tx.user_id, :release_manager)
+    by_manager = is_manager
+      or rings.all_changes(before.rings, (_, was, now) => { was?.approvals == now?.approvals })
+    kept_by_manager = tx.keeps_rule("only a release manager sets the terms of releases", by_manager)
+    proved require kept_by_manager
+
+    share_is_fixed =
+      rings.all_changes(before.rings, (_, was, now) => { was is none or was?.share == now?.share })
+    kept_share = tx.keeps_rule("a ring keeps its share", share_is_fixed)
+    proved require kept_share
+
     is_unchanged = people.all_changes(before.people, (_, _, _) => false)
       and services.all_changes(before.services, (_, _, _) => false)
       and builds.all_changes(before.builds, (_, _, _) => false)
+      and rings.all_changes(before.rings, (_, _, _) => false)
     is_recorded = events.size() > before.history.size() or is_unchanged
     kept_recorded = tx.keeps_rule("every change is in the history", is_recorded)
     proved require kept_recorded

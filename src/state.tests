@@ -14,6 +14,7 @@ fn sample() -> State {
   state.people.put("manager", person([:release_manager]))
   state.services.put("api", Service { team: "shop" })
   state.builds.put(("api", v1), Build { needs: Map() })
+  state.rings.put("canary", Ring { share: 1, approvals: 1, running: Map() })
   history.record(edit state, tx_for("admin"), :token_revoked(history.OfPerson { person: "dev" }))
   state
 }
@@ -45,6 +46,23 @@ test "services and builds never change" {
   rule = "services and builds never change"
   expect broken_rule("dev", state => state.services.put("api", Service { team: "bank" })) == rule
   expect broken_rule("dev", state => state.builds.remove(("api", v1))) == rule
+}
+
+test "only a release manager sets the terms of releases" {
+  user = each("manager", "dev", "admin")
+  expected = if user == "manager" {
+    ""
+  } else {
+    "only a release manager sets the terms of releases"
+  }
+
+  expect broken_rule(user, state => _ = state.rings.update("canary", ring => ring.approvals = 0))
+    == expected
+}
+
+test "a ring keeps its share" {
+  expect broken_rule("manager", state => _ = state.rings.update("canary", ring => ring.share = 50))
+    == "a ring keeps its share"
 }
 
 test "every change is in the history" {
