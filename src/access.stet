@@ -3,6 +3,7 @@
 import error
 import server/saved_state { Tx }
 import ./people { Role }
+import ./rollouts { Moves, Plan }
 import ./state { State }
 
 // The server library's role for an admin. Admins manage people, and have no part in releases.
@@ -31,4 +32,25 @@ pub fn require_developer_on(state: State, tx: Tx, team: Text) {
   if not is_on_team(state, tx.user_id, team) {
     fail error.forbidden("you aren't on the team that owns this", code: "wrong_team")
   }
+}
+
+// A rollout may move other teams' services too, but it has to concern one of the caller's own.
+pub fn require_owner_of_any(state: State, tx: Tx, moves: Moves) {
+  is_owner = moves.any((name, _) => {
+    state.services.get(name) is some(service) and is_on_team(state, tx.user_id, service.team)
+  })
+
+  if not is_owner {
+    fail error.forbidden("none of these services is your team's", code: "wrong_team")
+  }
+}
+
+// Who may apply or cancel a rollout.
+pub fn require_control_of(state: State, tx: Tx, plan: Plan) {
+  if has_role(state, tx.user_id, :release_manager) { return }
+  if tx.user_id != plan.requester {
+    fail error.forbidden("only its requester or a release manager may do this", code: "not_yours")
+  }
+
+  require_role(state, tx, :developer)
 }

@@ -7,6 +7,7 @@ import server/verbs { Verbs }
 import ./paging { Page, PageSize }
 import ./people { Role }
 import ./rings { Share }
+import ./rollouts { Kind, Moves }
 import ./state { database, State }
 import ./versions { Version }
 
@@ -21,6 +22,8 @@ pub type Action =
   | build_added(OfBuild)
   | ring_added(RingSettings)
   | ring_changed(RingSettings)
+  | requested(OfRollout)
+  | canceled(OfRollout)
 
 pub Action is Json { tag = :member("type") }
 
@@ -29,6 +32,7 @@ pub data OfPerson { person: Text }
 pub data ServiceAdded { service: Text, team: Text }
 pub data OfBuild { service: Text, version: Version }
 pub data RingSettings { ring: Text, share: Share, approvals: Int }
+pub data OfRollout { rollout: Text, kind: Kind, ring: Text, builds: Moves }
 
 // What an event is about, as `?about=` names it.
 fn Action.subjects(self) -> List<Text> {
@@ -38,7 +42,12 @@ fn Action.subjects(self) -> List<Text> {
     :service_added(it) => ["service:{it.service}"]
     :build_added(it) => ["service:{it.service}"]
     :ring_added(it) | :ring_changed(it) => ["ring:{it.ring}"]
+    :requested(it) | :canceled(it) => it.subjects()
   }
+}
+
+fn OfRollout.subjects(self) -> List<Text> {
+  @builds.map((service, _) => "service:{service}") + ["rollout:{@rollout}", "ring:{@ring}"]
 }
 
 pub data EventIndexes { subject: store.Index<Text> }

@@ -11,6 +11,7 @@ import ./access { admin_role }
 import ./history
 import ./people
 import ./rings
+import ./rollouts
 import ./services
 import ./state { database }
 
@@ -18,6 +19,7 @@ fn add_routes(edit router: http.Router<Text>) {
   people.add_routes(edit router)
   services.add_routes(edit router)
   rings.add_routes(edit router)
+  rollouts.add_routes(edit router)
   history.add_routes(edit router)
   router.health("/healthz", () => true)
 }

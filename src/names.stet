@@ -2,3 +2,6 @@
 pub type Name = Text
   where 1 <= it.size <= 64 and it.bytes.all(byte => byte is 'a'..='z' | '0'..='9' | '-' | '_'),
     "must be 1 to 64 lower-case letters, digits, hyphens or underscores"
+
+// Someone's own words on why they did something.
+pub type Reason = Text where it.size <= 1_000

@@ -22,3 +22,52 @@ pub fn add_person(name: Str, roles: List<Text>, teams: List<Text> = []) -> TestC
 
 // The status and the code of a refusal, as in "409 name_taken".
 pub fn refusal(reply: Reply) -> Text { "{reply.status()} {reply.text_at("error")}" }
+
+// The team "shop" owns the services api and web, and "bank" owns db. The rings are staging, canary
+// and wide, and only wide needs an approval.
+pub data Company {
+  manager: TestClient,
+  developer: TestClient,
+  shop_approver: TestClient,
+  bank_developer: TestClient,
+  bank_approver: TestClient,
+}
+
+pub fn with_company(scene: fn(Company)) {
+  with_server(() => {
+    company = Company {
+      manager: add_person("manager", ["release_manager"]),
+      developer: add_person("dev", ["developer", "approver"], ["shop", "bank"]),
+      shop_approver: add_person("shop-approver", ["approver"], ["shop"]),
+      bank_developer: add_person("bank-dev", ["developer"], ["bank"]),
+      bank_approver: add_person("bank-approver", ["approver"], ["bank"]),
+    }
+
+    for ring in [
+      `{"name":"staging","share":0,"approvals":0}`,
+      `{"name":"canary","share":5,"approvals":0}`,
+      `{"name":"wide","share":15,"approvals":1}`,
+    ] {
+      expect company.manager.post("/rings", ring).status() == 201
+    }
+
+    for (name, team) in [("api", "shop"), ("web", "shop"), ("db", "bank")] {
+      body = json.object().put("name", name).put("team", team).finish()
+      expect company.developer.post("/services", body).status() == 201
+    }
+
+    scene(company)
+  })
+}
+
+pub fn Company.add_build(self, service: Str, version: Str, needs: Str = `{}`) {
+  body = "\{\"version\":\"{version}\",\"needs\":{needs}}"
+  expect @developer.post("/services/{service}/builds", body).status() == 201
+}
+
+pub fn rollout_body(ring: Str, builds: Str) -> Text { "\{\"ring\":\"{ring}\",\"builds\":{builds}}" }
+
+// Returns the rollout's id.
+pub fn Company.request_promotion(self, ring: Str, builds: Str) -> Text {
+  @developer.post("/promotions", rollout_body(ring, builds)).text_at("id")
+}

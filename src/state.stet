@@ -6,6 +6,7 @@ import ./access { admin_role }
 import ./history { Event, EventIndexes }
 import ./people { Person, PersonIndexes }
 import ./rings { Ring }
+import ./rollouts { Rollout, RolloutIndexes }
 import ./services { Build, Service }
 import ./versions { Version }
 
@@ -14,6 +15,7 @@ pub type State {
   pub services: store.Table<Text, Service> = store.Table(),
   pub builds: store.Table<(Text, Version), Build> = store.Table(),
   pub rings: store.Table<Text, Ring> = store.Table(),
+  pub rollouts: store.Table<Text, Rollout, store.InMemory, RolloutIndexes> = store.Table(),
   pub history: store.Table<Int, Event, store.InMemory, EventIndexes> = store.Table(),
 }
 
@@ -32,7 +34,7 @@ pub State is saved_state.Stored {
   // route.
   fn rules(before: State, after: State, edit tx: Tx) {
     // A new table won't compile until it's listed here.
-    State { people, services, builds, rings, history: events } = after
+    State { people, services, builds, rings, rollouts, history: events } = after
 
     by_admin = people.all_changes(before.people, (_, _, _) => tx.role >= admin_role)
     kept_by_admin = tx.keeps_rule("only an admin changes people", by_admin)
@@ -54,10 +56,20 @@ pub State is saved_state.Stored {
     kept_share = tx.keeps_rule("a ring keeps its share", share_is_fixed)
     proved require kept_share
 
+    plan_is_fixed = rollouts.all_changes(before.rollouts, (_, was, now) => match was {
+      none => now?.plan.requester == tx.user_id and now?.status == :pending
+      some(rollout) => rollout.status is :pending and now?.plan == rollout.plan
+    })
+
+    kept_plan =
+      tx.keeps_rule("a rollout stays as its requester made it, and ends once", plan_is_fixed)
+    proved require kept_plan
+
     is_unchanged = people.all_changes(before.people, (_, _, _) => false)
       and services.all_changes(before.services, (_, _, _) => false)
       and builds.all_changes(before.builds, (_, _, _) => false)
       and rings.all_changes(before.rings, (_, _, _) => false)
+      and rollouts.all_changes(before.rollouts, (_, _, _) => false)
     is_recorded = events.size() > before.history.size() or is_unchanged
     kept_recorded = tx.keeps_rule("every change is in the history", is_recorded)
     proved require kept_recorded

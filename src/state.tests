@@ -1,11 +1,18 @@
 // These tests break each rule in `State.rules` on purpose. The routes never do, so nothing else
 // would notice if one were weakened.
 import ./history
+import ./names { Name }
 import ./people { Role }
 
 const v1 = Version { major: 1, minor: 0, patch: 0 }
 
 fn person(roles: List<Role>) -> Person { Person { roles, teams: ["shop"], token_hash: none } }
+
+fn promotion(requester: Str) -> Rollout {
+  moves = Map<Name, Version?>.of_pairs([("api", some(v1))])
+  plan = rollouts.Plan { kind: :promotion, ring: "canary", moves, requester, reason: "" }
+  Rollout { plan, requested_at: Moment.epoch() }
+}
 
 fn sample() -> State {
   var state = State {}
@@ -15,6 +22,8 @@ fn sample() -> State {
   state.services.put("api", Service { team: "shop" })
   state.builds.put(("api", v1), Build { needs: Map() })
   state.rings.put("canary", Ring { share: 1, approvals: 1, running: Map() })
+  state.rollouts.put("open", promotion("dev"))
+  state.rollouts.put("ended", Rollout { ..promotion("dev"), status: :canceled })
   history.record(edit state, tx_for("admin"), :token_revoked(history.OfPerson { person: "dev" }))
   state
 }
@@ -63,6 +72,15 @@ test "only a release manager sets the terms of releases" {
 test "a ring keeps its share" {
   expect broken_rule("manager", state => _ = state.rings.update("canary", ring => ring.share = 50))
     == "a ring keeps its share"
+}
+
+test "a rollout stays as its requester made it, and ends once" {
+  rule = "a rollout stays as its requester made it, and ends once"
+  expect broken_rule("dev", state => state.rollouts.put("new", promotion("dev"))) == ""
+  expect broken_rule("dev", state => state.rollouts.put("new", promotion("manager"))) == rule
+  expect broken_rule("dev", state => state.rollouts.put("ended", promotion("dev"))) == rule
+  expect broken_rule("dev", state => _ = state.rollouts.update("open", it => it.plan.ring = "all"))
+    == rule
 }
 
 test "every change is in the history" {

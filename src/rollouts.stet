@@ -1,0 +1,131 @@
+// A rollout is a request to move some services in one ring, all together. It waits until it's
+// applied or canceled.
+import error
+import json { Json }
+import server/http { Created, Reply, Request, Response, SignedIn }
+import server/saved_state { Tx }
+import server/store
+import server/verbs { Verbs }
+import ./access
+import ./history { OfRollout }
+import ./names { Name, Reason }
+import ./paging { Page, PageSize }
+import ./state { database, State }
+import ./versions { Version }
+
+pub type Kind = promotion
+pub type Status = pending | applied | canceled
+
+// The version that each service moves to. None takes it out of the ring.
+pub type Moves = Map<Name, Version?> where 1 <= it.size <= 100
+
+// What was asked for, which never changes.
+pub data Plan { kind: Kind, ring: Text, moves: Moves, requester: Text, reason: Text }
+
+pub data Rollout { plan: Plan, requested_at: Moment, status: Status = :pending }
+
+pub data RolloutIndexes { status: store.Index<Text> }
+
+pub RolloutIndexes is store.Indexes<Text, Rollout> {
+  fn add_keys(edit self, _id: Text, rollout: Rollout) { @status.add(rollout.status.name) }
+}
+
+pub fn add_routes(edit router: http.Router<Text>) {
+  router.write("POST /promotions", request_promotion)
+  router.read("GET /rollouts", list)
+  router.read("GET /rollouts/:id", show)
+  router.write("POST /rollouts/:id/cancel", cancel)
+}
+
+data RolloutView is Json {
+  id: Text,
+  kind: Kind,
+  ring: Text,
+  builds: Moves,
+  reason: Text,
+  requester: Text,
+  requested_at: Moment,
+  status: Status,
+}
+
+fn view(id: Str, rollout: Rollout) -> RolloutView {
+  Rollout { plan, requested_at, status } = rollout
+  Plan { kind, ring, moves, requester, reason } = plan
+  RolloutView { id, kind, ring, builds: moves, reason, requester, requested_at, status }
+}
+
+data NewRollout is Json { ring: Name, builds: Moves, reason: Reason = "" }
+
+fn request_promotion(caller: SignedIn<Text>, request: Request, new: NewRollout) -> Response {
+  database.write(request, caller, (state, tx) => add(edit state, edit tx, :promotion, new))
+}
+
+// This only checks that the request makes sense. Whether it may happen is judged when it's applied.
+fn add(edit state: State, edit tx: Tx, kind: Kind, new: NewRollout) -> Response {
+  access.require_role(state, tx, :developer)
+  plan = Plan { kind, ring: new.ring, moves: new.builds, requester: tx.user_id, reason: new.reason }
+  check_plan(state, plan)
+  access.require_owner_of_any(state, tx, plan.moves)
+
+  (id, rollout) = (tx.new_id(), Rollout { plan, requested_at: tx.now })
+  state.rollouts.insert(id, rollout)
+  history.record(edit state, tx, :requested(summary(id, plan)))
+  Created(view(id, rollout)).respond()
+}
+
+fn check_plan(state: State, plan: Plan) {
+  if not state.rings.has(plan.ring) {
+    fail error.with_field(error.bad_request("there's no such ring", code: "unknown_ring"), "ring")
+  }
+
+  for service, target in plan.moves {
+    exists = target is some(version) and state.builds.has((service, version))
+    if not exists {
+      problem = error.bad_request("there's no such build", code: "unknown_build")
+      fail error.with_field(problem, "builds.{service}")
+    }
+  }
+}
+
+fn summary(id: Str, plan: Plan) -> OfRollout {
+  OfRollout { rollout: id, kind: plan.kind, ring: plan.ring, builds: plan.moves }
+}
+
+data Search is http.Query { status: Status? = none, from: Text = "", limit: PageSize = 50 }
+
+fn list(_: SignedIn<Text>, request: Request, search: Search) -> Page<RolloutView> {
+  database.read(request, state => {
+    page = if search.status is some(status) {
+      rollouts = state.rollouts.all_with_key(it => it.status, status.name)
+      rollouts.reversed().page(search.from, search.limit, (id, rollout) => view(id, rollout))
+    } else {
+      rollouts = state.rollouts.all()
+      rollouts.reversed().page(search.from, search.limit, (id, rollout) => view(id, rollout))
+    }
+
+    Page { items: page.items, next: page.next }
+  })
+}
+
+fn show(_: SignedIn<Text>, request: Request, id: Str) -> RolloutView {
+  database.read(request, state => view(id, error.found(state.rollouts.get(id))))
+}
+
+fn find_pending(state: State, id: Str) -> Rollout {
+  rollout = error.found(state.rollouts.get(id))
+  match rollout.status {
+    :pending => rollout
+    :applied => fail error.conflict("it has already been applied", code: "already_applied")
+    :canceled => fail error.conflict("it has been canceled", code: "already_canceled")
+  }
+}
+
+fn cancel(caller: SignedIn<Text>, request: Request, id: Str) -> Response {
+  database.write(request, caller, (state, tx) => {
+    rollout = Rollout { ..find_pending(state, id), status: :canceled }
+    access.require_control_of(state, tx, rollout.plan)
+    state.rollouts.put(id, rollout)
+    history.record(edit state, tx, :canceled(summary(id, rollout.plan)))
+    http.json_of(200, view(id, rollout))
+  })
+}

@@ -1,0 +1,43 @@
+import server/scenarios
+import ./scenes { refusal, with_company }
+
+with scenarios
+
+test "a developer requests a promotion of builds that exist, with one of their team's among them" {
+  with_company(it => {
+    it.add_build("api", "1.0.0")
+    it.add_build("db", "1.0.0")
+    for (client, ring, builds, expected) in [
+      (it.shop_approver, "staging", `{"api":"1.0.0"}`, "403 wrong_role"),
+      (it.bank_developer, "staging", `{"api":"1.0.0"}`, "403 wrong_team"),
+      (it.developer, "moon", `{"api":"1.0.0"}`, "400 unknown_ring"),
+      (it.developer, "staging", `{"api":"2.0.0"}`, "400 unknown_build"),
+      (it.developer, "staging", `{"api":null}`, "400 unknown_build"),
+      (it.developer, "staging", `{}`, "400 bad_request"),
+    ] {
+      expect refusal(client.post("/promotions", scenes.rollout_body(ring, builds))) == expected
+    }
+
+    id = it.request_promotion("staging", `{"api":"1.0.0","db":"1.0.0"}`)
+    shown = it.manager.get("/rollouts/{id}")
+    expect shown.text_at("status") == "pending" and shown.text_at("requester") == "dev"
+    expect shown.text_at("builds.db") == "1.0.0"
+  })
+}
+
+test "its requester or a release manager cancels a rollout, once" {
+  with_company(it => {
+    it.add_build("api", "1.0.0")
+    for client in [it.developer, it.manager] {
+      id = it.request_promotion("staging", `{"api":"1.0.0"}`)
+      expect it.manager.get("/rollouts?status=pending").int_at("items.size") == 1
+      expect refusal(it.bank_developer.post("/rollouts/{id}/cancel", "")) == "403 not_yours"
+      expect client.post("/rollouts/{id}/cancel", "").text_at("status") == "canceled"
+      expect refusal(client.post("/rollouts/{id}/cancel", "")) == "409 already_canceled"
+      expect client.get("/history?about=rollout:{id}").int_at("items.size") == 2
+    }
+
+    expect it.manager.get("/rollouts?status=pending").int_at("items.size") == 0
+    expect it.manager.get("/rollouts").int_at("items.size") == 2
+  })
+}
