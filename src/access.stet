@@ -2,6 +2,7 @@
 // each change, so a request that was waiting can't use one that has just been taken away.
 import error
 import server/saved_state { Tx }
+import ./names { Name }
 import ./people { Role }
 import ./rollouts { Moves, Plan }
 import ./state { State }
@@ -15,7 +16,7 @@ pub fn has_role(state: State, name: Str, role: Role) -> Bool {
   state.people.get(name) is some(person) and person.roles.has(role)
 }
 
-pub fn is_on_team(state: State, name: Str, team: Text) -> Bool {
+pub fn is_on_team(state: State, name: Str, team: Name) -> Bool {
   claim result == (state.people.row(name) is some(person) and person.teams.has(team))
 
   state.people.get(name) is some(person) and person.teams.has(team)
@@ -27,7 +28,7 @@ pub fn require_role(state: State, tx: Tx, role: Role) {
   }
 }
 
-pub fn require_developer_on(state: State, tx: Tx, team: Text) {
+pub fn require_developer_on(state: State, tx: Tx, team: Name) {
   require_role(state, tx, :developer)
   if not is_on_team(state, tx.user_id, team) {
     fail error.forbidden("you aren't on the team that owns this", code: "wrong_team")

@@ -24,6 +24,7 @@ pub type Action =
   | ring_changed(RingSettings)
   | requested(OfRollout)
   | canceled(OfRollout)
+  | applied(Applied)
 
 pub Action is Json { tag = :member("type") }
 
@@ -34,6 +35,9 @@ pub data OfBuild { service: Text, version: Version }
 pub data RingSettings { ring: Text, share: Share, approvals: Int }
 pub data OfRollout { rollout: Text, kind: Kind, ring: Text, builds: Moves }
 
+// `replaced` is what each of the services ran at before.
+pub data Applied { rollout: Text, kind: Kind, ring: Text, builds: Moves, replaced: Moves }
+
 // What an event is about, as `?about=` names it.
 fn Action.subjects(self) -> List<Text> {
   match self {
@@ -42,12 +46,13 @@ fn Action.subjects(self) -> List<Text> {
     :service_added(it) => ["service:{it.service}"]
     :build_added(it) => ["service:{it.service}"]
     :ring_added(it) | :ring_changed(it) => ["ring:{it.ring}"]
-    :requested(it) | :canceled(it) => it.subjects()
+    :requested(it) | :canceled(it) => rollout_subjects(it.rollout, it.ring, it.builds)
+    :applied(it) => rollout_subjects(it.rollout, it.ring, it.builds)
   }
 }
 
-fn OfRollout.subjects(self) -> List<Text> {
-  @builds.map((service, _) => "service:{service}") + ["rollout:{@rollout}", "ring:{@ring}"]
+fn rollout_subjects(id: Str, ring: Str, moves: Moves) -> List<Text> {
+  moves.map((service, _) => "service:{service}") + ["rollout:{id}", "ring:{ring}"]
 }
 
 pub data EventIndexes { subject: store.Index<Text> }

@@ -19,7 +19,13 @@ pub type ApprovalCount = Int where 0 <= it <= 10
 pub type Running = Map<Text, Version>
 
 // `approvals` is how many a promotion to this ring needs, from each team whose service it moves.
-pub data Ring { share: Share, approvals: ApprovalCount, running: Running }
+// `last_rollout` is the id of the one that last changed what's running.
+pub data Ring {
+  share: Share,
+  approvals: ApprovalCount,
+  running: Running,
+  last_rollout: Text? = none,
+}
 
 pub fn add_routes(edit router: http.Router<Text>) {
   router.read("GET /rings", list)

@@ -1,15 +1,18 @@
 // A rollout is a request to move some services in one ring, all together. It waits until it's
 // applied or canceled.
 import error
+import format
 import json { Json }
 import server/http { Created, Reply, Request, Response, SignedIn }
 import server/saved_state { Tx }
 import server/store
 import server/verbs { Verbs }
 import ./access
-import ./history { OfRollout }
+import ./gate { Obstacle }
+import ./history { Applied, OfRollout }
 import ./names { Name, Reason }
 import ./paging { Page, PageSize }
+import ./rings { Ring }
 import ./state { database, State }
 import ./versions { Version }
 
@@ -34,6 +37,8 @@ pub fn add_routes(edit router: http.Router<Text>) {
   router.write("POST /promotions", request_promotion)
   router.read("GET /rollouts", list)
   router.read("GET /rollouts/:id", show)
+  router.read("GET /rollouts/:id/obstacles", show_obstacles)
+  router.write("POST /rollouts/:id/apply", apply)
   router.write("POST /rollouts/:id/cancel", cancel)
 }
 
@@ -118,6 +123,55 @@ fn find_pending(state: State, id: Str) -> Rollout {
     :applied => fail error.conflict("it has already been applied", code: "already_applied")
     :canceled => fail error.conflict("it has been canceled", code: "already_canceled")
   }
+}
+
+fn ring_of(state: State, plan: Plan) -> Ring {
+  state.rings.get(plan.ring) else panic("a pending rollout's ring exists")
+}
+
+// One rollout can upset thousands of services, so only this many of its obstacles are sent.
+const max_obstacles_sent = 100
+
+data Obstacles is Json { count: Int, obstacles: List<Obstacle> }
+data Refusal is Json { error: Text, message: Text, details: format.Flat<Obstacles> }
+
+fn view_obstacles(all: [Obstacle]) -> Obstacles {
+  Obstacles { count: all.size, obstacles: copy all.first_items(max_obstacles_sent) }
+}
+
+fn show_obstacles(_: SignedIn<Text>, request: Request, id: Str) -> Obstacles {
+  database.read(request, state => {
+    plan = find_pending(state, id).plan
+    view_obstacles(gate.obstacles(state, plan, ring_of(state, plan)))
+  })
+}
+
+fn apply(caller: SignedIn<Text>, request: Request, id: Str) -> Response {
+  database.write(request, caller, (state, tx) => {
+    rollout = find_pending(state, id)
+    access.require_control_of(state, tx, rollout.plan)
+    obstacles = gate.obstacles(state, rollout.plan, ring_of(state, rollout.plan))
+    if not obstacles.is_empty() { return refuse(obstacles) }
+
+    carry_out(edit state, tx, id, rollout)
+    http.json_of(200, view(id, Rollout { ..rollout, status: :applied }))
+  })
+}
+
+fn refuse(obstacles: [Obstacle]) -> Response {
+  details = format.Flat(view_obstacles(obstacles))
+  http.json(409, json.encode(Refusal { error: "blocked", message: "nothing was changed", details }))
+}
+
+fn carry_out(edit state: State, tx: Tx, id: Str, rollout: Rollout) {
+  Plan { kind, ring: name, moves, .. } = rollout.plan
+  ring = ring_of(state, rollout.plan)
+  state.rings.put(name, Ring { ..ring, running: gate.moved(ring.running, moves), last_rollout: id })
+  state.rollouts.put(id, Rollout { ..rollout, status: :applied })
+
+  replaced = Map.of(moves.keys(), service => (service, ring.running.get(service)))
+  applied = Applied { rollout: id, kind, ring: name, builds: moves, replaced }
+  history.record(edit state, tx, :applied(applied))
 }
 
 fn cancel(caller: SignedIn<Text>, request: Request, id: Str) -> Response {

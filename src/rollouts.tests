@@ -41,3 +41,43 @@ test "its requester or a release manager cancels a rollout, once" {
     expect it.manager.get("/rollouts").int_at("items.size") == 2
   })
 }
+
+test "its requester or a release manager applies a rollout, once" {
+  with_company(it => {
+    for (client, version) in [(it.developer, "1.0.0"), (it.manager, "2.0.0")] {
+      it.add_build("api", version)
+      id = it.request_promotion("staging", "\{\"api\":\"{version}\"}")
+      expect refusal(it.bank_developer.post("/rollouts/{id}/apply", "")) == "403 not_yours"
+      expect client.post("/rollouts/{id}/apply", "").text_at("status") == "applied"
+      expect refusal(it.apply(id)) == "409 already_applied"
+    }
+
+    event = it.manager.get("/history?about=ring:staging")
+    expect event.text_at("items.0.by") == "manager"
+    expect event.json_at("items.0.action.replaced") == `{"api":"1.0.0"}`
+  })
+}
+
+test "a canceled rollout can't be applied" {
+  with_company(it => {
+    it.add_build("api", "1.0.0")
+    id = it.request_promotion("staging", `{"api":"1.0.0"}`)
+    _ = it.developer.post("/rollouts/{id}/cancel", "")
+    expect refusal(it.apply(id)) == "409 already_canceled"
+  })
+}
+
+test "one obstacle stops the whole rollout, and can be seen beforehand" {
+  with_company(it => {
+    for service in ["api", "web"] { it.add_build(service, "1.0.0") }
+    _ = it.promote("staging", `{"api":"1.0.0"}`)
+    id = it.request_promotion("canary", `{"api":"1.0.0","web":"1.0.0"}`)
+    foreseen = it.manager.get("/rollouts/{id}/obstacles")
+    expect foreseen.int_at("count") == 1 and foreseen.text_at("obstacles.0.service") == "web"
+
+    refused = it.apply(id)
+    expect refusal(refused) == "409 blocked"
+    expect refused.json_at("obstacles") == foreseen.json_at("obstacles")
+    expect it.running("canary") == `{}`
+  })
+}

@@ -71,3 +71,18 @@ pub fn rollout_body(ring: Str, builds: Str) -> Text { "\{\"ring\":\"{ring}\",\"b
 pub fn Company.request_promotion(self, ring: Str, builds: Str) -> Text {
   @developer.post("/promotions", rollout_body(ring, builds)).text_at("id")
 }
+
+pub fn Company.apply(self, id: Str) -> Reply { @developer.post("/rollouts/{id}/apply", "") }
+
+pub fn Company.promote(self, ring: Str, builds: Str) -> Reply {
+  @apply(@request_promotion(ring, builds))
+}
+
+pub fn Company.running(self, ring: Str) -> Text { @manager.get("/rings/{ring}").json_at("running") }
+
+// How applying a rollout ended: "applied", or the types of its obstacles.
+pub fn outcome(reply: Reply) -> Text {
+  if reply.status() == 200 { return reply.text_at("status") }
+  count = reply.int_at("obstacles.size")
+  List.filled_by(count, at => reply.text_at("obstacles.{at}.type")).join(" ")
+}

@@ -3,6 +3,7 @@ import error
 import server/saved_state { Tx }
 import server/store
 import ./access { admin_role }
+import ./gate
 import ./history { Event, EventIndexes }
 import ./people { Person, PersonIndexes }
 import ./rings { Ring }
@@ -65,6 +66,17 @@ pub State is saved_state.Stored {
       tx.keeps_rule("a rollout stays as its requester made it, and ends once", plan_is_fixed)
     proved require kept_plan
 
+    is_gated = rings.all_changes(before.rings, (name, was, now) => match (was, now) {
+      (some(old_ring), some(ring)) =>
+        ring.running == old_ring.running or is_cleared(before, after, name, old_ring, ring)
+      (some(ring), none) | (none, some(ring)) => ring.running.is_empty()
+      (none, none) => true
+    })
+
+    kept_gated =
+      tx.keeps_rule("what runs changes only by a whole rollout that nothing stops", is_gated)
+    proved require kept_gated
+
     is_unchanged = people.all_changes(before.people, (_, _, _) => false)
       and services.all_changes(before.services, (_, _, _) => false)
       and builds.all_changes(before.builds, (_, _, _) => false)
@@ -82,4 +94,16 @@ pub State is saved_state.Stored {
       tx.keeps_rule("the history is only added to, in the caller's name", only_added_to)
     proved require kept_only_added_to
   }
+}
+
+// Whether a ring's edit is exactly that of a rollout which this change applies, and which the gate
+// lets through.
+fn is_cleared(before: State, after: State, name: Str, was: Ring, now: Ring) -> Bool {
+  id = now.last_rollout else return false
+  rollout = before.rollouts.get(id) else return false
+  rollout.status is :pending
+    and after.rollouts.get(id)?.status == :applied
+    and rollout.plan.ring == name
+    and now.running == gate.moved(was.running, rollout.plan.moves)
+    and gate.obstacles(before, rollout.plan, was).is_empty()
 }

@@ -83,6 +83,22 @@ test "a rollout stays as its requester made it, and ends once" {
     == rule
 }
 
+// Runs this version of api in canary, in the name of a rollout, without asking the gate.
+fn force(edit state: State, id: Text, version: Version) {
+  _ = state.rollouts.update(id, rollout => rollout.status = :applied)
+  _ = state.rings.update("canary", ring => {
+    ring.running["api"] = version
+    ring.last_rollout = id
+  })
+}
+
+test "what runs changes only by a whole rollout that nothing stops" {
+  rule = "what runs changes only by a whole rollout that nothing stops"
+  expect broken_rule("dev", state => force(edit state, "open", v1)) == ""
+  expect broken_rule("dev", state => force(edit state, "open", Version { ..v1, major: 2 })) == rule
+  expect broken_rule("dev", state => force(edit state, "unknown", v1)) == rule
+}
+
 test "every change is in the history" {
   expect broken_rule("admin", state => state.people.put("new", person([])), is_recorded: false)
     == "every change is in the history"
