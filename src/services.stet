@@ -2,6 +2,7 @@
 import error
 import json { Json }
 import server/http { Created, Reply, Request, Response, SignedIn }
+import server/store
 import server/verbs { Verbs }
 import ./access
 import ./history { OfBuild, ServiceAdded }
@@ -20,6 +21,8 @@ pub type Needs = Map<Name, Range> where it.size <= 100
 
 // A build never changes, since it was judged and approved as it is.
 pub data Build { needs: Needs }
+
+pub type Builds = store.Table<(Text, Version), Build>  // by service and version
 
 pub fn add_routes(edit router: http.Router<Text>) {
   router.read("GET /services", list)

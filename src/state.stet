@@ -8,13 +8,12 @@ import ./history { Event, EventIndexes }
 import ./people { Person, PersonIndexes }
 import ./rings { Ring }
 import ./rollouts { Rollout, RolloutIndexes }
-import ./services { Build, Service }
-import ./versions { Version }
+import ./services { Builds, Service }
 
 pub type State {
   pub people: store.Table<Text, Person, store.InMemory, PersonIndexes> = store.Table(),
   pub services: store.Table<Text, Service> = store.Table(),
-  pub builds: store.Table<(Text, Version), Build> = store.Table(),
+  pub builds: Builds = store.Table(),
   pub rings: store.Table<Text, Ring> = store.Table(),
   pub rollouts: store.Table<Text, Rollout, store.InMemory, RolloutIndexes> = store.Table(),
   pub history: store.Table<Int, Event, store.InMemory, EventIndexes> = store.Table(),

@@ -3,6 +3,8 @@
 import ./history
 import ./names { Name }
 import ./people { Role }
+import ./services { Build }
+import ./versions { Version }
 
 const v1 = Version { major: 1, minor: 0, patch: 0 }
 
