@@ -16,10 +16,22 @@ pub fn has_role(state: State, name: Str, role: Role) -> Bool {
   state.people.get(name) is some(person) and person.roles.has(role)
 }
 
-pub fn is_on_team(state: State, name: Str, team: Name) -> Bool {
+fn is_on_team(state: State, name: Str, team: Name) -> Bool {
   claim result == (state.people.row(name) is some(person) and person.teams.has(team))
 
   state.people.get(name) is some(person) and person.teams.has(team)
+}
+
+// Whether someone who can still sign in is one of this team's developers.
+pub fn is_developer_on(state: State, name: Str, team: Name) -> Bool {
+  claim result
+    == (state.people.row(name) is some(person)
+      and person.token_hash is not none
+      and person.roles.has(:developer)
+      and person.teams.has(team))
+
+  person = state.people.get(name) else return false
+  person.token_hash is not none and person.roles.has(:developer) and person.teams.has(team)
 }
 
 pub fn require_role(state: State, tx: Tx, role: Role) {

@@ -1,29 +1,37 @@
 // Decides whether a rollout may take effect. It's asked in the change that applies the rollout, so
 // nothing can come between the two.
 import json { Json }
+import ./approvals
 import ./compatibility
 import ./ladder
 import ./rings { Ring, Running }
-import ./rollouts { Moves, Plan }
+import ./rollouts { Moves, Rollout }
 import ./state { State }
 
 pub type Obstacle =
   | not_newer(ladder.WrongWay)
   | skips_ring(ladder.Skip)
+  | needs_approval(approvals.Shortfall)
   | incompatible(compatibility.Conflict)
 
 pub Obstacle is Json { tag = :member("type") }
 
-pub spec fn may_take_effect(state: State, plan: Plan, ring: Ring) -> Bool {
+// The rules of a release. Each part is defined in its own module, apart from the code that tests
+// it.
+pub spec fn may_take_effect(state: State, rollout: Rollout, ring: Ring, now: Moment) -> Bool {
+  plan = rollout.plan
   ladder.is_in_order(state, plan, ring)
+    and approvals.is_approved(state, rollout, ring, now)
     and compatibility.is_compatible(state.builds, moved(ring.running, plan.moves))
 }
 
-// Returns everything that stops the plan. `ring` is the ring that it names.
-pub fn obstacles(state: State, plan: Plan, ring: Ring) -> List<Obstacle> {
-  claim result.is_empty() == may_take_effect(state, plan, ring)
+// Returns everything that stops the rollout. `ring` is the ring that it names.
+pub fn obstacles(state: State, rollout: Rollout, ring: Ring, now: Moment) -> List<Obstacle> {
+  claim result.is_empty() == may_take_effect(state, rollout, ring, now)
 
+  plan = rollout.plan
   ladder.obstacles(state, plan, ring)
+    + approvals.obstacles(state, rollout, ring, now)
     + compatibility.obstacles(state.builds, moved(ring.running, plan.moves))
 }
 

@@ -23,6 +23,8 @@ pub type Action =
   | ring_added(RingSettings)
   | ring_changed(RingSettings)
   | requested(OfRollout)
+  | approved(OfRollout)
+  | approval_withdrawn(OfRollout)
   | canceled(OfRollout)
   | applied(Applied)
 
@@ -46,7 +48,8 @@ fn Action.subjects(self) -> List<Text> {
     :service_added(it) => ["service:{it.service}"]
     :build_added(it) => ["service:{it.service}"]
     :ring_added(it) | :ring_changed(it) => ["ring:{it.ring}"]
-    :requested(it) | :canceled(it) => rollout_subjects(it.rollout, it.ring, it.builds)
+    :requested(it) | :approved(it) | :approval_withdrawn(it) | :canceled(it) =>
+      rollout_subjects(it.rollout, it.ring, it.builds)
     :applied(it) => rollout_subjects(it.rollout, it.ring, it.builds)
   }
 }

@@ -8,6 +8,7 @@ import server/config
 import server/http
 import server/saved_state
 import ./access { admin_role }
+import ./approvals
 import ./history
 import ./people
 import ./rings
@@ -20,6 +21,7 @@ fn add_routes(edit router: http.Router<Text>) {
   services.add_routes(edit router)
   rings.add_routes(edit router)
   rollouts.add_routes(edit router)
+  approvals.add_routes(edit router)
   history.add_routes(edit router)
   router.health("/healthz", () => true)
 }

@@ -8,6 +8,7 @@ import server/saved_state { Tx }
 import server/store
 import server/verbs { Verbs }
 import ./access
+import ./approvals { Approval }
 import ./gate { Obstacle }
 import ./history { Applied, OfRollout }
 import ./names { Name, Reason }
@@ -25,7 +26,12 @@ pub type Moves = Map<Name, Version?> where 1 <= it.size <= 100
 // What was asked for, which never changes.
 pub data Plan { kind: Kind, ring: Text, moves: Moves, requester: Text, reason: Text }
 
-pub data Rollout { plan: Plan, requested_at: Moment, status: Status = :pending }
+pub data Rollout {
+  plan: Plan,
+  requested_at: Moment,
+  status: Status = :pending,
+  approvals: Map<Text, Approval> = Map(),  // by approver
+}
 
 pub data RolloutIndexes { status: store.Index<Text> }
 
@@ -42,7 +48,9 @@ pub fn add_routes(edit router: http.Router<Text>) {
   router.write("POST /rollouts/:id/cancel", cancel)
 }
 
-data RolloutView is Json {
+pub data ApprovalView { by: Text, given_at: Moment, expires_at: Moment }
+
+pub data RolloutView is Json {
   id: Text,
   kind: Kind,
   ring: Text,
@@ -51,12 +59,31 @@ data RolloutView is Json {
   requester: Text,
   requested_at: Moment,
   status: Status,
+  approvals: List<ApprovalView>,
 }
 
-fn view(id: Str, rollout: Rollout) -> RolloutView {
-  Rollout { plan, requested_at, status } = rollout
+pub fn view(id: Str, rollout: Rollout) -> RolloutView {
+  Rollout { plan, requested_at, status, .. } = rollout
   Plan { kind, ring, moves, requester, reason } = plan
-  RolloutView { id, kind, ring, builds: moves, reason, requester, requested_at, status }
+  given = rollout.approvals.map((by, approval) => {
+    ApprovalView {
+      by,
+      given_at: approval.given_at,
+      expires_at: approval.given_at + approvals.lifetime,
+    }
+  })
+
+  RolloutView {
+    id,
+    kind,
+    ring,
+    builds: moves,
+    reason,
+    requester,
+    requested_at,
+    status,
+    approvals: given,
+  }
 }
 
 data NewRollout is Json { ring: Name, builds: Moves, reason: Reason = "" }
@@ -92,7 +119,7 @@ fn check_plan(state: State, plan: Plan) {
   }
 }
 
-fn summary(id: Str, plan: Plan) -> OfRollout {
+pub fn summary(id: Str, plan: Plan) -> OfRollout {
   OfRollout { rollout: id, kind: plan.kind, ring: plan.ring, builds: plan.moves }
 }
 
@@ -116,7 +143,7 @@ fn show(_: SignedIn<Text>, request: Request, id: Str) -> RolloutView {
   database.read(request, state => view(id, error.found(state.rollouts.get(id))))
 }
 
-fn find_pending(state: State, id: Str) -> Rollout {
+pub fn find_pending(state: State, id: Str) -> Rollout {
   rollout = error.found(state.rollouts.get(id))
   match rollout.status {
     :pending => rollout
@@ -140,9 +167,10 @@ fn view_obstacles(all: [Obstacle]) -> Obstacles {
 }
 
 fn show_obstacles(_: SignedIn<Text>, request: Request, id: Str) -> Obstacles {
+  now = Clock.now()
   database.read(request, state => {
-    plan = find_pending(state, id).plan
-    view_obstacles(gate.obstacles(state, plan, ring_of(state, plan)))
+    rollout = find_pending(state, id)
+    view_obstacles(gate.obstacles(state, rollout, ring_of(state, rollout.plan), now))
   })
 }
 
@@ -150,7 +178,7 @@ fn apply(caller: SignedIn<Text>, request: Request, id: Str) -> Response {
   database.write(request, caller, (state, tx) => {
     rollout = find_pending(state, id)
     access.require_control_of(state, tx, rollout.plan)
-    obstacles = gate.obstacles(state, rollout.plan, ring_of(state, rollout.plan))
+    obstacles = gate.obstacles(state, rollout, ring_of(state, rollout.plan), tx.now)
     if not obstacles.is_empty() { return refuse(obstacles) }
 
     carry_out(edit state, tx, id, rollout)

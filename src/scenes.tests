@@ -86,3 +86,5 @@ pub fn outcome(reply: Reply) -> Text {
   count = reply.int_at("obstacles.size")
   List.filled_by(count, at => reply.text_at("obstacles.{at}.type")).join(" ")
 }
+
+pub fn sign_off(client: TestClient, id: Str) -> Reply { client.put("/rollouts/{id}/approval", "") }

@@ -65,9 +65,20 @@ pub State is saved_state.Stored {
       tx.keeps_rule("a rollout stays as its requester made it, and ends once", plan_is_fixed)
     proved require kept_plan
 
+    own_approvals = rollouts.all_changes(before.rollouts, (_, was, now) => {
+      rollout = now else return true
+      rollout.approvals.all((name, approval) => {
+        (was is some(earlier) and earlier.approvals.get(name) == approval)
+          or (name == tx.user_id and approval.given_at == tx.now)
+      })
+    })
+
+    kept_own_approvals = tx.keeps_rule("nobody approves in another's name", own_approvals)
+    proved require kept_own_approvals
+
     is_gated = rings.all_changes(before.rings, (name, was, now) => match (was, now) {
       (some(old_ring), some(ring)) =>
-        ring.running == old_ring.running or is_cleared(before, after, name, old_ring, ring)
+        ring.running == old_ring.running or is_cleared(before, after, name, old_ring, ring, tx.now)
       (some(ring), none) | (none, some(ring)) => ring.running.is_empty()
       (none, none) => true
     })
@@ -97,12 +108,12 @@ pub State is saved_state.Stored {
 
 // Whether a ring's edit is exactly that of a rollout which this change applies, and which the gate
 // lets through.
-fn is_cleared(before: State, after: State, name: Str, was: Ring, now: Ring) -> Bool {
-  id = now.last_rollout else return false
+fn is_cleared(before: State, after: State, name: Str, was: Ring, ring: Ring, now: Moment) -> Bool {
+  id = ring.last_rollout else return false
   rollout = before.rollouts.get(id) else return false
   rollout.status is :pending
     and after.rollouts.get(id)?.status == :applied
     and rollout.plan.ring == name
-    and now.running == gate.moved(was.running, rollout.plan.moves)
-    and gate.obstacles(before, rollout.plan, was).is_empty()
+    and ring.running == gate.moved(was.running, rollout.plan.moves)
+    and gate.obstacles(before, rollout, was, now).is_empty()
 }

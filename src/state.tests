@@ -1,5 +1,6 @@
 // These tests break each rule in `State.rules` on purpose. The routes never do, so nothing else
 // would notice if one were weakened.
+import ./approvals { Approval }
 import ./history
 import ./names { Name }
 import ./people { Role }
@@ -8,7 +9,7 @@ import ./versions { Version }
 
 const v1 = Version { major: 1, minor: 0, patch: 0 }
 
-fn person(roles: List<Role>) -> Person { Person { roles, teams: ["shop"], token_hash: none } }
+fn person(roles: List<Role>) -> Person { Person { roles, teams: ["shop"], token_hash: "{roles}" } }
 
 fn promotion(requester: Str) -> Rollout {
   moves = Map<Name, Version?>.of_pairs([("api", some(v1))])
@@ -23,7 +24,7 @@ fn sample() -> State {
   state.people.put("manager", person([:release_manager]))
   state.services.put("api", Service { team: "shop" })
   state.builds.put(("api", v1), Build { needs: Map() })
-  state.rings.put("canary", Ring { share: 1, approvals: 1, running: Map() })
+  state.rings.put("canary", Ring { share: 1, approvals: 0, running: Map() })
   state.rollouts.put("open", promotion("dev"))
   state.rollouts.put("ended", Rollout { ..promotion("dev"), status: :canceled })
   history.record(edit state, tx_for("admin"), :token_revoked(history.OfPerson { person: "dev" }))
@@ -67,7 +68,7 @@ test "only a release manager sets the terms of releases" {
     "only a release manager sets the terms of releases"
   }
 
-  expect broken_rule(user, state => _ = state.rings.update("canary", ring => ring.approvals = 0))
+  expect broken_rule(user, state => _ = state.rings.update("canary", ring => ring.approvals = 1))
     == expected
 }
 
@@ -83,6 +84,17 @@ test "a rollout stays as its requester made it, and ends once" {
   expect broken_rule("dev", state => state.rollouts.put("ended", promotion("dev"))) == rule
   expect broken_rule("dev", state => _ = state.rollouts.update("open", it => it.plan.ring = "all"))
     == rule
+}
+
+fn sign(edit state: State, name: Str) {
+  approval = Approval { given_at: Moment.epoch(), token_hash: "" }
+  _ = state.rollouts.update("open", rollout => rollout.approvals[name] = approval)
+}
+
+test "nobody approves in another's name" {
+  expect broken_rule("approver", state => sign(edit state, "approver")) == ""
+  expect broken_rule("dev", state => sign(edit state, "approver"))
+    == "nobody approves in another's name"
 }
 
 // Runs this version of api in canary, in the name of a rollout, without asking the gate.

@@ -1,0 +1,120 @@
+// Sign-offs. An approval is only a record of who signed and when. Whether it counts is decided when
+// its rollout is applied.
+import error
+import server/http { Request, Response, SignedIn }
+import server/verbs { Verbs }
+import ./access
+import ./gate { Obstacle }
+import ./history
+import ./names { Name }
+import ./rings { Ring }
+import ./rollouts { Plan, Rollout }
+import ./state { database, State }
+
+pub const lifetime = 24h
+
+// An approval is tied to the token that gave it, so replacing a stolen token voids what it signed.
+pub data Approval { given_at: Moment, token_hash: Text }
+
+pub data Shortfall { team: Text, needed: Int, valid: Int }
+
+// Each team whose service moves has given the approvals that are needed of it.
+pub spec fn is_approved(state: State, rollout: Rollout, ring: Ring, now: Moment) -> Bool {
+  every name, _ in rollout.plan.moves {
+    state.services.row(name) is some(service)
+      and valid_approvals(state, rollout, service.team, now)
+        >= needed(state, rollout.plan, ring, service.team)
+  }
+}
+
+spec fn valid_approvals(state: State, rollout: Rollout, team: Name, now: Moment) -> Int {
+  rollout.approvals.keys().count(name => counts(state, rollout, name, team, now))
+}
+
+pub fn obstacles(state: State, rollout: Rollout, ring: Ring, now: Moment) -> List<Obstacle> {
+  claim result.is_empty() == is_approved(state, rollout, ring, now)
+
+  var found = List<Obstacle>()
+  for name, _ in rollout.plan.moves {
+    service = state.services.get(name) else panic("a rollout only names services that exist")
+    shortfall = Shortfall {
+      team: service.team,
+      needed: needed(state, rollout.plan, ring, service.team),
+      valid: count_valid(state, rollout, service.team, now),
+    }
+
+    if shortfall.valid < shortfall.needed { found.push_unique(:needs_approval(shortfall)) }
+  }
+
+  found
+}
+
+// Even where a ring needs no approvals, a team's service isn't moved without that team's word.
+fn needed(state: State, plan: Plan, ring: Ring, team: Name) -> Int {
+  claim result >= ring.approvals
+  claim result >= 1 or access.is_developer_on(state, plan.requester, team)
+
+  max(ring.approvals, if access.is_developer_on(state, plan.requester, team) { 0 } else { 1 })
+}
+
+fn count_valid(state: State, rollout: Rollout, team: Name, now: Moment) -> Int {
+  claim result == valid_approvals(state, rollout, team, now)
+
+  rollout.approvals.keys().count(name => counts(state, rollout, name, team, now))
+}
+
+// Whether this person has an approval on the rollout that counts for this team now.
+fn counts(state: State, rollout: Rollout, name: Str, team: Name, now: Moment) -> Bool {
+  claim result
+    == (name != rollout.plan.requester
+      and rollout.approvals.get(name) is some(approval)
+      and 0s <= now - approval.given_at < 24h
+      and state.people.row(name) is some(person)
+      and person.token_hash == approval.token_hash
+      and person.roles.has(:approver)
+      and person.teams.has(team))
+
+  approval = rollout.approvals.get(name) else return false
+  person = state.people.get(name) else return false
+  name != rollout.plan.requester
+    and approval.is_fresh(now)
+    and person.token_hash == approval.token_hash
+    and person.roles.has(:approver)
+    and person.teams.has(team)
+}
+
+// One that's dated in the future was given while the clock was wrong, and its age is unknown.
+fn Approval.is_fresh(self, now: Moment) -> Bool { @given_at <= now and now - @given_at < lifetime }
+
+pub fn add_routes(edit router: http.Router<Text>) {
+  router.write("PUT /rollouts/:id/approval", approve)
+  router.write("DELETE /rollouts/:id/approval", withdraw)
+}
+
+// Approving again renews the caller's approval.
+fn approve(caller: SignedIn<Text>, request: Request, id: Str) -> Response {
+  database.write(request, caller, (state, tx) => {
+    var rollout = rollouts.find_pending(state, id)
+    access.require_role(state, tx, :approver)
+    if tx.user_id == rollout.plan.requester {
+      fail error.forbidden("you can't approve your own request", code: "own_request")
+    }
+
+    access.require_owner_of_any(state, tx, rollout.plan.moves)
+    token_hash = state.people.get(tx.user_id)?.token_hash else panic("the caller has a token")
+    rollout.approvals[tx.user_id] = Approval { given_at: tx.now, token_hash }
+    state.rollouts.put(id, rollout)
+    history.record(edit state, tx, :approved(rollouts.summary(id, rollout.plan)))
+    http.json_of(200, rollouts.view(id, rollout))
+  })
+}
+
+fn withdraw(caller: SignedIn<Text>, request: Request, id: Str) -> Response {
+  database.write(request, caller, (state, tx) => {
+    var rollout = rollouts.find_pending(state, id)
+    _ = error.found(rollout.approvals.swap_remove(tx.user_id))
+    state.rollouts.put(id, rollout)
+    history.record(edit state, tx, :approval_withdrawn(rollouts.summary(id, rollout.plan)))
+    http.empty(204)
+  })
+}

@@ -1,0 +1,93 @@
+import server/scenarios { move_clock }
+import ./scenes { add_person, admin, Company, outcome, refusal, sign_off, with_company }
+
+with scenarios
+
+// Takes the builds as far as canary, and requests their promotion to wide.
+fn request_wide(company: Company, builds: Str = `{"api":"1.0.0"}`) -> Text {
+  for service in ["api", "web", "db"] { company.add_build(service, "1.0.0") }
+  for ring in ["staging", "canary"] { expect outcome(company.promote(ring, builds)) == "applied" }
+  company.request_promotion("wide", builds)
+}
+
+test "a promotion needs an approver from the service's team, who isn't its requester" {
+  with_company(it => {
+    id = request_wide(it)
+    expect refusal(sign_off(it.developer, id)) == "403 own_request"
+    expect refusal(sign_off(it.bank_approver, id)) == "403 wrong_team"
+    expect refusal(sign_off(it.manager, id)) == "403 wrong_role"
+    expect it.apply(id).json_at("obstacles")
+      == `[{"type":"needs_approval","team":"shop","needed":1,"valid":0}]`
+
+    expect sign_off(it.shop_approver, id).text_at("approvals.0.by") == "shop-approver"
+    expect outcome(it.apply(id)) == "applied"
+    expect refusal(it.shop_approver.delete("/rollouts/{id}/approval")) == "409 already_applied"
+  })
+}
+
+test "each team approves its own part, and approving twice counts once" {
+  with_company(it => {
+    id = request_wide(it, `{"api":"1.0.0","web":"1.0.0","db":"1.0.0"}`)
+    expect outcome(it.apply(id)) == "needs_approval needs_approval"
+    for _ in 0..2 { _ = sign_off(it.shop_approver, id) }
+    expect it.apply(id).text_at("obstacles.0.team") == "bank"
+
+    _ = sign_off(it.bank_approver, id)
+    _ = it.manager.patch("/rings/wide", `{"approvals":2}`)
+    expect outcome(it.apply(id)) == "needs_approval needs_approval"
+
+    _ = sign_off(add_person("cto", ["approver"], ["shop", "bank"]), id)
+    expect outcome(it.apply(id)) == "applied"
+  })
+}
+
+test "another team's service needs that team's approval, even in a ring that needs none" {
+  with_company(it => {
+    for service in ["api", "db"] { it.add_build(service, "1.0.0") }
+    body = scenes.rollout_body("staging", `{"api":"1.0.0","db":"1.0.0"}`)
+    id = it.bank_developer.post("/promotions", body).text_at("id")
+    expect it.bank_developer.post("/rollouts/{id}/apply", "").text_at("obstacles.0.team") == "shop"
+
+    _ = sign_off(it.shop_approver, id)
+    expect outcome(it.bank_developer.post("/rollouts/{id}/apply", "")) == "applied"
+  })
+}
+
+test "an approval lasts a day, and can be renewed" {
+  with_company(it => {
+    id = request_wide(it)
+    _ = sign_off(it.shop_approver, id)
+    move_clock(24h)
+    expect outcome(it.apply(id)) == "needs_approval"
+
+    _ = sign_off(it.shop_approver, id)
+    move_clock(24h - 1m)
+    expect outcome(it.apply(id)) == "applied"
+  })
+}
+
+test "an approval counts from the moment that it's given, up to its last millisecond" {
+  given_at = Moment.epoch()
+  approval = Approval { given_at, token_hash: "" }
+  expect approval.is_fresh(given_at + each(0s, 24h - 1ms))
+  expect not approval.is_fresh(given_at + each(-1ms, 24h))
+}
+
+type Loss = withdrawn | role | team | token_revoked | token_replaced
+
+test "an approval stops counting when it's withdrawn, or its approver loses their standing" {
+  loss = each(Loss.all)
+  with_company(it => {
+    id = request_wide(it)
+    _ = sign_off(it.shop_approver, id)
+    _ = match loss {
+      :withdrawn => it.shop_approver.delete("/rollouts/{id}/approval")
+      :role => admin().put("/people/shop-approver", `{"roles":["developer"],"teams":["shop"]}`)
+      :team => admin().put("/people/shop-approver", `{"roles":["approver"],"teams":["bank"]}`)
+      :token_revoked => admin().delete("/people/shop-approver/token")
+      :token_replaced => admin().post("/people/shop-approver/token", "")
+    }
+
+    expect outcome(it.apply(id)) == "needs_approval"
+  })
+}
