@@ -4,7 +4,7 @@ import error
 import server/saved_state { Tx }
 import ./names { Name }
 import ./people { Role }
-import ./rollouts { Moves, Plan }
+import ./plans { Moves, Plan }
 import ./state { State }
 
 // The server library's role for an admin. Admins manage people, and have no part in releases.

@@ -7,8 +7,9 @@ import ./access
 import ./gate { Obstacle }
 import ./history
 import ./names { Name }
+import ./plans { Plan }
 import ./rings { Ring }
-import ./rollouts { Plan, Rollout }
+import ./rollouts { Rollout }
 import ./state { database, State }
 
 pub const lifetime = 24h

@@ -44,8 +44,8 @@ test "each team approves its own part, and approving twice counts once" {
 test "another team's service needs that team's approval, even in a ring that needs none" {
   with_company(it => {
     for service in ["api", "db"] { it.add_build(service, "1.0.0") }
-    body = scenes.rollout_body("staging", `{"api":"1.0.0","db":"1.0.0"}`)
-    id = it.bank_developer.post("/promotions", body).text_at("id")
+    body = scenes.promotion_body("staging", `{"api":"1.0.0","db":"1.0.0"}`)
+    id = it.bank_developer.post("/rollouts", body).text_at("id")
     expect it.bank_developer.post("/rollouts/{id}/apply", "").text_at("obstacles.0.team") == "shop"
 
     _ = sign_off(it.shop_approver, id)

@@ -4,8 +4,9 @@ import json { Json }
 import ./approvals
 import ./compatibility
 import ./ladder
-import ./rings { Ring, Running }
-import ./rollouts { Moves, Rollout }
+import ./plans { moved }
+import ./rings { Ring }
+import ./rollouts { Rollout }
 import ./state { State }
 
 pub type Obstacle =
@@ -33,19 +34,4 @@ pub fn obstacles(state: State, rollout: Rollout, ring: Ring, now: Moment) -> Lis
   ladder.obstacles(state, plan, ring)
     + approvals.obstacles(state, rollout, ring, now)
     + compatibility.obstacles(state.builds, moved(ring.running, plan.moves))
-}
-
-// Returns what would run after the moves.
-pub fn moved(running: Running, moves: Moves) -> Running {
-  claim every service: Text {
-    result.get(service)
-      == if moves.get(service) is some(target) { target } else { running.get(service) }
-  }
-
-  var after = copy running
-  for service, target in moves {
-    if target is some(version) { after[service] = version } else { _ = after.swap_remove(service) }
-  }
-
-  after
 }

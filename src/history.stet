@@ -4,10 +4,11 @@ import server/http { Request, SignedIn }
 import server/saved_state { Tx }
 import server/store
 import server/verbs { Verbs }
+import ./names { Name }
 import ./paging { Page, PageSize }
 import ./people { Role }
+import ./plans { Moves }
 import ./rings { Share }
-import ./rollouts { Kind, Moves }
 import ./state { database, State }
 import ./versions { Version }
 
@@ -35,10 +36,10 @@ pub data OfPerson { person: Text }
 pub data ServiceAdded { service: Text, team: Text }
 pub data OfBuild { service: Text, version: Version }
 pub data RingSettings { ring: Text, share: Share, approvals: Int }
-pub data OfRollout { rollout: Text, kind: Kind, ring: Text, builds: Moves }
+pub data OfRollout { rollout: Text, ring: Text, moves: Moves }
 
 // `replaced` is what each of the services ran at before.
-pub data Applied { rollout: Text, kind: Kind, ring: Text, builds: Moves, replaced: Moves }
+pub data Applied { rollout: Text, ring: Text, moves: Moves, replaced: Map<Name, Version?> }
 
 // What an event is about, as `?about=` names it.
 fn Action.subjects(self) -> List<Text> {
@@ -49,8 +50,8 @@ fn Action.subjects(self) -> List<Text> {
     :build_added(it) => ["service:{it.service}"]
     :ring_added(it) | :ring_changed(it) => ["ring:{it.ring}"]
     :requested(it) | :approved(it) | :approval_withdrawn(it) | :canceled(it) =>
-      rollout_subjects(it.rollout, it.ring, it.builds)
-    :applied(it) => rollout_subjects(it.rollout, it.ring, it.builds)
+      rollout_subjects(it.rollout, it.ring, it.moves)
+    :applied(it) => rollout_subjects(it.rollout, it.ring, it.moves)
   }
 }
 

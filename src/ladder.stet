@@ -1,23 +1,27 @@
 // The way that a build may move: up through the rings, one at a time.
 import ./gate { Obstacle }
+import ./plans { Move, Plan }
 import ./rings { Ring }
-import ./rollouts { Plan }
 import ./state { State }
 import ./versions { is_older, Version }
 
-pub data WrongWay { service: Text, version: Version?, running: Version? }
+pub data WrongWay { service: Text, version: Version, running: Version }
+
+// `ring` is the one that the build has to be running in first.
 pub data Skip { service: Text, version: Version, ring: Text }
 
 pub spec fn is_in_order(state: State, plan: Plan, ring: Ring) -> Bool {
-  every service, target in plan.moves { may_promote(state, ring, service, target) }
+  every service, move in plan.moves { may_move(state, ring, service, move) }
 }
 
-spec fn may_promote(state: State, ring: Ring, service: Text, target: Version?) -> Bool {
-  version = target else return false
-  (if ring.running.get(service) is some(current) { is_older(current, version) })
-    and (if previous_ring(state, ring) is some((_, previous)) {
-      previous.running.get(service) == version
-    })
+spec fn may_move(state: State, ring: Ring, service: Text, move: Move) -> Bool {
+  running = ring.running.get(service)
+  match move {
+    :promote(version) => (if running is some(current) { is_older(current, version) })
+      and (if previous_ring(state, ring) is some((_, previous)) {
+        previous.running.get(service) == version
+      })
+  }
 }
 
 pub fn obstacles(state: State, plan: Plan, ring: Ring) -> List<Obstacle> {
@@ -25,16 +29,31 @@ pub fn obstacles(state: State, plan: Plan, ring: Ring) -> List<Obstacle> {
 
   previous = previous_ring(state, ring)
   var found = List<Obstacle>()
-  for service, target in plan.moves {
+  for service, move in plan.moves {
     running = ring.running.get(service)
-    if target is not some(version) or (running is some(current) and version <= current) {
-      found.push(:not_newer(WrongWay { service, version: target, running }))
-    } else if previous is some((name, earlier)) and earlier.running.get(service) != version {
-      found.push(:skips_ring(Skip { service, version, ring: name }))
+    obstacle = match move {
+      :promote(version) => promotion_obstacle(service, version, running, previous)
     }
+
+    if obstacle is some(it) { found.push(it) }
   }
 
   found
+}
+
+fn promotion_obstacle(
+  service: Text,
+  version: Version,
+  running: Version?,
+  previous: (Text, Ring)?,
+) -> Obstacle? {
+  if running is some(current) and version <= current {
+    :not_newer(WrongWay { service, version, running: current })
+  } else if previous is some((name, ring)) and ring.running.get(service) != version {
+    :skips_ring(Skip { service, version, ring: name })
+  } else {
+    none
+  }
 }
 
 // Returns the widest of the rings that are narrower than this one, with its name.

@@ -13,18 +13,11 @@ import ./gate { Obstacle }
 import ./history { Applied, OfRollout }
 import ./names { Name, Reason }
 import ./paging { Page, PageSize }
+import ./plans { Moves, Plan }
 import ./rings { Ring }
 import ./state { database, State }
-import ./versions { Version }
 
-pub type Kind = promotion
 pub type Status = pending | applied | canceled
-
-// The version that each service moves to. None takes it out of the ring.
-pub type Moves = Map<Name, Version?> where 1 <= it.size <= 100
-
-// What was asked for, which never changes.
-pub data Plan { kind: Kind, ring: Text, moves: Moves, requester: Text, reason: Text }
 
 pub data Rollout {
   plan: Plan,
@@ -40,7 +33,7 @@ pub RolloutIndexes is store.Indexes<Text, Rollout> {
 }
 
 pub fn add_routes(edit router: http.Router<Text>) {
-  router.write("POST /promotions", request_promotion)
+  router.write("POST /rollouts", add)
   router.read("GET /rollouts", list)
   router.read("GET /rollouts/:id", show)
   router.read("GET /rollouts/:id/obstacles", show_obstacles)
@@ -52,9 +45,8 @@ pub data ApprovalView { by: Text, given_at: Moment, expires_at: Moment }
 
 pub data RolloutView is Json {
   id: Text,
-  kind: Kind,
   ring: Text,
-  builds: Moves,
+  moves: Moves,
   reason: Text,
   requester: Text,
   requested_at: Moment,
@@ -64,7 +56,7 @@ pub data RolloutView is Json {
 
 pub fn view(id: Str, rollout: Rollout) -> RolloutView {
   Rollout { plan, requested_at, status, .. } = rollout
-  Plan { kind, ring, moves, requester, reason } = plan
+  Plan { ring, moves, requester, reason } = plan
   given = rollout.approvals.map((by, approval) => {
     ApprovalView {
       by,
@@ -73,36 +65,24 @@ pub fn view(id: Str, rollout: Rollout) -> RolloutView {
     }
   })
 
-  RolloutView {
-    id,
-    kind,
-    ring,
-    builds: moves,
-    reason,
-    requester,
-    requested_at,
-    status,
-    approvals: given,
-  }
+  RolloutView { id, ring, moves, reason, requester, requested_at, status, approvals: given }
 }
 
-data NewRollout is Json { ring: Name, builds: Moves, reason: Reason = "" }
-
-fn request_promotion(caller: SignedIn<Text>, request: Request, new: NewRollout) -> Response {
-  database.write(request, caller, (state, tx) => add(edit state, edit tx, :promotion, new))
-}
+data NewRollout is Json { ring: Name, moves: Moves, reason: Reason = "" }
 
 // This only checks that the request makes sense. Whether it may happen is judged when it's applied.
-fn add(edit state: State, edit tx: Tx, kind: Kind, new: NewRollout) -> Response {
-  access.require_role(state, tx, :developer)
-  plan = Plan { kind, ring: new.ring, moves: new.builds, requester: tx.user_id, reason: new.reason }
-  check_plan(state, plan)
-  access.require_owner_of_any(state, tx, plan.moves)
+fn add(caller: SignedIn<Text>, request: Request, new: NewRollout) -> Response {
+  database.write(request, caller, (state, tx) => {
+    access.require_role(state, tx, :developer)
+    plan = Plan { ring: new.ring, moves: new.moves, requester: tx.user_id, reason: new.reason }
+    check_plan(state, plan)
+    access.require_owner_of_any(state, tx, plan.moves)
 
-  (id, rollout) = (tx.new_id(), Rollout { plan, requested_at: tx.now })
-  state.rollouts.insert(id, rollout)
-  history.record(edit state, tx, :requested(summary(id, plan)))
-  Created(view(id, rollout)).respond()
+    (id, rollout) = (tx.new_id(), Rollout { plan, requested_at: tx.now })
+    state.rollouts.insert(id, rollout)
+    history.record(edit state, tx, :requested(summary(id, plan)))
+    Created(view(id, rollout)).respond()
+  })
 }
 
 fn check_plan(state: State, plan: Plan) {
@@ -110,17 +90,16 @@ fn check_plan(state: State, plan: Plan) {
     fail error.with_field(error.bad_request("there's no such ring", code: "unknown_ring"), "ring")
   }
 
-  for service, target in plan.moves {
-    exists = target is some(version) and state.builds.has((service, version))
-    if not exists {
+  for service, move in plan.moves {
+    if move.target() is some(version) and not state.builds.has((service, version)) {
       problem = error.bad_request("there's no such build", code: "unknown_build")
-      fail error.with_field(problem, "builds.{service}")
+      fail error.with_field(problem, "moves.{service}")
     }
   }
 }
 
 pub fn summary(id: Str, plan: Plan) -> OfRollout {
-  OfRollout { rollout: id, kind: plan.kind, ring: plan.ring, builds: plan.moves }
+  OfRollout { rollout: id, ring: plan.ring, moves: plan.moves }
 }
 
 data Search is http.Query { status: Status? = none, from: Text = "", limit: PageSize = 50 }
@@ -192,13 +171,18 @@ fn refuse(obstacles: [Obstacle]) -> Response {
 }
 
 fn carry_out(edit state: State, tx: Tx, id: Str, rollout: Rollout) {
-  Plan { kind, ring: name, moves, .. } = rollout.plan
+  Plan { ring: name, moves, .. } = rollout.plan
   ring = ring_of(state, rollout.plan)
-  state.rings.put(name, Ring { ..ring, running: gate.moved(ring.running, moves), last_rollout: id })
+  state.rings.put(name, Ring {
+    ..ring,
+    running: plans.moved(ring.running, moves),
+    last_rollout: id,
+  })
+
   state.rollouts.put(id, Rollout { ..rollout, status: :applied })
 
   replaced = Map.of(moves.keys(), service => (service, ring.running.get(service)))
-  applied = Applied { rollout: id, kind, ring: name, builds: moves, replaced }
+  applied = Applied { rollout: id, ring: name, moves, replaced }
   history.record(edit state, tx, :applied(applied))
 }
 

@@ -12,16 +12,16 @@ test "a developer requests a promotion of builds that exist, with one of their t
       (it.bank_developer, "staging", `{"api":"1.0.0"}`, "403 wrong_team"),
       (it.developer, "moon", `{"api":"1.0.0"}`, "400 unknown_ring"),
       (it.developer, "staging", `{"api":"2.0.0"}`, "400 unknown_build"),
-      (it.developer, "staging", `{"api":null}`, "400 unknown_build"),
+      (it.developer, "staging", `{"ipa":"1.0.0"}`, "400 unknown_build"),
       (it.developer, "staging", `{}`, "400 bad_request"),
     ] {
-      expect refusal(client.post("/promotions", scenes.rollout_body(ring, builds))) == expected
+      expect refusal(client.post("/rollouts", scenes.promotion_body(ring, builds))) == expected
     }
 
     id = it.request_promotion("staging", `{"api":"1.0.0","db":"1.0.0"}`)
     shown = it.manager.get("/rollouts/{id}")
     expect shown.text_at("status") == "pending" and shown.text_at("requester") == "dev"
-    expect shown.text_at("builds.db") == "1.0.0"
+    expect shown.text_at("moves.db.promote") == "1.0.0"
   })
 }
 

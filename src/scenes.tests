@@ -65,11 +65,22 @@ pub fn Company.add_build(self, service: Str, version: Str, needs: Str = `{}`) {
   expect @developer.post("/services/{service}/builds", body).status() == 201
 }
 
-pub fn rollout_body(ring: Str, builds: Str) -> Text { "\{\"ring\":\"{ring}\",\"builds\":{builds}}" }
+pub fn rollout_body(ring: Str, moves: Str) -> Text { "\{\"ring\":\"{ring}\",\"moves\":{moves}}" }
+
+// `builds` has a version for each service, as in {"api":"1.0.0"}.
+pub fn promotion_body(ring: Str, builds: Str) -> Text {
+  var moves = json.object()
+  for service, version in json.try_decode<Map<Text, Text>>(builds)
+      else panic("builds is an object") {
+    moves = moves.object(service, json.object().put("promote", version))
+  }
+
+  rollout_body(ring, moves.finish())
+}
 
 // Returns the rollout's id.
 pub fn Company.request_promotion(self, ring: Str, builds: Str) -> Text {
-  @developer.post("/promotions", rollout_body(ring, builds)).text_at("id")
+  @developer.post("/rollouts", promotion_body(ring, builds)).text_at("id")
 }
 
 pub fn Company.apply(self, id: Str) -> Reply { @developer.post("/rollouts/{id}/apply", "") }

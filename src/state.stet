@@ -6,6 +6,7 @@ import ./access { admin_role }
 import ./gate
 import ./history { Event, EventIndexes }
 import ./people { Person, PersonIndexes }
+import ./plans
 import ./rings { Ring }
 import ./rollouts { Rollout, RolloutIndexes }
 import ./services { Builds, Service }
@@ -114,6 +115,6 @@ fn is_cleared(before: State, after: State, name: Str, was: Ring, ring: Ring, now
   rollout.status is :pending
     and after.rollouts.get(id)?.status == :applied
     and rollout.plan.ring == name
-    and ring.running == gate.moved(was.running, rollout.plan.moves)
+    and ring.running == plans.moved(was.running, rollout.plan.moves)
     and gate.obstacles(before, rollout, was, now).is_empty()
 }

@@ -12,8 +12,8 @@ const v1 = Version { major: 1, minor: 0, patch: 0 }
 fn person(roles: List<Role>) -> Person { Person { roles, teams: ["shop"], token_hash: "{roles}" } }
 
 fn promotion(requester: Str) -> Rollout {
-  moves = Map<Name, Version?>.of_pairs([("api", some(v1))])
-  plan = rollouts.Plan { kind: :promotion, ring: "canary", moves, requester, reason: "" }
+  moves = Map<Name, plans.Move>.of_pairs([("api", :promote(v1))])
+  plan = plans.Plan { ring: "canary", moves, requester, reason: "" }
   Rollout { plan, requested_at: Moment.epoch() }
 }
 
