@@ -50,12 +50,15 @@ pub fn obstacles(state: State, rollout: Rollout, ring: Ring, now: Moment) -> Lis
   found
 }
 
-// Even where a ring needs no approvals, a team's service isn't moved without that team's word.
+// A team rolls its own services back without waiting for anyone. But even where no approvals are
+// needed, a service isn't moved without its team's word.
 fn needed(state: State, plan: Plan, ring: Ring, team: Name) -> Int {
-  claim result >= ring.approvals
+  claim if plan.is_promotion() { result >= ring.approvals }
   claim result >= 1 or access.is_developer_on(state, plan.requester, team)
 
-  max(ring.approvals, if access.is_developer_on(state, plan.requester, team) { 0 } else { 1 })
+  for_ring = if plan.is_promotion() { ring.approvals } else { 0 }
+  for_team = if access.is_developer_on(state, plan.requester, team) { 0 } else { 1 }
+  max(for_ring, for_team)
 }
 
 fn count_valid(state: State, rollout: Rollout, team: Name, now: Moment) -> Int {

@@ -91,3 +91,17 @@ test "an approval stops counting when it's withdrawn, or its approver loses thei
     expect outcome(it.apply(id)) == "needs_approval"
   })
 }
+
+test "a rollback needs no approval, except from another team whose service it moves" {
+  with_company(it => {
+    id = request_wide(it, `{"api":"1.0.0","db":"1.0.0"}`)
+    for approver in [it.shop_approver, it.bank_approver] { _ = sign_off(approver, id) }
+    expect outcome(it.apply(id)) == "applied"
+
+    body = scenes.rollout_body("wide", `{"api":"remove","db":"remove"}`)
+    back = it.bank_developer.post("/rollouts", body).text_at("id")
+    expect it.manager.get("/rollouts/{back}/obstacles").json_at("obstacles")
+      == `[{"type":"needs_approval","team":"shop","needed":1,"valid":0}]`
+    expect outcome(it.roll_out("wide", `{"api":"remove","db":"remove"}`)) == "applied"
+  })
+}

@@ -64,3 +64,25 @@ test "of two racing promotions that clash, exactly one takes effect" {
       == if outcomes[0] == "applied" { `{"db":"1.0.0","api":"1.0.0"}` } else { `{"db":"2.0.0"}` }
   })
 }
+
+test "a rollback can't take away what another service needs, unless that moves too" {
+  with_company(it => {
+    it.add_build("api", "1.0.0", `{"db":{"at_least":"2.0.0"}}`)
+    it.add_build("api", "2.0.0", needs_db_1)
+    for version in ["1.0.0", "2.0.0"] { it.add_build("db", version) }
+    _ = it.promote("staging", `{"db":"1.0.0"}`)
+    _ = it.promote("staging", `{"db":"2.0.0","api":"1.0.0"}`)
+    for alone in [
+      `{"db":{"roll_back":"1.0.0"}}`,
+      `{"db":"remove"}`,
+      `{"api":{"promote":"2.0.0"}}`,
+    ] {
+      expect outcome(it.roll_out("staging", alone)) == "incompatible"
+    }
+
+    together = `{"db":{"roll_back":"1.0.0"},"api":{"promote":"2.0.0"}}`
+    expect outcome(it.roll_out("staging", together)) == "applied"
+    expect outcome(it.roll_out("staging", `{"api":{"roll_back":"1.0.0"}}`)) == "incompatible"
+    expect outcome(it.roll_out("staging", `{"api":"remove","db":"remove"}`)) == "applied"
+  })
+}

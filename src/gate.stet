@@ -12,6 +12,9 @@ import ./state { State }
 pub type Obstacle =
   | not_newer(ladder.WrongWay)
   | skips_ring(ladder.Skip)
+  | not_older(ladder.WrongWay)
+  | not_running(ladder.Absent)
+  | never_ran(ladder.Untried)
   | needs_approval(approvals.Shortfall)
   | incompatible(compatibility.Conflict)
 

@@ -39,3 +39,32 @@ test "a promotion only moves to a newer build" {
     expect outcome(it.promote("staging", `{"api":"1.9.0"}`)) == "not_newer"
   })
 }
+
+test "a rollback only goes to an older build that has run in that ring" {
+  with_company(it => {
+    for version in ["1.0.0", "2.0.0", "3.0.0"] {
+      it.add_build("api", version)
+      _ = it.promote("staging", "\{\"api\":\"{version}\"}")
+      if version != "2.0.0" { _ = it.promote("canary", "\{\"api\":\"{version}\"}") }
+    }
+
+    expect outcome(it.roll_out("canary", `{"api":{"roll_back":"2.0.0"}}`)) == "never_ran"
+    expect outcome(it.roll_out("canary", `{"api":{"roll_back":"1.0.0"}}`)) == "applied"
+    expect outcome(it.roll_out("canary", `{"api":{"roll_back":"3.0.0"}}`)) == "not_older"
+    expect it.running("canary") == `{"api":"1.0.0"}`
+
+    expect outcome(it.roll_out("canary", `{"api":"remove"}`)) == "applied"
+    expect outcome(it.roll_out("canary", `{"api":"remove"}`)) == "not_running"
+    expect outcome(it.roll_out("canary", `{"api":{"roll_back":"1.0.0"}}`)) == "not_running"
+  })
+}
+
+test "a build that was rolled back goes no further" {
+  with_company(it => {
+    it.add_build("api", "1.0.0")
+    _ = it.promote("staging", `{"api":"1.0.0"}`)
+    id = it.request_promotion("canary", `{"api":"1.0.0"}`)
+    _ = it.roll_out("staging", `{"api":"remove"}`)
+    expect outcome(it.apply(id)) == "skips_ring"
+  })
+}

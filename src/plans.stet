@@ -5,17 +5,26 @@ import ./names { Name }
 import ./rings { Running }
 import ./versions { Version }
 
-pub type Move = promote(Version)
+// `remove` rolls a service back to nothing, which is the only way to undo its first promotion.
+pub type Move = promote(Version) | roll_back(Version) | remove
 pub Move is Json
 
 pub type Moves = Map<Name, Move> where 1 <= it.size <= 100
 
 pub data Plan { ring: Text, moves: Moves, requester: Text, reason: Text }
 
+// A rollout that promotes anything is held to all the rules for a promotion.
+pub fn Plan.is_promotion(self) -> Bool {
+  claim result == any _, move in @moves { move is :promote(_) }
+
+  @moves.any((_, move) => move is :promote(_))
+}
+
 // The version that the service runs at afterward, if any.
 pub fn Move.target(self) -> Version? {
   match self {
-    :promote(version) => version
+    :promote(version) | :roll_back(version) => version
+    :remove => none
   }
 }
 
@@ -23,7 +32,8 @@ pub fn Move.target(self) -> Version? {
 pub fn moved(running: Running, moves: Moves) -> Running {
   claim every service: Text {
     result.get(service) == match moves.get(service) {
-      some(:promote(version)) => some(version)
+      some(:promote(version)) | some(:roll_back(version)) => some(version)
+      some(:remove) => none
       none => running.get(service)
     }
   }

@@ -91,6 +91,11 @@ fn check_plan(state: State, plan: Plan) {
   }
 
   for service, move in plan.moves {
+    if not state.services.has(service) {
+      problem = error.bad_request("there's no such service", code: "unknown_service")
+      fail error.with_field(problem, "moves.{service}")
+    }
+
     if move.target() is some(version) and not state.builds.has((service, version)) {
       problem = error.bad_request("there's no such build", code: "unknown_build")
       fail error.with_field(problem, "moves.{service}")
@@ -180,6 +185,9 @@ fn carry_out(edit state: State, tx: Tx, id: Str, rollout: Rollout) {
   })
 
   state.rollouts.put(id, Rollout { ..rollout, status: :applied })
+  for service, move in moves {
+    if move is :promote(version) { state.has_run.put((name, service, version), id) }
+  }
 
   replaced = Map.of(moves.keys(), service => (service, ring.running.get(service)))
   applied = Applied { rollout: id, ring: name, moves, replaced }

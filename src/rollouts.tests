@@ -12,7 +12,7 @@ test "a developer requests a promotion of builds that exist, with one of their t
       (it.bank_developer, "staging", `{"api":"1.0.0"}`, "403 wrong_team"),
       (it.developer, "moon", `{"api":"1.0.0"}`, "400 unknown_ring"),
       (it.developer, "staging", `{"api":"2.0.0"}`, "400 unknown_build"),
-      (it.developer, "staging", `{"ipa":"1.0.0"}`, "400 unknown_build"),
+      (it.developer, "staging", `{"ipa":"1.0.0"}`, "400 unknown_service"),
       (it.developer, "staging", `{}`, "400 bad_request"),
     ] {
       expect refusal(client.post("/rollouts", scenes.promotion_body(ring, builds))) == expected

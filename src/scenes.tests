@@ -99,3 +99,8 @@ pub fn outcome(reply: Reply) -> Text {
 }
 
 pub fn sign_off(client: TestClient, id: Str) -> Reply { client.put("/rollouts/{id}/approval", "") }
+
+// Requests and applies any moves, as in {"api":{"roll_back":"1.0.0"},"web":"remove"}.
+pub fn Company.roll_out(self, ring: Str, moves: Str) -> Reply {
+  @apply(@developer.post("/rollouts", rollout_body(ring, moves)).text_at("id"))
+}

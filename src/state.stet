@@ -10,12 +10,15 @@ import ./plans
 import ./rings { Ring }
 import ./rollouts { Rollout, RolloutIndexes }
 import ./services { Builds, Service }
+import ./versions { Version }
 
 pub type State {
   pub people: store.Table<Text, Person, store.InMemory, PersonIndexes> = store.Table(),
   pub services: store.Table<Text, Service> = store.Table(),
   pub builds: Builds = store.Table(),
   pub rings: store.Table<Text, Ring> = store.Table(),
+  // The rollout that last promoted a build to a ring, by ring, service and version.
+  pub has_run: store.Table<(Text, Text, Version), Text> = store.Table(),
   pub rollouts: store.Table<Text, Rollout, store.InMemory, RolloutIndexes> = store.Table(),
   pub history: store.Table<Int, Event, store.InMemory, EventIndexes> = store.Table(),
 }
@@ -35,7 +38,7 @@ pub State is saved_state.Stored {
   // route.
   fn rules(before: State, after: State, edit tx: Tx) {
     // A new table won't compile until it's listed here.
-    State { people, services, builds, rings, rollouts, history: events } = after
+    State { people, services, builds, rings, has_run, rollouts, history: events } = after
 
     by_admin = people.all_changes(before.people, (_, _, _) => tx.role >= admin_role)
     kept_by_admin = tx.keeps_rule("only an admin changes people", by_admin)
@@ -88,10 +91,18 @@ pub State is saved_state.Stored {
       tx.keeps_rule("what runs changes only by a whole rollout that nothing stops", is_gated)
     proved require kept_gated
 
+    really_ran = has_run.all_changes(before.has_run, ((name, service, version), _, _) => {
+      rings.get(name)?.running.get(service) == version
+    })
+
+    kept_really_ran = tx.keeps_rule("a build is only noted as having run where it runs", really_ran)
+    proved require kept_really_ran
+
     is_unchanged = people.all_changes(before.people, (_, _, _) => false)
       and services.all_changes(before.services, (_, _, _) => false)
       and builds.all_changes(before.builds, (_, _, _) => false)
       and rings.all_changes(before.rings, (_, _, _) => false)
+      and has_run.all_changes(before.has_run, (_, _, _) => false)
       and rollouts.all_changes(before.rollouts, (_, _, _) => false)
     is_recorded = events.size() > before.history.size() or is_unchanged
     kept_recorded = tx.keeps_rule("every change is in the history", is_recorded)

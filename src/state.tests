@@ -5,7 +5,6 @@ import ./history
 import ./names { Name }
 import ./people { Role }
 import ./services { Build }
-import ./versions { Version }
 
 const v1 = Version { major: 1, minor: 0, patch: 0 }
 
@@ -111,6 +110,11 @@ test "what runs changes only by a whole rollout that nothing stops" {
   expect broken_rule("dev", state => force(edit state, "open", v1)) == ""
   expect broken_rule("dev", state => force(edit state, "open", Version { ..v1, major: 2 })) == rule
   expect broken_rule("dev", state => force(edit state, "unknown", v1)) == rule
+}
+
+test "a build is only noted as having run where it runs" {
+  expect broken_rule("dev", state => state.has_run.put(("canary", "api", v1), "open"))
+    == "a build is only noted as having run where it runs"
 }
 
 test "every change is in the history" {
