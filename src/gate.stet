@@ -3,6 +3,7 @@
 import json { Json }
 import ./approvals
 import ./compatibility
+import ./freezes
 import ./ladder
 import ./plans { moved }
 import ./rings { Ring }
@@ -15,6 +16,7 @@ pub type Obstacle =
   | not_older(ladder.WrongWay)
   | not_running(ladder.Absent)
   | never_ran(ladder.Untried)
+  | frozen(freezes.FreezeView)
   | needs_approval(approvals.Shortfall)
   | incompatible(compatibility.Conflict)
 
@@ -25,6 +27,7 @@ pub Obstacle is Json { tag = :member("type") }
 pub spec fn may_take_effect(state: State, rollout: Rollout, ring: Ring, now: Moment) -> Bool {
   plan = rollout.plan
   ladder.is_in_order(state, plan, ring)
+    and freezes.breaks_no_freeze(state, plan, now)
     and approvals.is_approved(state, rollout, ring, now)
     and compatibility.is_compatible(state.builds, moved(ring.running, plan.moves))
 }
@@ -35,6 +38,7 @@ pub fn obstacles(state: State, rollout: Rollout, ring: Ring, now: Moment) -> Lis
 
   plan = rollout.plan
   ladder.obstacles(state, plan, ring)
+    + freezes.obstacles(state, plan, now)
     + approvals.obstacles(state, rollout, ring, now)
     + compatibility.obstacles(state.builds, moved(ring.running, plan.moves))
 }

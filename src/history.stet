@@ -4,6 +4,7 @@ import server/http { Request, SignedIn }
 import server/saved_state { Tx }
 import server/store
 import server/verbs { Verbs }
+import ./freezes { FreezeView }
 import ./names { Name }
 import ./paging { Page, PageSize }
 import ./people { Role }
@@ -28,6 +29,8 @@ pub type Action =
   | approval_withdrawn(OfRollout)
   | canceled(OfRollout)
   | applied(Applied)
+  | freeze_declared(FreezeView)
+  | freeze_lifted(FreezeView)
 
 pub Action is Json { tag = :member("type") }
 
@@ -52,6 +55,11 @@ fn Action.subjects(self) -> List<Text> {
     :requested(it) | :approved(it) | :approval_withdrawn(it) | :canceled(it) =>
       rollout_subjects(it.rollout, it.ring, it.moves)
     :applied(it) => rollout_subjects(it.rollout, it.ring, it.moves)
+    :freeze_declared(it) | :freeze_lifted(it) => if it.ring is some(ring) {
+      ["freezes", "ring:{ring}"]
+    } else {
+      ["freezes"]
+    }
   }
 }
 

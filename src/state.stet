@@ -3,6 +3,7 @@ import error
 import server/saved_state { Tx }
 import server/store
 import ./access { admin_role }
+import ./freezes { Freeze, FreezeIndexes }
 import ./gate
 import ./history { Event, EventIndexes }
 import ./people { Person, PersonIndexes }
@@ -20,6 +21,7 @@ pub type State {
   // The rollout that last promoted a build to a ring, by ring, service and version.
   pub has_run: store.Table<(Text, Text, Version), Text> = store.Table(),
   pub rollouts: store.Table<Text, Rollout, store.InMemory, RolloutIndexes> = store.Table(),
+  pub freezes: store.Table<Text, Freeze, store.InMemory, FreezeIndexes> = store.Table(),
   pub history: store.Table<Int, Event, store.InMemory, EventIndexes> = store.Table(),
 }
 
@@ -38,7 +40,7 @@ pub State is saved_state.Stored {
   // route.
   fn rules(before: State, after: State, edit tx: Tx) {
     // A new table won't compile until it's listed here.
-    State { people, services, builds, rings, has_run, rollouts, history: events } = after
+    State { people, services, builds, rings, has_run, rollouts, freezes, history: events } = after
 
     by_admin = people.all_changes(before.people, (_, _, _) => tx.role >= admin_role)
     kept_by_admin = tx.keeps_rule("only an admin changes people", by_admin)
@@ -49,9 +51,9 @@ pub State is saved_state.Stored {
     kept_fixed = tx.keeps_rule("services and builds never change", are_fixed)
     proved require kept_fixed
 
-    is_manager = access.has_role(before, tx.user_id, :release_manager)
-    by_manager = is_manager
-      or rings.all_changes(before.rings, (_, was, now) => { was?.approvals == now?.approvals })
+    same_terms = rings.all_changes(before.rings, (_, was, now) => was?.approvals == now?.approvals)
+      and freezes.all_changes(before.freezes, (_, _, _) => false)
+    by_manager = same_terms or access.has_role(before, tx.user_id, :release_manager)
     kept_by_manager = tx.keeps_rule("only a release manager sets the terms of releases", by_manager)
     proved require kept_by_manager
 
@@ -104,6 +106,7 @@ pub State is saved_state.Stored {
       and rings.all_changes(before.rings, (_, _, _) => false)
       and has_run.all_changes(before.has_run, (_, _, _) => false)
       and rollouts.all_changes(before.rollouts, (_, _, _) => false)
+      and freezes.all_changes(before.freezes, (_, _, _) => false)
     is_recorded = events.size() > before.history.size() or is_unchanged
     kept_recorded = tx.keeps_rule("every change is in the history", is_recorded)
     proved require kept_recorded

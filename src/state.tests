@@ -69,6 +69,9 @@ test "only a release manager sets the terms of releases" {
 
   expect broken_rule(user, state => _ = state.rings.update("canary", ring => ring.approvals = 1))
     == expected
+
+  freeze = Freeze { ring: none, starts: Moment.epoch(), ends: Moment.epoch() + 1h, reason: "" }
+  expect broken_rule(user, state => state.freezes.put("f", freeze)) == expected
 }
 
 test "a ring keeps its share" {

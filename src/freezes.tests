@@ -1,0 +1,84 @@
+import server/scenarios { move_clock }
+import ./plans { Move }
+import ./scenes { outcome, refusal, with_company }
+import ./versions { Version }
+
+// A scene begins on 2027-03-01, just after 09:00.
+const until_noon = `{"ends":"2027-03-01T12:00:00Z","reason":"sale"}`
+
+test "a freeze stops a promotion that was requested before it, until it's lifted" with scenarios {
+  with_company(it => {
+    it.add_build("api", "1.0.0")
+    id = it.request_promotion("staging", `{"api":"1.0.0"}`)
+    expect refusal(it.developer.post("/freezes", until_noon)) == "403 wrong_role"
+    freeze = it.manager.post("/freezes", until_noon).text_at("id")
+    refused = it.apply(id)
+    expect outcome(refused) == "frozen" and refused.text_at("obstacles.0.id") == freeze
+    expect refused.text_at("obstacles.0.reason") == "sale"
+
+    expect refusal(it.developer.delete("/freezes/{freeze}")) == "403 wrong_role"
+    expect it.manager.delete("/freezes/{freeze}").status() == 204
+    expect outcome(it.apply(id)) == "applied"
+  })
+}
+
+test "a freeze covers only its own ring and period" with scenarios {
+  with_company(it => {
+    for service in ["api", "web", "db"] { it.add_build(service, "1.0.0") }
+    _ = it.promote("staging", `{"api":"1.0.0","web":"1.0.0"}`)
+    later =
+      `{"ring":"canary","starts":"2027-03-01T11:00:00Z","ends":"2027-03-01T12:00:00Z","reason":""}`
+    expect it.manager.post("/freezes", later).status() == 201
+    expect outcome(it.promote("canary", `{"api":"1.0.0"}`)) == "applied"
+
+    move_clock(2h)
+    expect outcome(it.promote("canary", `{"web":"1.0.0"}`)) == "frozen"
+    expect outcome(it.promote("staging", `{"db":"1.0.0"}`)) == "applied"
+    expect it.developer.get("/freezes").int_at("items.size") == 1
+
+    move_clock(1h)
+    expect outcome(it.promote("canary", `{"web":"1.0.0"}`)) == "applied"
+    expect it.developer.get("/freezes").int_at("items.size") == 0
+  })
+}
+
+test "a rollback goes through a freeze, but can't take a promotion with it" with scenarios {
+  with_company(it => {
+    for service in ["api", "web"] { it.add_build(service, "1.0.0") }
+    _ = it.promote("staging", `{"api":"1.0.0"}`)
+    _ = it.manager.post("/freezes", until_noon)
+    expect outcome(it.roll_out("staging", `{"api":"remove","web":{"promote":"1.0.0"}}`)) == "frozen"
+    expect outcome(it.roll_out("staging", `{"api":"remove"}`)) == "applied"
+  })
+}
+
+test "a freeze that could never stop anything is refused" with scenarios {
+  with_company(it => {
+    for (body, expected) in [
+      (`{"ring":"moon","ends":"2028-01-01T00:00:00Z","reason":""}`, "400 unknown_ring"),
+      (
+        `{"starts":"2026-01-01T00:00:00Z","ends":"2027-01-01T00:00:00Z","reason":""}`,
+        "400 empty_period",
+      ),
+      (
+        `{"starts":"2028-01-01T00:00:00Z","ends":"2028-01-01T00:00:00Z","reason":""}`,
+        "400 empty_period",
+      ),
+    ] {
+      expect refusal(it.manager.post("/freezes", body)) == expected
+    }
+
+    expect it.manager.post("/freezes", `{"ends":"9999-12-31T23:59:59Z","reason":""}`).status()
+      == 201
+  })
+}
+
+test "a freeze includes its start, but not its end" {
+  starts = Moment.epoch()
+  var state = State {}
+  state.freezes.put("f", Freeze { ring: none, starts, ends: starts + 1h, reason: "" })
+  moves = Map<Name, Move>.of_pairs([("api", :promote(Version { major: 1, minor: 0, patch: 0 }))])
+  plan = Plan { ring: "canary", moves, requester: "dev", reason: "" }
+  expect obstacles(state, plan, starts + each(0s, 1h - 1ms)).size == 1
+  expect obstacles(state, plan, starts + each(-1ms, 1h)).is_empty()
+}
