@@ -3,6 +3,7 @@
 import json { Json }
 import ./approvals
 import ./compatibility
+import ./exposure
 import ./freezes
 import ./ladder
 import ./plans { moved }
@@ -18,6 +19,7 @@ pub type Obstacle =
   | never_ran(ladder.Untried)
   | frozen(freezes.FreezeView)
   | needs_approval(approvals.Shortfall)
+  | over_cap(exposure.Excess)
   | incompatible(compatibility.Conflict)
 
 pub Obstacle is Json { tag = :member("type") }
@@ -29,6 +31,7 @@ pub spec fn may_take_effect(state: State, rollout: Rollout, ring: Ring, now: Mom
   ladder.is_in_order(state, plan, ring)
     and freezes.breaks_no_freeze(state, plan, now)
     and approvals.is_approved(state, rollout, ring, now)
+    and exposure.is_within_cap(state, plan, ring)
     and compatibility.is_compatible(state.builds, moved(ring.running, plan.moves))
 }
 
@@ -40,5 +43,6 @@ pub fn obstacles(state: State, rollout: Rollout, ring: Ring, now: Moment) -> Lis
   ladder.obstacles(state, plan, ring)
     + freezes.obstacles(state, plan, now)
     + approvals.obstacles(state, rollout, ring, now)
+    + exposure.obstacles(state, plan, ring)
     + compatibility.obstacles(state.builds, moved(ring.running, plan.moves))
 }

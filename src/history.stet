@@ -22,6 +22,7 @@ pub type Action =
   | token_revoked(OfPerson)
   | service_added(ServiceAdded)
   | build_added(OfBuild)
+  | declared_stable(OfBuild)
   | ring_added(RingSettings)
   | ring_changed(RingSettings)
   | requested(OfRollout)
@@ -31,6 +32,7 @@ pub type Action =
   | applied(Applied)
   | freeze_declared(FreezeView)
   | freeze_lifted(FreezeView)
+  | cap_set(CapSet)
 
 pub Action is Json { tag = :member("type") }
 
@@ -39,6 +41,7 @@ pub data OfPerson { person: Text }
 pub data ServiceAdded { service: Text, team: Text }
 pub data OfBuild { service: Text, version: Version }
 pub data RingSettings { ring: Text, share: Share, approvals: Int }
+pub data CapSet { cap: Share, was: Share }
 pub data OfRollout { rollout: Text, ring: Text, moves: Moves }
 
 // `replaced` is what each of the services ran at before.
@@ -50,8 +53,9 @@ fn Action.subjects(self) -> List<Text> {
     :person_added(it) | :access_changed(it) => ["person:{it.person}"]
     :token_replaced(it) | :token_revoked(it) => ["person:{it.person}"]
     :service_added(it) => ["service:{it.service}"]
-    :build_added(it) => ["service:{it.service}"]
+    :build_added(it) | :declared_stable(it) => ["service:{it.service}"]
     :ring_added(it) | :ring_changed(it) => ["ring:{it.ring}"]
+    :cap_set(_) => ["cap"]
     :requested(it) | :approved(it) | :approval_withdrawn(it) | :canceled(it) =>
       rollout_subjects(it.rollout, it.ring, it.moves)
     :applied(it) => rollout_subjects(it.rollout, it.ring, it.moves)

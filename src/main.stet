@@ -9,6 +9,7 @@ import server/http
 import server/saved_state
 import ./access { admin_role }
 import ./approvals
+import ./exposure
 import ./freezes
 import ./history
 import ./people
@@ -24,6 +25,7 @@ fn add_routes(edit router: http.Router<Text>) {
   rollouts.add_routes(edit router)
   approvals.add_routes(edit router)
   freezes.add_routes(edit router)
+  exposure.add_routes(edit router)
   history.add_routes(edit router)
   router.health("/healthz", () => true)
 }

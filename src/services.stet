@@ -30,6 +30,7 @@ pub fn add_routes(edit router: http.Router<Text>) {
   router.read("GET /services/:service/builds", list_builds)
   router.read("GET /services/:service/builds/:version", show_build)
   router.write("POST /services/:service/builds", add_build)
+  router.write("PUT /services/:service/builds/:version/stable", declare_stable)
 }
 
 data NamedService is Json { name: Name, team: Name }
@@ -63,10 +64,15 @@ fn add(caller: SignedIn<Text>, request: Request, new: NamedService) -> Response 
   })
 }
 
-data BuildView is Json { service: Text, version: Version, needs: Needs }
+data BuildView is Json { service: Text, version: Version, needs: Needs, is_stable: Bool }
 
-fn view_build(service: Str, version: Version, build: Build) -> BuildView {
-  BuildView { service, version, needs: build.needs }
+fn view_build(state: State, service: Str, version: Version, build: Build) -> BuildView {
+  BuildView {
+    service,
+    version,
+    needs: build.needs,
+    is_stable: state.stable.has((service, version)),
+  }
 }
 
 fn list_builds(
@@ -81,7 +87,7 @@ fn list_builds(
     page = builds.page(
       wanted.from,
       wanted.limit,
-      ((_, version), build) => view_build(service, version, build),
+      ((_, version), build) => view_build(state, service, version, build),
     )
     Page { items: page.items, next: page.next }
   })
@@ -90,7 +96,7 @@ fn list_builds(
 fn show_build(_: SignedIn<Text>, request: Request, service: Name, version: Version) -> BuildView {
   database.read(
     request,
-    state => view_build(service, version, error.found(state.builds.get((service, version)))),
+    state => view_build(state, service, version, error.found(state.builds.get((service, version)))),
   )
 }
 
@@ -108,7 +114,7 @@ fn add_build(caller: SignedIn<Text>, request: Request, service: Name, new: NewBu
     build = Build { needs }
     state.builds.insert((service, version), build)
     history.record(edit state, tx, :build_added(OfBuild { service, version }))
-    Created(view_build(service, version, build)).respond()
+    Created(view_build(state, service, version, build)).respond()
   })
 }
 
@@ -127,4 +133,23 @@ fn check_needs(state: State, service: Str, needs: Needs) {
 
     fail error.with_field(problem, "needs.{needed}")
   }
+}
+
+// This is final. A build that turns out to be bad is rolled back.
+fn declare_stable(
+  caller: SignedIn<Text>,
+  request: Request,
+  service: Name,
+  version: Version,
+) -> Response {
+  database.write(request, caller, (state, tx) => {
+    access.require_role(state, tx, :release_manager)
+    build = error.found(state.builds.get((service, version)))
+    if not state.stable.has((service, version)) {
+      state.stable.insert((service, version), tx.now)
+      history.record(edit state, tx, :declared_stable(OfBuild { service, version }))
+    }
+
+    http.json_of(200, view_build(state, service, version, build))
+  })
 }

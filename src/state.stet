@@ -3,12 +3,13 @@ import error
 import server/saved_state { Tx }
 import server/store
 import ./access { admin_role }
+import ./exposure
 import ./freezes { Freeze, FreezeIndexes }
 import ./gate
 import ./history { Event, EventIndexes }
 import ./people { Person, PersonIndexes }
 import ./plans
-import ./rings { Ring }
+import ./rings { Ring, Share }
 import ./rollouts { Rollout, RolloutIndexes }
 import ./services { Builds, Service }
 import ./versions { Version }
@@ -17,11 +18,14 @@ pub type State {
   pub people: store.Table<Text, Person, store.InMemory, PersonIndexes> = store.Table(),
   pub services: store.Table<Text, Service> = store.Table(),
   pub builds: Builds = store.Table(),
+  // When a build was declared stable, by service and version.
+  pub stable: store.Table<(Text, Version), Moment> = store.Table(),
   pub rings: store.Table<Text, Ring> = store.Table(),
   // The rollout that last promoted a build to a ring, by ring, service and version.
   pub has_run: store.Table<(Text, Text, Version), Text> = store.Table(),
   pub rollouts: store.Table<Text, Rollout, store.InMemory, RolloutIndexes> = store.Table(),
   pub freezes: store.Table<Text, Freeze, store.InMemory, FreezeIndexes> = store.Table(),
+  pub cap: Share = 25,
   pub history: store.Table<Int, Event, store.InMemory, EventIndexes> = store.Table(),
 }
 
@@ -40,7 +44,18 @@ pub State is saved_state.Stored {
   // route.
   fn rules(before: State, after: State, edit tx: Tx) {
     // A new table won't compile until it's listed here.
-    State { people, services, builds, rings, has_run, rollouts, freezes, history: events } = after
+    State {
+      people,
+      services,
+      builds,
+      stable,
+      rings,
+      has_run,
+      rollouts,
+      freezes,
+      cap,
+      history: events,
+    } = after
 
     by_admin = people.all_changes(before.people, (_, _, _) => tx.role >= admin_role)
     kept_by_admin = tx.keeps_rule("only an admin changes people", by_admin)
@@ -53,6 +68,8 @@ pub State is saved_state.Stored {
 
     same_terms = rings.all_changes(before.rings, (_, was, now) => was?.approvals == now?.approvals)
       and freezes.all_changes(before.freezes, (_, _, _) => false)
+      and stable.all_changes(before.stable, (_, _, _) => false)
+      and cap == before.cap
     by_manager = same_terms or access.has_role(before, tx.user_id, :release_manager)
     kept_by_manager = tx.keeps_rule("only a release manager sets the terms of releases", by_manager)
     proved require kept_by_manager
@@ -100,12 +117,20 @@ pub State is saved_state.Stored {
     kept_really_ran = tx.keeps_rule("a build is only noted as having run where it runs", really_ran)
     proved require kept_really_ran
 
+    // Adding up the exposure takes a while, so it's left out when nothing could have raised it.
+    cannot_be_over = cap >= before.cap
+      and rings.all_changes(before.rings, (_, _, _) => false)
+      and stable.all_old_rows(before.stable, _ => false)
+    tx.guard_rule("exposure is within the cap", cannot_be_over or exposure.total(after) <= cap)
+
     is_unchanged = people.all_changes(before.people, (_, _, _) => false)
       and services.all_changes(before.services, (_, _, _) => false)
       and builds.all_changes(before.builds, (_, _, _) => false)
       and rings.all_changes(before.rings, (_, _, _) => false)
       and has_run.all_changes(before.has_run, (_, _, _) => false)
       and rollouts.all_changes(before.rollouts, (_, _, _) => false)
+      and stable.all_changes(before.stable, (_, _, _) => false)
+      and cap == before.cap
       and freezes.all_changes(before.freezes, (_, _, _) => false)
     is_recorded = events.size() > before.history.size() or is_unchanged
     kept_recorded = tx.keeps_rule("every change is in the history", is_recorded)

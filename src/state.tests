@@ -72,6 +72,8 @@ test "only a release manager sets the terms of releases" {
 
   freeze = Freeze { ring: none, starts: Moment.epoch(), ends: Moment.epoch() + 1h, reason: "" }
   expect broken_rule(user, state => state.freezes.put("f", freeze)) == expected
+  expect broken_rule(user, state => state.cap = 100) == expected
+  expect broken_rule(user, state => state.stable.put(("api", v1), Moment.epoch())) == expected
 }
 
 test "a ring keeps its share" {
@@ -118,6 +120,15 @@ test "what runs changes only by a whole rollout that nothing stops" {
 test "a build is only noted as having run where it runs" {
   expect broken_rule("dev", state => state.has_run.put(("canary", "api", v1), "open"))
     == "a build is only noted as having run where it runs"
+}
+
+test "exposure is within the cap" {
+  broken = broken_rule("manager", state => {
+    force(edit state, "open", v1)
+    state.cap = 0.99
+  })
+
+  expect broken == "exposure is within the cap"
 }
 
 test "every change is in the history" {
