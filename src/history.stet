@@ -25,6 +25,7 @@ pub type Action =
   | declared_stable(OfBuild)
   | ring_added(RingSettings)
   | ring_changed(RingSettings)
+  | ring_removed(RingSettings)
   | requested(OfRollout)
   | approved(OfRollout)
   | approval_withdrawn(OfRollout)
@@ -54,7 +55,7 @@ fn Action.subjects(self) -> List<Text> {
     :token_replaced(it) | :token_revoked(it) => ["person:{it.person}"]
     :service_added(it) => ["service:{it.service}"]
     :build_added(it) | :declared_stable(it) => ["service:{it.service}"]
-    :ring_added(it) | :ring_changed(it) => ["ring:{it.ring}"]
+    :ring_added(it) | :ring_changed(it) | :ring_removed(it) => ["ring:{it.ring}"]
     :cap_set(_) => ["cap"]
     :requested(it) | :approved(it) | :approval_withdrawn(it) | :canceled(it) =>
       rollout_subjects(it.rollout, it.ring, it.moves)

@@ -32,6 +32,7 @@ pub fn add_routes(edit router: http.Router<Text>) {
   router.read("GET /rings/:ring", show)
   router.write("POST /rings", add)
   router.write("PATCH /rings/:ring", set_approvals)
+  router.write("DELETE /rings/:ring", remove)
 }
 
 data RingView is Json { name: Text, share: Share, approvals: Int, running: Running }
@@ -93,5 +94,21 @@ fn set_approvals(
     settings = RingSettings { ring, share: changed.share, approvals: changed.approvals }
     history.record(edit state, tx, :ring_changed(settings))
     http.json_of(200, view(ring, changed))
+  })
+}
+
+// This is for a ring that was added by mistake. One that has been used stays, so that its name
+// can't be given another share under the approvals and the past builds that name it.
+fn remove(caller: SignedIn<Text>, request: Request, ring: Name) -> Response {
+  database.write(request, caller, (state, tx) => {
+    access.require_role(state, tx, :release_manager)
+    Ring { share, approvals, running, .. } = error.found(state.rings.get(ring))
+    if not running.is_empty() or state.rollouts.count_by(it => it.uses_ring, ring) > 0 {
+      fail error.conflict("a pending or applied rollout names this ring", code: "ring_in_use")
+    }
+
+    state.rings.remove(ring)
+    history.record(edit state, tx, :ring_removed(RingSettings { ring, share, approvals }))
+    http.empty(204)
   })
 }

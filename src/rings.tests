@@ -1,5 +1,5 @@
 import server/scenarios
-import ./scenes { add_person, refusal, with_server }
+import ./scenes { add_person, refusal, with_company, with_server }
 
 with scenarios
 
@@ -42,5 +42,21 @@ test "only a release manager adds a ring or changes its approvals, and nobody ch
     expect manager.patch("/rings/canary", `{"approvals":2}`).status() == 200
     expect ann.get("/rings/canary").body
       == `{"name":"canary","share":0.50,"approvals":2,"running":{}}`
+  })
+}
+
+test "a ring can be removed only if no pending or applied rollout names it" {
+  with_company(it => {
+    it.add_build("api", "1.0.0")
+    _ = it.promote("staging", `{"api":"1.0.0"}`)
+    _ = it.roll_out("staging", `{"api":"remove"}`)
+    expect refusal(it.manager.delete("/rings/staging")) == "409 ring_in_use"
+
+    id = it.request_promotion("canary", `{"api":"1.0.0"}`)
+    expect refusal(it.manager.delete("/rings/canary")) == "409 ring_in_use"
+    _ = it.manager.post("/rollouts/{id}/cancel", "")
+    expect refusal(it.developer.delete("/rings/canary")) == "403 wrong_role"
+    expect it.manager.delete("/rings/canary").status() == 204
+    expect it.manager.get("/rings").int_at("items.size") == 2
   })
 }

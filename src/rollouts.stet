@@ -26,10 +26,13 @@ pub data Rollout {
   approvals: Map<Text, Approval> = Map(),  // by approver
 }
 
-pub data RolloutIndexes { status: store.Index<Text> }
+pub data RolloutIndexes { status: store.Index<Text>, uses_ring: store.Index<Text> }
 
 pub RolloutIndexes is store.Indexes<Text, Rollout> {
-  fn add_keys(edit self, _id: Text, rollout: Rollout) { @status.add(rollout.status.name) }
+  fn add_keys(edit self, _id: Text, rollout: Rollout) {
+    @status.add(rollout.status.name)
+    if rollout.status is not :canceled { @uses_ring.add(rollout.plan.ring) }
+  }
 }
 
 pub fn add_routes(edit router: http.Router<Text>) {

@@ -74,8 +74,10 @@ pub State is saved_state.Stored {
     kept_by_manager = tx.keeps_rule("only a release manager sets the terms of releases", by_manager)
     proved require kept_by_manager
 
-    share_is_fixed =
-      rings.all_changes(before.rings, (_, was, now) => { was is none or was?.share == now?.share })
+    share_is_fixed = rings.all_changes(before.rings, (_, was, now) => {
+      was is none or now is none or was?.share == now?.share
+    })
+
     kept_share = tx.keeps_rule("a ring keeps its share", share_is_fixed)
     proved require kept_share
 
