@@ -3,6 +3,7 @@ import error
 import server/saved_state { Tx }
 import server/store
 import ./access { admin_role }
+import ./compatibility
 import ./exposure
 import ./freezes { Freeze, FreezeIndexes }
 import ./gate
@@ -112,6 +113,16 @@ pub State is saved_state.Stored {
       tx.keeps_rule("what runs changes only by a whole rollout that nothing stops", is_gated)
     proved require kept_gated
 
+    is_carried_out = rollouts.all_changes(before.rollouts, (_, _, now) => {
+      Rollout { plan, status, .. } = now else return true
+      if status is not :applied { return true }
+      was = before.rings.get(plan.ring) else return false
+      rings.get(plan.ring)?.running == plans.moved(was.running, plan.moves)
+    })
+
+    kept_carried_out = tx.keeps_rule("an applied rollout has made all its moves", is_carried_out)
+    proved require kept_carried_out
+
     really_ran = has_run.all_changes(before.has_run, ((name, service, version), _, _) => {
       rings.get(name)?.running.get(service) == version
     })
@@ -145,8 +156,21 @@ pub State is saved_state.Stored {
     kept_only_added_to =
       tx.keeps_rule("the history is only added to, in the caller's name", only_added_to)
     proved require kept_only_added_to
+
+    // The harm itself, stated without the gate: no change leaves any ring incompatible.
+    if not tx.skips_proof {
+      proved require if before.is_compatible() { after.is_compatible() }
+    }
   }
 }
+
+spec fn State.is_compatible(self) -> Bool {
+  every name: Text {
+    if @rings.row(name) is some(ring) { compatibility.is_compatible(@builds, ring.running) }
+  }
+}
+
+pub proof fn new_state_is_compatible() { claim State {}.is_compatible() }
 
 // Whether a ring's edit is exactly that of a rollout which this change applies, and which the gate
 // lets through.

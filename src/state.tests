@@ -25,6 +25,7 @@ fn sample() -> State {
   state.builds.put(("api", v1), Build { needs: Map() })
   state.rings.put("canary", Ring { share: 1, approvals: 0, running: Map() })
   state.rollouts.put("open", promotion("dev"))
+  state.rollouts.put("unapproved", promotion("outsider"))
   state.rollouts.put("ended", Rollout { ..promotion("dev"), status: :canceled })
   history.record(edit state, tx_for("admin"), :token_revoked(history.OfPerson { person: "dev" }))
   state
@@ -115,6 +116,14 @@ test "what runs changes only by a whole rollout that nothing stops" {
   expect broken_rule("dev", state => force(edit state, "open", v1)) == ""
   expect broken_rule("dev", state => force(edit state, "open", Version { ..v1, major: 2 })) == rule
   expect broken_rule("dev", state => force(edit state, "unknown", v1)) == rule
+
+  // The moves are the rollout's own, but it's short of an approval.
+  expect broken_rule("dev", state => force(edit state, "unapproved", v1)) == rule
+}
+
+test "an applied rollout has made all its moves" {
+  expect broken_rule("dev", state => _ = state.rollouts.update("open", it => it.status = :applied))
+    == "an applied rollout has made all its moves"
 }
 
 test "a build is only noted as having run where it runs" {
