@@ -1,0 +1,164 @@
+// Tests of the whole server: races, faults, and who may call each route.
+import json
+import tasks
+import server/access_test { Customer }
+import server/request_search
+import server/scenarios { Reply, TestClient }
+import ./scenes { add_person, admin, outcome, sign_off, with_company, with_server }
+
+with scenarios
+
+test "a rollout that's applied twice at once takes effect once" {
+  with_company(it => {
+    it.add_build("api", "1.0.0")
+    id = it.request_promotion("staging", `{"api":"1.0.0"}`)
+    statuses = simulate(only: [], () => tasks.map_index(2, _ => it.apply(id).status()))
+    expect statuses.sorted() == [200, 409]
+  })
+}
+
+test "of a rollback and a promotion that clash, exactly one takes effect" {
+  with_company(it => {
+    it.add_build("api", "1.0.0", `{"db":{"at_least":"2.0.0"}}`)
+    for version in ["1.0.0", "2.0.0"] {
+      it.add_build("db", version)
+      _ = it.promote("staging", "\{\"db\":\"{version}\"}")
+    }
+
+    moves = [`{"api":{"promote":"1.0.0"}}`, `{"db":{"roll_back":"1.0.0"}}`]
+    outcomes =
+      simulate(only: [], () => tasks.map_index(2, at => outcome(it.roll_out("staging", moves[at]))))
+    expect outcomes.sorted() == ["applied", "incompatible"]
+  })
+}
+
+type Interruption = freeze | withdrawal | lower_cap
+
+test "a promotion that races an obstacle takes effect before it, or not at all" {
+  interruption = each(Interruption.all)
+  with_company(it => {
+    it.add_build("api", "1.0.0")
+    _ = it.promote("staging", `{"api":"1.0.0"}`)
+    _ = it.manager.patch("/rings/canary", `{"approvals":1}`)
+    id = it.request_promotion("canary", `{"api":"1.0.0"}`)
+    _ = sign_off(it.shop_approver, id)
+
+    (applied, _) = simulate(
+      only: [],
+      () => tasks.all(
+        () => it.apply(id),
+        () => match interruption {
+          :freeze => it.manager.post("/freezes", `{"ends":"2028-01-01T00:00:00Z","reason":""}`)
+          :withdrawal => it.shop_approver.delete("/rollouts/{id}/approval")
+          :lower_cap => it.manager.patch("/exposure", `{"cap":1}`)
+        },
+      ),
+    )
+
+    // A promotion that came first is followed only by the freeze, since the others are then
+    // refused.
+    newest = it.manager.get("/history").text_at("items.0.action.type")
+    expect (outcome(applied), newest) == match (interruption, applied.status() == 200) {
+      (:freeze, true) => ("applied", "freeze_declared")
+      (_, true) => ("applied", "applied")
+      (:freeze, false) => ("frozen", "freeze_declared")
+      (:withdrawal, false) => ("needs_approval", "approval_withdrawn")
+      (:lower_cap, false) => ("over_cap", "cap_set")
+    }
+  })
+}
+
+fn apply_with_key(client: TestClient, id: Str) -> Reply {
+  client.with_header("idempotency-key", "k").post("/rollouts/{id}/apply", "")
+}
+
+// This runs many times, with a crash, a power loss or a disk fault at each write and sync in turn.
+test "whatever fails, a rollout is saved whole or not at all, and a retry finishes it" {
+  with_company(it => {
+    it.add_build("api", "1.0.0", `{"db":{"at_least":"1.0.0"}}`)
+    it.add_build("db", "1.0.0")
+    both = `{"api":"1.0.0","db":"1.0.0"}`
+    id = it.request_promotion("staging", both)
+    reply = simulate(() => apply_with_key(it.developer, id))
+
+    is_applied = it.manager.get("/rollouts/{id}").text_at("status") == "applied"
+    if reply.end is :status(200) { expect is_applied }
+    expect it.running("staging") == if is_applied { both } else { `{}` }
+
+    expect outcome(apply_with_key(it.developer, id)) == "applied"
+    expect it.running("staging") == both
+    expect it.manager.get("/history?about=rollout:{id}").int_at("items.size") == 2
+  })
+}
+
+// Makes a team, and passes through each route once, for the next two tests to vary. All teams share
+// what's stored, so what the first of them checks is the roles.
+fn set_up_team(name: Str) -> Customer {
+  manager = add_person("{name}-manager", ["release_manager"])
+  developer = add_person("{name}-developer", ["developer"], [name])
+  approver = add_person("{name}-approver", ["approver"], [name])
+  _ = add_person("{name}-spare", [])
+  _ = admin().put("/people/{name}-spare", `{"roles":["approver"],"teams":[]}`)
+
+  // Each team's rings go before those that are there already.
+  share = 20 - manager.get("/rings").int_at("items.size")
+  for (ring, percent) in [("{name}-unused", share), (name, share - 1)] {
+    _ = manager.post("/rings", "\{\"name\":\"{ring}\",\"share\":{percent},\"approvals\":1}")
+  }
+
+  _ = manager.patch("/exposure", `{"cap":80}`)
+  _ = manager.post(
+    "/freezes",
+    `{"starts":"2027-03-02T00:00:00Z","ends":"2027-03-03T00:00:00Z","reason":""}`,
+  )
+  (api, db) = ("{name}-api", "{name}-db")
+  for service in [api, db] {
+    _ = developer.post("/services", json.object().put("name", service).put("team", name).finish())
+  }
+
+  for version in ["1.0.0", "2.0.0", "3.0.0"] {
+    build = json.object().put("version", version)
+    needs = json.object().object(db, json.object().put("at_least", version))
+    _ = developer.post("/services/{db}/builds", build.finish())
+    _ = developer.post("/services/{api}/builds", build.object("needs", needs).finish())
+
+    builds = json.object().put(api, version).put(db, version).finish()
+    id = developer.post("/rollouts", scenes.promotion_body(name, builds)).text_at("id")
+    _ = sign_off(approver, id)
+    _ = approver.delete("/rollouts/{id}/approval")
+    _ = sign_off(approver, id)
+    if version != "3.0.0" {
+      expect outcome(developer.post("/rollouts/{id}/apply", "")) == "applied"
+    }
+  }
+
+  _ = manager.put("/services/{api}/builds/1.0.0/stable", "")
+  back = json.object().object(api, json.object().put("roll_back", "1.0.0")).finish()
+  _ = developer.post("/rollouts", scenes.rollout_body(name, back))
+
+  writes = "POST PUT PATCH DELETE"
+  Customer {
+    people: [manager, developer, approver, admin()],
+    refused: [
+      (manager, "{writes} /people/*"),
+      (
+        developer,
+        "{writes} /* except /services /services/:service/builds /rollouts /rollouts/:id/apply /rollouts/:id/cancel",
+      ),
+      (approver, "{writes} /* except /rollouts/:id/approval"),
+      (admin(), "{writes} /* except /people/*"),
+    ],
+  }
+}
+
+test "each route refuses the roles that it isn't for" {
+  set_time_limit(5m)
+  access_test.run(with_server, set_up_team, [:shared("/*")])
+}
+
+// This sends thousands of generated requests, and fails if one breaks a rule in state.stet, causes
+// a panic or gets a 500.
+test "no sequence of requests breaks a rule" (seed: request_search.Seed) {
+  set_time_limit(5m)
+  request_search.run(with_server, seed, set_up_team)
+}
