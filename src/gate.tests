@@ -1,0 +1,191 @@
+// Compares the server with a plain model of README.md's rules, which calls none of its code.
+// Versions are single numbers here, and 2 stands for 2.0.0.
+import server/scenarios { kill, move_clock, start }
+import ./scenes { Company, outcome, sign_off, with_company }
+
+type App = api | web | db
+type Major = Int where 1 <= it <= 3
+
+table Stage | share: Int | needs_approval: Bool {
+  staging   | 0          | false
+  canary    | 5          | false
+  wide      | 15         | true
+}
+
+// A build of `app` can use `other` at `more` versions, starting from `lowest`.
+data Need { app: App, major: Major, other: App, lowest: Major, more: Major }
+
+// `follow` promotes whatever the ring before has, so that many steps get through.
+type Wish = follow | promote(Major) | roll_back(Major) | remove
+type Signing = none_given | shop_only | both | both_long_ago
+
+type Step =
+  | roll_out(Stage, (App, Wish), (App, Wish)?, Signing)
+  | climb(App, Major)
+  | toggle_freeze(Stage)
+  | declare_stable(App, Major)
+  | crash
+
+type Steps = List<Step> where it.size <= 16
+
+type Model {
+  needs: Map<(App, Int, App), Need> = Map(),
+  running: Map<(Stage, App), Int> = Map(),
+  has_run: Set<(Stage, App, Int)> = Set(),
+  stable: Set<(App, Int)> = Set(),
+  freezes: Map<Stage, Text> = Map(),
+}
+
+fn Model.exposure(self) -> Int {
+  App.all.sum(app => {
+    var widest = 0
+    for stage in Stage.all {
+      if @running.get((stage, app)) is some(major) and not @stable.has((app, major)) {
+        widest = stage.share
+      }
+    }
+
+    widest
+  })
+}
+
+fn Model.before(self, stage: Stage, app: App) -> Int? {
+  if stage is :staging { none } else { @running.get((Stage.all[Int(stage) - 1], app)) }
+}
+
+// Returns the types of the obstacles, and makes the moves if there are none.
+fn Model.roll_out(edit self, stage: Stage, wishes: Map<App, Wish>, signing: Signing) -> Set<Text> {
+  var found = Set<Text>(), next = copy self
+  promotes = wishes.any((_, wish) => wish is :promote(_))
+  if promotes and @freezes.has(stage) { found.add("frozen") }
+  for app, wish in wishes {
+    current = @running.get((stage, app)) else 0
+    match wish {
+      :promote(major) if major <= current => found.add("not_newer")
+      :promote(major) if stage is not :staging and @before(stage, app) != major =>
+        found.add("skips_ring")
+      :roll_back(_) | :remove if current == 0 => found.add("not_running")
+      :roll_back(major) if major >= current => found.add("not_older")
+      :roll_back(major) if not @has_run.has((stage, app, major)) => found.add("never_ran")
+      else => {}
+    }
+
+    is_signed = signing is :both or (signing is :shop_only and app is not :db)
+    if promotes and stage.needs_approval and not is_signed { found.add("needs_approval") }
+    if wish is :promote(major) | :roll_back(major) {
+      next.running[(stage, app)] = major
+      next.has_run.add((stage, app, major))
+    } else {
+      _ = next.running.swap_remove((stage, app))
+    }
+  }
+
+  for _, need in @needs {
+    other = next.running.get((stage, need.other)) else 0
+    is_usable = need.lowest <= other < need.lowest + need.more
+    if next.running.get((stage, need.app)) == need.major and not is_usable {
+      found.add("incompatible")
+    }
+  }
+
+  if next.exposure() > 25 { found.add("over_cap") }
+  if found.is_empty() { self = next }
+  found
+}
+
+fn add_builds(company: Company, model: Model) {
+  for app in App.all {
+    for major in 1..=3 {
+      var needs = json.object()
+      for other in App.all {
+        need = model.needs.get((app, major, other)) else continue
+        range = json.object()
+          .put("at_least", "{need.lowest}.0.0")
+          .put("below", "{need.lowest + need.more}.0.0")
+        needs = needs.object(other.name, range)
+      }
+
+      company.add_build(app.name, "{major}.0.0", needs.finish())
+    }
+  }
+}
+
+// Makes the same rollout in both, and expects the same obstacles.
+fn compare(
+  company: Company,
+  edit model: Model,
+  stage: Stage,
+  wanted: [(App, Wish)],
+  signing: Signing,
+) {
+  var wishes = Map<App, Wish>(), moves = json.object()
+  for (app, wish) in wanted {
+    wishes[app] = if wish is :follow { :promote(model.before(stage, app) else 1) } else { wish }
+  }
+
+  for app, wish in wishes {
+    moves = match wish {
+      :promote(major) => moves.object(app.name, json.object().put("promote", "{major}.0.0"))
+      :roll_back(major) => moves.object(app.name, json.object().put("roll_back", "{major}.0.0"))
+      else => moves.put(app.name, "remove")
+    }
+  }
+
+  body = scenes.rollout_body(stage.name, moves.finish())
+  id = company.developer.post("/rollouts", body).text_at("id")
+  if signing is not :none_given { _ = sign_off(company.shop_approver, id) }
+  if signing is :both | :both_long_ago { _ = sign_off(company.bank_approver, id) }
+  if signing is :both_long_ago { move_clock(25h) }
+
+  expected = model.roll_out(stage, wishes, signing)
+  actual = Set<Text>.of(outcome(company.apply(id)).words().map(word => "{word}"))
+  expect actual == if expected.is_empty() { Set<Text>.of(["applied"]) } else { expected }
+}
+
+fn take_step(company: Company, edit model: Model, step: Step) {
+  match step {
+    :roll_out(stage, first, some(second), signing) =>
+      compare(company, edit model, stage, [first, second], signing)
+    :roll_out(stage, first, none, signing) => compare(company, edit model, stage, [first], signing)
+    :climb(app, major) => for stage in Stage.all {
+      compare(company, edit model, stage, [(app, :promote(major))], :both)
+    }
+    :toggle_freeze(stage) => if model.freezes.swap_remove(stage) is some(id) {
+      _ = company.manager.delete("/freezes/{id}")
+    } else {
+      body =
+        json.object().put("ring", stage.name).put("ends", "2030-01-01T00:00:00Z").put("reason", "")
+      model.freezes[stage] = company.manager.post("/freezes", body.finish()).text_at("id")
+    }
+    :declare_stable(app, major) => {
+      _ = company.manager.put("/services/{app.name}/builds/{major}.0.0/stable", "")
+      model.stable.add((app, major))
+    }
+    :crash => {
+      kill()
+      start([])
+    }
+  }
+}
+
+test "the server agrees with a plain model" (needs: [Need; 4], steps: Steps) with scenarios {
+  set_time_limit(5m)
+  with_company(it => {
+    var model = Model {}
+    for need in needs {
+      if need.app != need.other { model.needs[(need.app, need.major, need.other)] = need }
+    }
+
+    add_builds(it, model)
+    for step in steps { take_step(it, edit model, step) }
+
+    expect it.manager.get("/exposure").json_at("total") == "{model.exposure()}.00"
+    for stage in Stage.all {
+      running =
+        json.try_decode<Map<Text, Text>>(it.running(stage.name)) else panic("it's an object")
+      for app in App.all {
+        expect running.get(app.name) == model.running.get((stage, app)).map(major => "{major}.0.0")
+      }
+    }
+  })
+}
