@@ -1,9 +1,20 @@
-// Checks the built server for what a simulation can't show: real sockets and files.
+// Checks the built server for what a simulation can't show: real sockets and files, and the
+// largest ring that the limits allow.
 import exec
+import json { Json }
 import settings
 import web
 
 const admin_token: Literal = "an-admin-token-for-tests"
+
+const service_count = 2_000
+const ring_count = 20
+const batch_size = 100  // the most moves in a rollout, and the most needs of a build
+
+data Issued is Json { token: Text }
+data Requested is Json { id: Text }
+data Refusal is Json { count: Int }
+data Ring is Json { running: Map<Text, Text> }
 
 // Starts the server, and waits until it says that it's ready.
 fn start() -> exec.Child {
@@ -20,9 +31,61 @@ fn start() -> exec.Child {
   server
 }
 
+fn service(number: Int) -> Text { "s{number}".pad_end(64, '-') }
+
+// The first hundred services need nothing, and each of the others needs all of those.
+fn add_services(api: web.Client) {
+  exceptions = List.filled_by(20, patch => "1.1.{patch}")
+  range =
+    json.object().put("at_least", "1.0.0").put("below", "2.0.0").put("except", exceptions).finish()
+  needs = List.filled_by(batch_size, number => "\"{service(number)}\":{range}").join(",")
+  for number in 0..service_count {
+    name = service(number)
+    _ = send(api, "/services", json.object().put("name", name).put("team", "all").finish(), 201)
+    build = "\{\"version\":\"1.0.0\",\"needs\":\{{if number < batch_size { "" } else { needs }}}}"
+    _ = send(api, "/services/{name}/builds", build, 201)
+  }
+}
+
+// Posts JSON, and returns the reply's body.
+fn send(api: web.Client, path: Url, body: Text, status: Int) -> List<u8> {
+  request = web.Request { method: "POST", body: :bytes("application/json", body.into_bytes()) }
+  :response(response) = api.send(path, request) else panic("there was no reply")
+  if response.status != status { panic("expected {status}, but got {response.status}") }
+  response.body
+}
+
+// Requests the same move for a batch of services, and applies it.
+fn roll_out(api: web.Client, ring: Int, first: Int, move: Str, status: Int) -> List<u8> {
+  moves = List.filled_by(batch_size, at => "\"{service(first + at)}\":{move}").join(",")
+  requested = send(api, "/rollouts", "\{\"ring\":\"r{ring}\",\"moves\":\{{moves}}}", 201)
+  send(api, "/rollouts/{json.decode<Requested>(requested).id}/apply", "", status)
+}
+
 fn main() {
   url = settings.url("URL") else panic("URL isn't set")
+  var server = start()
+  var api = web.Client { site: web.site(url), auth: web.bearer_from_secret("{admin_token}", url) }
+  person = `{"name":"ann","roles":["developer","release_manager"],"teams":["all"]}`
+  api.auth =
+    web.bearer_from_secret(json.decode<Issued>(send(api, "/people", person, 201)).token, url)
+
+  add_services(api)
+  for ring in 0..ring_count {
+    _ = send(api, "/rings", "\{\"name\":\"r{ring}\",\"share\":{ring},\"approvals\":0}", 201)
+  }
+
+  for first in 0..service_count by batch_size {
+    _ = roll_out(api, 0, first, `{"promote":"1.0.0"}`, 200)
+  }
+
+  // This upsets every need of every other service.
+  refusal = json.decode<Refusal>(roll_out(api, 0, 0, `"remove"`, 409))
+  if refusal.count != (service_count - batch_size) * batch_size { panic("conflicts were missed") }
+
+  // It's all really on the disk.
+  _ = exec.stop(server, :kill, 0s)
   server = start()
-  _ = web.Client { site: web.site(url) }.request("/healthz", web.Request {})
+  if api.get_json<Ring>("/rings/r0").running.size != service_count { panic("the ring was lost") }
   if exec.stop(server, :term, 10s) is not :exited(0) { panic("the server didn't stop cleanly") }
 }
