@@ -38,6 +38,11 @@ fn rings_after(state: State, plan: Plan, ring: Ring) -> List<Ring> {
     if name != plan.ring and state.rings.row(name) is some(other) { result.has(other) }
   }
 
+  claim every it in result {
+    (it.share == ring.share and it.running == moved(ring.running, plan.moves))
+      or any (name, other) in state.rings.entries() { name != plan.ring and other == it }
+  }
+
   others = state.rings.all().to_list().filter(((name, _)) => name != plan.ring)
   others.map(((_, other)) => other) + [Ring { ..ring, running: moved(ring.running, plan.moves) }]
 }
