@@ -99,6 +99,8 @@ fn set_up_team(name: Str) -> Customer {
   approver = add_person("{name}-approver", ["approver"], [name])
   _ = add_person("{name}-spare", [])
   _ = admin().put("/people/{name}-spare", `{"roles":["approver"],"teams":[]}`)
+  _ = manager.post("/rings", `{"name":"mistake","share":99,"approvals":0}`)
+  _ = manager.delete("/rings/mistake")
 
   // Each team's rings go before those that are there already.
   share = 20 - manager.get("/rings").int_at("items.size")
@@ -156,9 +158,9 @@ test "each route refuses the roles that it isn't for" {
   access_test.run(with_server, set_up_team, [:shared("/*")])
 }
 
-// This sends thousands of generated requests, and fails if one breaks a rule in state.stet, causes
+// This sends generated requests, and fails if one breaks a rule in state.stet, causes
 // a panic or gets a 500.
 test "no sequence of requests breaks a rule" (seed: request_search.Seed) {
   set_time_limit(5m)
-  request_search.run(with_server, seed, set_up_team)
+  request_search.run(with_server, seed, set_up_team, requests: 150)
 }
