@@ -19,3 +19,28 @@
 6. A promotion has enough approvals at the moment that it takes effect, and its requester's own is
    never one of them.
 7. Every change is in the history, with who made it, and the history is never rewritten.
+
+## Other rules that a user would notice
+- Admins manage people and take no part in releases. They're trusted, since they can issue anyone's
+  token. The service can't tell if one human has two names.
+- People and services are never removed or renamed, and a service stays with its team. A team is
+  just a name that people and services share.
+- A name has 1 to 64 lower-case letters, digits, hyphens or underscores. A version has no leading
+  zeros and no suffix, and up to 15 digits in each part.
+- A build can't need its own service, an unknown service, or a range that ends where it starts or
+  before.
+- Any build can be declared stable, even before it has run, and that can't be taken back.
+- The cap can't be set below the present exposure. To stop promotions, declare a freeze.
+- No two rings have the same share, and a ring's share never changes. A ring can be added between
+  others, and promotions then have to go through it. It can be removed only if no pending or applied
+  rollout names it.
+- A rollback affects one ring. The build stays in any wider ring that it has reached.
+- A rollout names where each service goes, and not where it's coming from. Several may be pending
+  for one service, and none expires, though its approvals do.
+- An approver who's on two of a rollout's teams counts for both.
+- A freeze includes its start and not its end, and one that's dated in the past starts now. It has
+  no exceptions: a release manager has to lift it.
+- A refused request changes nothing, so it isn't in the history.
+- There can be 2,000 services, 20 rings and 1,000 freezes that haven't ended. A build can have 100
+  needs with 20 exceptions each, a person 100 teams, a ring 10 approvals, and a reason 1,000 bytes.
+  Builds, rollouts and the history are kept for good, with no quota.

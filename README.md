@@ -1,3 +1,123 @@
 # Staged Rollout Gatekeeper
 
-An HTTP service that gates staged software releases. SPEC.md describes it.
+An HTTP service that decides whether builds may move through release rings, and records what runs
+in each. It refuses a promotion or a rollback that would leave services incompatible, and enforces
+ring order, freezes, approvals and a shared cap on exposure. It deploys nothing: a deployer reads
+`GET /rings`.
+
+## Running it
+
+    stet build
+    export ADMIN_TOKEN=$(head -c 24 /dev/urandom | base64)
+    ADMIN_TOKENS=root:$ADMIN_TOKEN tmp/main &
+
+`ADMIN_TOKENS` is a comma-separated list of `name:token` pairs. The server listens on `HOST` and
+`PORT` (127.0.0.1:8080), and saves each change in the folder `DATA` (data) before it replies. All of
+its data is also kept in memory. It speaks plain HTTP, so put TLS in front of it, and list its host
+names in `HOSTS`.
+
+Once it's listening, this takes a build into its first ring:
+
+    call() { curl -s -X "$2" "127.0.0.1:8080$3" -H "Authorization: Bearer $1" --json "${4-}"; echo; }
+    field() { grep -o "\"$1\":\"[^\"]*" | cut -d '"' -f 4; }
+
+    MO=$(call $ADMIN_TOKEN POST /people '{"name":"mo","roles":["release_manager"]}' | field token)
+    ANN=$(call $ADMIN_TOKEN POST /people '{"name":"ann","roles":["developer"],"teams":["shop"]}' | field token)
+    BO=$(call $ADMIN_TOKEN POST /people '{"name":"bo","roles":["approver"],"teams":["shop"]}' | field token)
+
+    call $MO POST /rings '{"name":"canary","share":1,"approvals":1}'
+    call $ANN POST /services '{"name":"api","team":"shop"}'
+    call $ANN POST /services/api/builds '{"version":"1.0.0"}'
+    ID=$(call $ANN POST /rollouts '{"ring":"canary","moves":{"api":{"promote":"1.0.0"}}}' | field id)
+
+    call $ANN POST /rollouts/$ID/apply    # refused, for want of an approval
+    call $BO PUT /rollouts/$ID/approval
+    call $ANN POST /rollouts/$ID/apply
+    call $ANN GET /rings/canary
+
+The refusal is a 409, which counts every obstacle and lists up to 100:
+
+    {"error":"blocked","message":"nothing was changed","count":1,"obstacles":[{"type":"needs_approval","team":"shop","needed":1,"valid":0}]}
+
+## How it decides
+
+A **rollout** asks for up to 100 moves in one ring, which happen together or not at all. Each
+service's move is `{"promote":"2.0.0"}`, `{"roll_back":"1.0.0"}`, or `"remove"`, which rolls it back
+to nothing. A rollout that promotes anything is a promotion. It waits until someone applies it, and
+is judged at that moment. If it's refused, it can be tried again.
+
+| Obstacle | The rule |
+|-|-|
+| `incompatible` | Afterward, every build in the ring has each service that it needs, at a version in its range |
+| `not_newer`, `skips_ring` | A promoted build is newer than the one that it replaces, and is running in the ring before |
+| `not_running`, `not_older`, `never_ran` | A rollback is of a running service, to an older build that has run in this ring |
+| `frozen` | No promotion happens during a freeze on its ring. Rollbacks do |
+| `needs_approval` | A promotion has the ring's number of approvals from each team whose service moves. Any rollout has at least one from each such team that its requester isn't a developer on |
+| `over_cap` | Afterward, exposure is within the cap |
+
+- **Versions** are three numbers, as in 1.10.0. A build's `needs` give a range for each service, as
+  in `{"db":{"at_least":"1.2.0","below":"2.0.0","except":["1.5.0"]}}`, where `below` and `except`
+  are optional. A build never changes.
+- **Rings** are ordered by `share`, the percentage of users that a build has reached once it's
+  there, including those of earlier rings.
+- **Exposure** counts each service once, for the share of the widest ring where it runs a build that
+  isn't stable, and adds the services up, as if they had no users in common. The cap starts at 25%.
+- **An approval** counts for 24 hours, while its giver is still an approver on that team and has the
+  token that they gave it with. The requester's own never counts.
+- **The history** has a numbered event for each change, with who made it and when.
+
+## API
+
+Send `Authorization: Bearer TOKEN`. Anyone who's signed in may read everything. A write that repeats
+an `Idempotency-Key` isn't done again. An error is `{"error":CODE,"message":TEXT}`, and times are
+RFC 3339. Lists other than the rings come in pages: pass `limit`, and a page's `next` as `from`.
+
+| Write | Who | Body (`?` is optional) |
+|-|-|-|
+| `POST /people` | admin | `name`, `roles`, `teams?`. The reply has their token, this once |
+| `PUT /people/:name` | admin | `roles` (`developer`, `approver`, `release_manager`), `teams` |
+| `POST`, `DELETE /people/:name/token` | admin | None. It replaces or revokes their token |
+| `POST /services` | developer on the team | `name`, `team` |
+| `POST /services/:service/builds` | developer on the team | `version`, `needs?` |
+| `POST /rollouts` | developer on one of its teams | `ring`, `moves`, `reason?` |
+| `PUT`, `DELETE /rollouts/:id/approval` | approver on one of its teams | None. It gives, renews or withdraws their approval |
+| `POST /rollouts/:id/apply`, `/cancel` | its requester, or a release manager | None |
+| `POST /rings` | release manager | `name`, `share`, `approvals` |
+| `PATCH /rings/:ring` | release manager | `approvals` |
+| `DELETE /rings/:ring` | release manager | None |
+| `POST /freezes` | release manager | `ends`, `reason`, `starts?` (now), `ring?` (all) |
+| `DELETE /freezes/:id` | release manager | None |
+| `PUT /services/:service/builds/:version/stable` | release manager | None |
+| `PATCH /exposure` | release manager | `cap` |
+
+| Read | Shows |
+|-|-|
+| `GET /people`, `/services`, `/services/:service/builds`, `/services/:service/builds/:version` | What's stored |
+| `GET /rings`, `/rings/:ring` | What runs where |
+| `GET /rollouts?status=pending`, `/rollouts/:id` | Rollouts, which are `pending`, `applied` or `canceled` |
+| `GET /rollouts/:id/obstacles` | What would stop it now |
+| `GET /freezes` | The freezes that haven't ended |
+| `GET /exposure` | The cap, the total and each service's part |
+| `GET /history?about=service:api` | Events, newest first. `about` is optional, and may also be `ring:NAME`, `rollout:ID`, `person:NAME`, `freezes` or `cap` |
+| `GET /healthz` | That it's up, with no token |
+
+## What's proved, and what's tested
+
+The store makes changes one at a time, and the proofs take its word for that. **Proved,** of every
+route:
+- No ring ever runs a build without the services that it needs, at versions in its ranges.
+- What runs in a ring changes only by all the moves of one pending rollout, which then counts as
+  applied, and can't be applied again.
+- At that moment, the rollout meets every rule in the table of obstacles. No obstacle is reported
+  for a rollout that meets them all.
+- Nobody approves in another's name, and a rollout's ring, moves and requester never change.
+- Only an admin changes people. Only a release manager adds or removes rings, or changes their
+  approvals, the freezes, the cap or what's stable.
+- Each change adds an event with its caller and time, and no event is edited or removed.
+
+**Checked at every change:** that exposure is within the cap, whatever was changed.
+
+**Only tested:** signing in, who may add services and builds or request, apply and cancel rollouts,
+that no two rings have the same share, that each promoted build is noted as one to roll back to,
+reading requests and versions, and what replies, obstacles and events say. The tests include races,
+crashes and disk faults, a comparison with a plain model, and a ring of the largest size.
