@@ -91,52 +91,79 @@ test "whatever fails, a rollout is saved whole or not at all, and a retry finish
   })
 }
 
-// Makes a team, and passes through each route once, for the next two tests to vary. All teams share
+// Starts a server with what the teams below share. With rings of their own, one team's would hold
+// up the other's promotions. They move the same services too: a service's name is a key in a
+// rollout's JSON, and when the teams' keys differ, the access test leaves some requests untried.
+fn with_shop(scene: fn()) {
+  with_server(() => {
+    founder = add_person("founder", ["release_manager", "developer"], ["shop"])
+    for (path, body) in [
+      ("/rings", `{"name":"staging","share":1,"approvals":0}`),
+      ("/rings", `{"name":"canary","share":10,"approvals":1}`),
+      ("/services", `{"name":"api","team":"shop"}`),
+      ("/services", `{"name":"db","team":"shop"}`),
+      ("/services/db/builds", `{"version":"1.0.0"}`),
+      ("/services/db/builds", `{"version":"2.0.0"}`),
+      ("/services/api/builds", `{"version":"1.0.0","needs":{"db":{"at_least":"1.0.0"}}}`),
+      ("/services/api/builds", `{"version":"2.0.0","needs":{"db":{"at_least":"2.0.0"}}}`),
+    ] {
+      expect founder.post(path, body).status() == 201
+    }
+
+    scene()
+  })
+}
+
+// Requests the same move of api and db, and returns the rollout's id.
+fn request_both(developer: TestClient, ring: Str, move: Str) -> Text {
+  moves = "\{\"api\":{move},\"db\":{move}}"
+  developer.post("/rollouts", scenes.rollout_body(ring, moves)).text_at("id")
+}
+
+// These leave a ring as they found it, so they work again for the next team, or in a search.
+const round_trip: List<Text> = [
+  `{"promote":"1.0.0"}`,
+  `{"promote":"2.0.0"}`,
+  `{"roll_back":"1.0.0"}`,
+  `"remove"`,
+]
+
+// Makes a team, and passes through each route once, for the next tests to vary. All teams share
 // what's stored, so what the first of them checks is the roles.
 fn set_up_team(name: Str) -> Customer {
   manager = add_person("{name}-manager", ["release_manager"])
-  developer = add_person("{name}-developer", ["developer"], [name])
-  approver = add_person("{name}-approver", ["approver"], [name])
+  developer = add_person("{name}-developer", ["developer"], [name, "shop"])
+  approver = add_person("{name}-approver", ["approver"], [name, "shop"])
   _ = add_person("{name}-spare", [])
   _ = admin().put("/people/{name}-spare", `{"roles":["approver"],"teams":[]}`)
   _ = manager.post("/rings", `{"name":"mistake","share":99,"approvals":0}`)
   _ = manager.delete("/rings/mistake")
 
-  // Each team's rings go before those that are there already.
-  share = 20 - manager.get("/rings").int_at("items.size")
-  for (ring, percent) in [("{name}-unused", share), (name, share - 1)] {
-    _ = manager.post("/rings", "\{\"name\":\"{ring}\",\"share\":{percent},\"approvals\":1}")
-  }
-
+  share = 20 + manager.get("/rings").int_at("items.size")
+  _ = manager.post("/rings", "\{\"name\":\"{name}-unused\",\"share\":{share},\"approvals\":1}")
   _ = manager.patch("/exposure", `{"cap":80}`)
   _ = manager.post(
     "/freezes",
     `{"starts":"2027-03-02T00:00:00Z","ends":"2027-03-03T00:00:00Z","reason":""}`,
   )
-  (api, db) = ("{name}-api", "{name}-db")
-  for service in [api, db] {
-    _ = developer.post("/services", json.object().put("name", service).put("team", name).finish())
+
+  web = "{name}-web"
+  _ = developer.post("/services", json.object().put("name", web).put("team", name).finish())
+  for build in [`{"version":"3.0.0"}`, `{"version":"4.0.0","needs":{"db":{"at_least":"2.0.0"}}}`] {
+    _ = developer.post("/services/{web}/builds", build)
   }
 
-  for version in ["1.0.0", "2.0.0", "3.0.0"] {
-    build = json.object().put("version", version)
-    needs = json.object().object(db, json.object().put("at_least", version))
-    _ = developer.post("/services/{db}/builds", build.finish())
-    _ = developer.post("/services/{api}/builds", build.object("needs", needs).finish())
+  _ = manager.put("/services/{web}/builds/3.0.0/stable", "")
 
-    builds = json.object().put(api, version).put(db, version).finish()
-    id = developer.post("/rollouts", scenes.promotion_body(name, builds)).text_at("id")
-    _ = sign_off(approver, id)
-    _ = approver.delete("/rollouts/{id}/approval")
-    _ = sign_off(approver, id)
-    if version != "3.0.0" {
-      expect outcome(developer.post("/rollouts/{id}/apply", "")) == "applied"
-    }
+  for move in round_trip {
+    id = request_both(developer, "staging", move)
+    expect outcome(developer.post("/rollouts/{id}/apply", "")) == "applied"
   }
 
-  _ = manager.put("/services/{api}/builds/1.0.0/stable", "")
-  back = json.object().object(api, json.object().put("roll_back", "1.0.0")).finish()
-  _ = developer.post("/rollouts", scenes.rollout_body(name, back))
+  pending = request_both(developer, "staging", round_trip[0])
+  _ = sign_off(approver, pending)
+  _ = approver.delete("/rollouts/{pending}/approval")
+  _ = sign_off(approver, pending)
 
   writes = "POST PUT PATCH DELETE"
   Customer {
@@ -155,12 +182,38 @@ fn set_up_team(name: Str) -> Customer {
 
 test "each route refuses the roles that it isn't for" {
   set_time_limit(5m)
-  access_test.run(with_server, set_up_team, [:shared("/*")])
+  access_test.run(with_shop, set_up_team, [:shared("/*")])
 }
 
 // This sends generated requests, and fails if one breaks a rule in state.stet, causes
 // a panic or gets a 500.
 test "no sequence of requests breaks a rule" (seed: request_search.Seed) {
   set_time_limit(5m)
-  request_search.run(with_server, seed, set_up_team, requests: 150)
+  request_search.run(with_shop, seed, set_up_team)
+}
+
+// The saved rows of the applied rollouts that the set-up didn't request. Ids are in order of time.
+fn applied_since_set_up() -> List<Text> {
+  rows = scenarios.stored_rows("rollouts").map(row => row.value)
+  from_set_up = access_test.names.size * (round_trip.size + 1)
+  rows[min(from_set_up, rows.size)..].filter(row => row.contains(`"status":"applied"`))
+}
+
+// A search whose rollouts were all refused would pass, without trying the rules that matter most.
+test "the search gets rollouts of its own applied, with each kind of move" {
+  set_time_limit(10m)
+  var unseen = Set<Text>.of([`"promote"`, `"roll_back"`, `"remove"`])
+  for seed in 0..8 {
+    request_search.run(
+      scene => with_shop(() => {
+        scene()
+        for row in applied_since_set_up() { unseen.retain(move => not row.contains(move)) }
+      }),
+      u8(seed),
+      set_up_team,
+    )
+    if unseen.is_empty() { break }
+  }
+
+  expect unseen.is_empty()
 }
