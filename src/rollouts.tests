@@ -1,5 +1,5 @@
 import server/scenarios
-import ./scenes { refusal, with_company }
+import ./scenes { admin, refusal, with_company }
 
 with scenarios
 
@@ -55,6 +55,17 @@ test "its requester or a release manager applies a rollout, once" {
     event = it.manager.get("/history?about=ring:staging")
     expect event.text_at("items.0.by") == "manager"
     expect event.json_at("items.0.action.replaced") == `{"api":"1.0.0"}`
+  })
+}
+
+test "a requester who's no longer a developer can't apply or cancel their rollout" {
+  with_company(it => {
+    it.add_build("api", "1.0.0")
+    id = it.request_promotion("staging", `{"api":"1.0.0"}`)
+    _ = admin().put("/people/dev", `{"roles":["approver"],"teams":["shop"]}`)
+    for verb in ["apply", "cancel"] {
+      expect refusal(it.developer.post("/rollouts/{id}/{verb}", "")) == "403 wrong_role"
+    }
   })
 }
 

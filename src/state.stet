@@ -8,8 +8,9 @@ import ./exposure
 import ./freezes { Freeze, FreezeIndexes }
 import ./gate
 import ./history { Event, EventIndexes }
-import ./people { Person, PersonIndexes }
-import ./plans
+import ./names { Name }
+import ./people { Person, PersonIndexes, Role }
+import ./plans { Plan }
 import ./rings { Ring, Share }
 import ./rollouts { Rollout, RolloutIndexes }
 import ./services { Builds, Service }
@@ -67,6 +68,16 @@ pub State is saved_state.Stored {
     kept_fixed = tx.keeps_rule("services and builds never change", are_fixed)
     proved require kept_fixed
 
+    by_team = services.all_changes(before.services, (_, _, now) => {
+      now is some(service) and before.has_role_on(tx.user_id, :developer, service.team)
+    })
+      and builds.all_changes(before.builds, ((service, _), _, _) => {
+        before.has_role_for(tx.user_id, :developer, service)
+      })
+
+    kept_by_team = tx.keeps_rule("only a team's developers add its services and builds", by_team)
+    proved require kept_by_team
+
     same_terms = rings.all_changes(before.rings, (_, was, now) => was?.approvals == now?.approvals)
       and freezes.all_changes(before.freezes, (_, _, _) => false)
       and stable.all_changes(before.stable, (_, _, _) => false)
@@ -90,6 +101,27 @@ pub State is saved_state.Stored {
     kept_plan =
       tx.keeps_rule("a rollout stays as its requester made it, and ends once", plan_is_fixed)
     proved require kept_plan
+
+    by_developer = rollouts.all_changes(before.rollouts, (_, was, now) => match (was, now) {
+      (none, some(rollout)) => before.has_role_in(tx.user_id, :developer, rollout.plan)
+      else => true
+    })
+
+    kept_by_developer =
+      tx.keeps_rule("only a developer on one of its teams requests a rollout", by_developer)
+    proved require kept_by_developer
+
+    is_controlled = rollouts.all_changes(before.rollouts, (_, was, now) => {
+      rollout = was else return true
+      now?.status == rollout.status
+        or access.has_role(before, tx.user_id, :release_manager)
+        or (tx.user_id == rollout.plan.requester
+          and access.has_role(before, tx.user_id, :developer))
+    })
+
+    kept_controlled =
+      tx.keeps_rule("only its requester or a release manager ends a rollout", is_controlled)
+    proved require kept_controlled
 
     own_approvals = rollouts.all_changes(before.rollouts, (_, was, now) => {
       rollout = now else return true
@@ -182,4 +214,18 @@ fn is_cleared(before: State, after: State, name: Str, was: Ring, ring: Ring, now
     and rollout.plan.ring == name
     and ring.running == plans.moved(was.running, rollout.plan.moves)
     and gate.obstacles(before, rollout, was, now).is_empty()
+}
+
+// These three don't use the routes' tests in access.stet, so that a slip there breaks a rule.
+fn State.has_role_on(self, name: Str, role: Role, team: Name) -> Bool {
+  @people.get(name) is some(person) and person.roles.has(role) and person.teams.has(team)
+}
+
+fn State.has_role_for(self, name: Str, role: Role, service: Str) -> Bool {
+  @services.get(service) is some(found) and @has_role_on(name, role, found.team)
+}
+
+// Whether they have the role on at least one of the teams whose services the plan moves.
+fn State.has_role_in(self, name: Str, role: Role, plan: Plan) -> Bool {
+  plan.moves.any((service, _) => @has_role_for(name, role, service))
 }

@@ -2,17 +2,16 @@
 // would notice if one were weakened.
 import ./approvals { Approval }
 import ./history
-import ./names { Name }
-import ./people { Role }
 import ./services { Build }
 
 const v1 = Version { major: 1, minor: 0, patch: 0 }
+const v2 = Version { major: 2, minor: 0, patch: 0 }
 
 fn person(roles: List<Role>) -> Person { Person { roles, teams: ["shop"], token_hash: "{roles}" } }
 
 fn promotion(requester: Str) -> Rollout {
   moves = Map<Name, plans.Move>.of_pairs([("api", :promote(v1))])
-  plan = plans.Plan { ring: "canary", moves, requester, reason: "" }
+  plan = Plan { ring: "canary", moves, requester, reason: "" }
   Rollout { plan, requested_at: Moment.epoch() }
 }
 
@@ -21,11 +20,13 @@ fn sample() -> State {
   state.people.put("dev", person([:developer]))
   state.people.put("approver", person([:approver]))
   state.people.put("manager", person([:release_manager]))
+  state.people.put("outsider", Person { ..person([:developer, :approver]), teams: ["bank"] })
   state.services.put("api", Service { team: "shop" })
   state.builds.put(("api", v1), Build { needs: Map() })
   state.rings.put("canary", Ring { share: 1, approvals: 0, running: Map() })
   state.rollouts.put("open", promotion("dev"))
   state.rollouts.put("unapproved", promotion("outsider"))
+  state.rollouts.put("orphaned", promotion("approver"))  // who's no longer a developer
   state.rollouts.put("ended", Rollout { ..promotion("dev"), status: :canceled })
   history.record(edit state, tx_for("admin"), :token_revoked(history.OfPerson { person: "dev" }))
   state
@@ -60,6 +61,14 @@ test "services and builds never change" {
   expect broken_rule("dev", state => state.builds.remove(("api", v1))) == rule
 }
 
+test "only a team's developers add its services and builds" {
+  user = each("dev", "outsider", "approver", "manager", "admin")
+  expected = if user == "dev" { "" } else { "only a team's developers add its services and builds" }
+  expect broken_rule(user, state => state.services.put("web", Service { team: "shop" })) == expected
+  expect broken_rule(user, state => state.builds.put(("api", v2), Build { needs: Map() }))
+    == expected
+}
+
 test "only a release manager sets the terms of releases" {
   user = each("manager", "dev", "admin")
   expected = if user == "manager" {
@@ -91,6 +100,32 @@ test "a rollout stays as its requester made it, and ends once" {
     == rule
 }
 
+test "only a developer on one of its teams requests a rollout" {
+  user = each("outsider", "approver", "manager", "admin")
+  expect broken_rule(user, state => state.rollouts.put("new", promotion(user)))
+    == "only a developer on one of its teams requests a rollout"
+}
+
+fn cancel(edit state: State, id: Str) {
+  _ = state.rollouts.update(id, rollout => rollout.status = :canceled)
+}
+
+test "only its requester or a release manager ends a rollout" {
+  rule = "only its requester or a release manager ends a rollout"
+  for (user, id, expected) in [
+    ("dev", "open", ""),
+    ("manager", "open", ""),
+    ("outsider", "open", rule),
+    ("approver", "open", rule),
+    ("admin", "open", rule),
+    ("dev", "orphaned", rule),
+    ("approver", "orphaned", rule),
+  ] {
+    expect broken_rule(user, state => cancel(edit state, id)) == expected
+    expect broken_rule(user, state => force(edit state, id, v1)) == expected
+  }
+}
+
 fn sign(edit state: State, name: Str) {
   approval = Approval { given_at: Moment.epoch(), token_hash: "" }
   _ = state.rollouts.update("open", rollout => rollout.approvals[name] = approval)
@@ -114,11 +149,11 @@ fn force(edit state: State, id: Text, version: Version) {
 test "what runs changes only by a whole rollout that nothing stops" {
   rule = "what runs changes only by a whole rollout that nothing stops"
   expect broken_rule("dev", state => force(edit state, "open", v1)) == ""
-  expect broken_rule("dev", state => force(edit state, "open", Version { ..v1, major: 2 })) == rule
+  expect broken_rule("dev", state => force(edit state, "open", v2)) == rule
   expect broken_rule("dev", state => force(edit state, "unknown", v1)) == rule
 
   // The moves are the rollout's own, but it's short of an approval.
-  expect broken_rule("dev", state => force(edit state, "unapproved", v1)) == rule
+  expect broken_rule("outsider", state => force(edit state, "unapproved", v1)) == rule
 }
 
 test "an applied rollout has made all its moves" {
