@@ -74,6 +74,24 @@ test "an approval counts from the moment that it's given, up to its last millise
   expect not approval.is_fresh(given_at + each(-1ms, 24h))
 }
 
+test "an approver renews or withdraws their own approval, and nobody else's" {
+  with_company(it => {
+    id = request_wide(it, `{"api":"1.0.0","db":"1.0.0"}`)
+    for approver in [it.shop_approver, it.bank_approver, it.shop_approver] {
+      _ = sign_off(approver, id)
+    }
+
+    path = "/rollouts/{id}/approval"
+    for other in [it.developer, it.manager, admin()] { expect other.delete(path).status() == 404 }
+    expect it.shop_approver.delete(path).status() == 204
+    expect it.shop_approver.delete(path).status() == 404
+
+    shown = it.manager.get("/rollouts/{id}")
+    expect shown.int_at("approvals.size") == 1
+      and shown.text_at("approvals.0.by") == "bank-approver"
+  })
+}
+
 type Loss = withdrawn | role | team | token_revoked | token_replaced
 
 test "an approval stops counting when it's withdrawn, or its approver loses their standing" {

@@ -134,6 +134,29 @@ pub State is saved_state.Stored {
     kept_own_approvals = tx.keeps_rule("nobody approves in another's name", own_approvals)
     proved require kept_own_approvals
 
+    others_stay = rollouts.all_changes(before.rollouts, (_, was, now) => {
+      earlier = was else return true
+      earlier.approvals.all((name, approval) => {
+        name == tx.user_id or (now is some(rollout) and rollout.approvals.get(name) == approval)
+      })
+    })
+
+    kept_others = tx.keeps_rule("nobody withdraws another's approval", others_stay)
+    proved require kept_others
+
+    by_approver = rollouts.all_changes(before.rollouts, (_, was, now) => {
+      rollout = now else return true
+      approval = rollout.approvals.get(tx.user_id) else return true
+      if was is some(earlier) and earlier.approvals.get(tx.user_id) == approval { return true }
+      tx.user_id != rollout.plan.requester
+        and before.has_role_in(tx.user_id, :approver, rollout.plan)
+        and before.people.get(tx.user_id)?.token_hash == approval.token_hash
+    })
+
+    kept_by_approver =
+      tx.keeps_rule("only an approver on one of its teams signs a rollout", by_approver)
+    proved require kept_by_approver
+
     is_gated = rings.all_changes(before.rings, (name, was, now) => match (was, now) {
       (some(old_ring), some(ring)) =>
         ring.running == old_ring.running or is_cleared(before, after, name, old_ring, ring, tx.now)

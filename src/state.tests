@@ -27,6 +27,8 @@ fn sample() -> State {
   state.rollouts.put("open", promotion("dev"))
   state.rollouts.put("unapproved", promotion("outsider"))
   state.rollouts.put("orphaned", promotion("approver"))  // who's no longer a developer
+  state.rollouts.put("signed", promotion("dev"))
+  sign(edit state, "approver", "signed")
   state.rollouts.put("ended", Rollout { ..promotion("dev"), status: :canceled })
   history.record(edit state, tx_for("admin"), :token_revoked(history.OfPerson { person: "dev" }))
   state
@@ -126,15 +128,37 @@ test "only its requester or a release manager ends a rollout" {
   }
 }
 
-fn sign(edit state: State, name: Str) {
-  approval = Approval { given_at: Moment.epoch(), token_hash: "" }
-  _ = state.rollouts.update("open", rollout => rollout.approvals[name] = approval)
+fn sign(edit state: State, name: Str, id: Str = "open", token_hash: Text? = none) {
+  own_hash = state.people.get(name)?.token_hash else panic("they have a token")
+  approval = Approval { given_at: Moment.epoch(), token_hash: token_hash else own_hash }
+  _ = state.rollouts.update(id, rollout => rollout.approvals[name] = approval)
 }
 
 test "nobody approves in another's name" {
   expect broken_rule("approver", state => sign(edit state, "approver")) == ""
   expect broken_rule("dev", state => sign(edit state, "approver"))
     == "nobody approves in another's name"
+}
+
+fn withdraw(edit state: State) {
+  _ = state.rollouts.update("signed", rollout => _ = rollout.approvals.swap_remove("approver"))
+}
+
+test "nobody withdraws another's approval" {
+  expect broken_rule("approver", withdraw) == ""
+  expect broken_rule(each("dev", "manager", "admin"), withdraw)
+    == "nobody withdraws another's approval"
+}
+
+test "only an approver on one of its teams signs a rollout" {
+  rule = "only an approver on one of its teams signs a rollout"
+  for user in ["outsider", "manager"] {
+    expect broken_rule(user, state => sign(edit state, user)) == rule
+  }
+
+  // It's their own request, or it isn't their token.
+  expect broken_rule("approver", state => sign(edit state, "approver", "orphaned")) == rule
+  expect broken_rule("approver", state => sign(edit state, "approver", token_hash: "old")) == rule
 }
 
 // Runs this version of api in canary, in the name of a rollout, without asking the gate.
