@@ -63,6 +63,10 @@ pub State is saved_state.Stored {
     kept_by_admin = tx.keeps_rule("only an admin changes people", by_admin)
     proved require kept_by_admin
 
+    people_stay = people.all_changes(before.people, (_, _, now) => now is not none)
+    kept_people = tx.keeps_rule("nobody is removed", people_stay)
+    proved require kept_people
+
     are_fixed = services.all_old_rows(before.services, _ => false)
       and builds.all_old_rows(before.builds, _ => false)
     kept_fixed = tx.keeps_rule("services and builds never change", are_fixed)
@@ -86,12 +90,34 @@ pub State is saved_state.Stored {
     kept_by_manager = tx.keeps_rule("only a release manager sets the terms of releases", by_manager)
     proved require kept_by_manager
 
+    stays_stable = stable.all_old_rows(before.stable, _ => false)
+    kept_stable = tx.keeps_rule("a stable build stays stable", stays_stable)
+    proved require kept_stable
+
+    is_ahead = freezes.all_changes(before.freezes, (_, was, now) => {
+      freeze = now else return true
+      was is none and tx.now <= freeze.starts < freeze.ends
+    })
+
+    kept_ahead = tx.keeps_rule("a freeze is never edited or backdated", is_ahead)
+    proved require kept_ahead
+
     share_is_fixed = rings.all_changes(before.rings, (_, was, now) => {
       was is none or now is none or was?.share == now?.share
     })
 
     kept_share = tx.keeps_rule("a ring keeps its share", share_is_fixed)
     proved require kept_share
+
+    has_ring = rings.all_changes(before.rings, (name, _, now) => {
+      now is not none or rollouts.count_by(it => it.uses_ring, name) == 0
+    })
+      and rollouts.all_changes(before.rollouts, (_, was, now) => {
+        was is not none or (now is some(rollout) and rings.has(rollout.plan.ring))
+      })
+
+    kept_ring = tx.keeps_rule("a pending or applied rollout's ring exists", has_ring)
+    proved require kept_ring
 
     plan_is_fixed = rollouts.all_changes(before.rollouts, (_, was, now) => match was {
       none => now?.plan.requester == tx.user_id and now?.status == :pending
@@ -212,20 +238,35 @@ pub State is saved_state.Stored {
       tx.keeps_rule("the history is only added to, in the caller's name", only_added_to)
     proved require kept_only_added_to
 
-    // The harm itself, stated without the gate: no change leaves any ring incompatible.
+    // These are about all of the rows, so they never run. Each is true of a new state, and no
+    // change makes it false.
     if not tx.skips_proof {
       proved require if before.is_compatible() { after.is_compatible() }
+      proved require if before.has_rings_in_use() { after.has_rings_in_use() }
     }
   }
 }
 
+// The harm itself, stated without the gate.
 spec fn State.is_compatible(self) -> Bool {
   every name: Text {
     if @rings.row(name) is some(ring) { compatibility.is_compatible(@builds, ring.running) }
   }
 }
 
-pub proof fn new_state_is_compatible() { claim State {}.is_compatible() }
+// This is stated without the index that the route and its rule both count by.
+spec fn State.has_rings_in_use(self) -> Bool {
+  every id: Text {
+    if @rollouts.row(id) is some(rollout) and rollout.status is not :canceled {
+      @rings.row(rollout.plan.ring) is not none
+    }
+  }
+}
+
+pub proof fn new_state_is_valid() {
+  claim State {}.is_compatible()
+  claim State {}.has_rings_in_use()
+}
 
 // Whether a ring's edit is exactly that of a rollout which this change applies, and which the gate
 // lets through.

@@ -2,6 +2,8 @@
 // would notice if one were weakened.
 import ./approvals { Approval }
 import ./history
+import ./rings { Percent }
+import ./rollouts { Status }
 import ./services { Build }
 
 const v1 = Version { major: 1, minor: 0, patch: 0 }
@@ -9,10 +11,14 @@ const v2 = Version { major: 2, minor: 0, patch: 0 }
 
 fn person(roles: List<Role>) -> Person { Person { roles, teams: ["shop"], token_hash: "{roles}" } }
 
-fn promotion(requester: Str) -> Rollout {
+fn promotion(requester: Str, ring: Str = "canary") -> Rollout {
   moves = Map<Name, plans.Move>.of_pairs([("api", :promote(v1))])
-  plan = Plan { ring: "canary", moves, requester, reason: "" }
+  plan = Plan { ring, moves, requester, reason: "" }
   Rollout { plan, requested_at: Moment.epoch() }
+}
+
+fn freeze_from(delay: Duration) -> Freeze {
+  Freeze { ring: none, starts: Moment.epoch() + delay, ends: Moment.epoch() + 2h, reason: "" }
 }
 
 fn sample() -> State {
@@ -24,6 +30,13 @@ fn sample() -> State {
   state.services.put("api", Service { team: "shop" })
   state.builds.put(("api", v1), Build { needs: Map() })
   state.rings.put("canary", Ring { share: 1, approvals: 0, running: Map() })
+  state.stable.put(("api", v2), Moment.epoch())
+  state.freezes.put("later", freeze_from(1h))
+  for (ring, share, status) in [("used", 10, Status.applied), ("unused", 20, :canceled)] {
+    state.rings.put(ring, Ring { share: Percent(share), approvals: 0, running: Map() })
+    state.rollouts.put(ring, Rollout { ..promotion("dev", ring), status })
+  }
+
   state.rollouts.put("open", promotion("dev"))
   state.rollouts.put("unapproved", promotion("outsider"))
   state.rollouts.put("orphaned", promotion("approver"))  // who's no longer a developer
@@ -57,6 +70,10 @@ test "only an admin changes people" {
     == "only an admin changes people"
 }
 
+test "nobody is removed" {
+  expect broken_rule("admin", state => state.people.remove("dev")) == "nobody is removed"
+}
+
 test "services and builds never change" {
   rule = "services and builds never change"
   expect broken_rule("dev", state => state.services.put("api", Service { team: "bank" })) == rule
@@ -82,15 +99,34 @@ test "only a release manager sets the terms of releases" {
   expect broken_rule(user, state => _ = state.rings.update("canary", ring => ring.approvals = 1))
     == expected
 
-  freeze = Freeze { ring: none, starts: Moment.epoch(), ends: Moment.epoch() + 1h, reason: "" }
-  expect broken_rule(user, state => state.freezes.put("f", freeze)) == expected
+  expect broken_rule(user, state => state.freezes.put("f", freeze_from(0s))) == expected
   expect broken_rule(user, state => state.cap = 100) == expected
   expect broken_rule(user, state => state.stable.put(("api", v1), Moment.epoch())) == expected
+}
+
+test "a stable build stays stable" {
+  rule = "a stable build stays stable"
+  expect broken_rule("manager", state => state.stable.remove(("api", v2))) == rule
+  expect broken_rule("manager", state => state.stable.put(("api", v2), Moment.epoch() + 1h)) == rule
+}
+
+test "a freeze is never edited or backdated" {
+  (id, delay) = each(("later", 30m), ("new", -1ms), ("new", 2h))
+  expect broken_rule("manager", state => state.freezes.put(id, freeze_from(delay)))
+    == "a freeze is never edited or backdated"
 }
 
 test "a ring keeps its share" {
   expect broken_rule("manager", state => _ = state.rings.update("canary", ring => ring.share = 50))
     == "a ring keeps its share"
+}
+
+test "a pending or applied rollout's ring exists" {
+  rule = "a pending or applied rollout's ring exists"
+  expect broken_rule("manager", state => state.rings.remove("unused")) == ""
+  expect broken_rule("manager", state => state.rings.remove("canary")) == rule
+  expect broken_rule("manager", state => state.rings.remove("used")) == rule
+  expect broken_rule("dev", state => state.rollouts.put("new", promotion("dev", "moon"))) == rule
 }
 
 test "a rollout stays as its requester made it, and ends once" {
