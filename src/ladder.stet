@@ -31,8 +31,57 @@ spec fn may_move(state: State, plan: Plan, ring: Ring, service: Text, move: Move
   }
 }
 
+// If two rings had the same share, a build could go through either one and skip the other.
+pub spec fn has_no_ties(state: State) -> Bool {
+  every a: Text {
+    every b: Text {
+      if a != b and state.rings.row(a) is some(one) and state.rings.row(b) is some(other) {
+        one.share != other.share
+      }
+    }
+  }
+}
+
+// The harm itself, stated without rollouts: whenever a change gives a ring a new service or a newer
+// build, that build was running in every ring that comes just before.
+pub spec fn skips_no_ring(before: State, after: State) -> Bool {
+  every name: Text {
+    every service: Text {
+      if runs(after, name, service) is some(version) {
+        (runs(before, name, service) is some(was) and not is_older(was, version))
+          or has_reached(before, name, service, version)
+      }
+    }
+  }
+}
+
+spec fn has_reached(state: State, ring: Text, service: Text, version: Version) -> Bool {
+  every previous: Text {
+    if is_just_before(state, previous, ring) { runs(state, previous, service) == version }
+  }
+}
+
+spec fn runs(state: State, ring: Text, service: Text) -> Version? {
+  state.rings.row(ring)?.running.get(service)
+}
+
+spec fn is_just_before(state: State, previous: Text, next: Text) -> Bool {
+  previous != next
+    and state.rings.row(previous) is some(low)
+    and state.rings.row(next) is some(high)
+    and low.share <= high.share
+    and every name: Text {
+      if state.rings.row(name) is some(ring) { ring.share <= low.share or ring.share >= high.share }
+    }
+}
+
 pub fn obstacles(state: State, plan: Plan, ring: Ring) -> List<Obstacle> {
   claim result.is_empty() == is_in_order(state, plan, ring)
+  claim if result.is_empty() and has_no_ties(state) and state.rings.row(plan.ring) == ring {
+    every service, move in plan.moves {
+      if move is :promote(version) { has_reached(state, plan.ring, service, version) }
+    }
+  }
 
   previous = previous_ring(state, ring)
   var found = List<Obstacle>()

@@ -8,6 +8,7 @@ import ./exposure
 import ./freezes { Freeze, FreezeIndexes }
 import ./gate
 import ./history { Event, EventIndexes }
+import ./ladder
 import ./names { Name }
 import ./people { Person, PersonIndexes, Role }
 import ./plans { Plan }
@@ -108,6 +109,15 @@ pub State is saved_state.Stored {
 
     kept_share = tx.keeps_rule("a ring keeps its share", share_is_fixed)
     proved require kept_share
+
+    is_unique = rings.all_changes(before.rings, (name, was, now) => match (was, now) {
+      (none, some(added)) =>
+        rings.all().to_list().all(((other, ring)) => other == name or ring.share != added.share)
+      else => true
+    })
+
+    kept_unique = tx.keeps_rule("no two rings have the same share", is_unique)
+    proved require kept_unique
 
     has_ring = rings.all_changes(before.rings, (name, _, now) => {
       now is not none or rollouts.count_by(it => it.uses_ring, name) == 0
@@ -238,11 +248,13 @@ pub State is saved_state.Stored {
       tx.keeps_rule("the history is only added to, in the caller's name", only_added_to)
     proved require kept_only_added_to
 
-    // These are about all of the rows, so they never run. Each is true of a new state, and no
-    // change makes it false.
+    // These are about all of the rows, so they never run. What they suppose of `before` is true of
+    // a new state, and no change makes it false.
     if not tx.skips_proof {
       proved require if before.is_compatible() { after.is_compatible() }
       proved require if before.has_rings_in_use() { after.has_rings_in_use() }
+      proved require if ladder.has_no_ties(before) { ladder.has_no_ties(after) }
+      proved require if ladder.has_no_ties(before) { ladder.skips_no_ring(before, after) }
     }
   }
 }
@@ -266,6 +278,7 @@ spec fn State.has_rings_in_use(self) -> Bool {
 pub proof fn new_state_is_valid() {
   claim State {}.is_compatible()
   claim State {}.has_rings_in_use()
+  claim ladder.has_no_ties(State {})
 }
 
 // Whether a ring's edit is exactly that of a rollout which this change applies, and which the gate

@@ -121,6 +121,13 @@ test "a ring keeps its share" {
     == "a ring keeps its share"
 }
 
+test "no two rings have the same share" {
+  twin = Ring { share: 1, approvals: 0, running: Map() }
+  expect broken_rule("manager", state => state.rings.put("new", Ring { ..twin, share: 1.01 })) == ""
+  expect broken_rule("manager", state => state.rings.put("new", twin))
+    == "no two rings have the same share"
+}
+
 test "a pending or applied rollout's ring exists" {
   rule = "a pending or applied rollout's ring exists"
   expect broken_rule("manager", state => state.rings.remove("unused")) == ""
