@@ -31,6 +31,17 @@ spec fn may_move(state: State, plan: Plan, ring: Ring, service: Text, move: Move
   }
 }
 
+// Notes are never removed, so `never_ran` can't be said of a build that has run in the ring.
+pub spec fn notes_what_runs(state: State) -> Bool {
+  every ring: Text {
+    every service: Text {
+      if runs(state, ring, service) is some(version) {
+        state.has_run.row((ring, service, version)) is not none
+      }
+    }
+  }
+}
+
 // If two rings had the same share, a build could go through either one and skip the other.
 pub spec fn has_no_ties(state: State) -> Bool {
   every a: Text {

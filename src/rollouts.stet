@@ -16,6 +16,7 @@ import ./paging { Page, PageSize }
 import ./plans { Moves, Plan }
 import ./rings { Ring }
 import ./state { database, State }
+import ./versions { Version }
 
 pub type Status = pending | applied | canceled
 
@@ -188,13 +189,35 @@ fn carry_out(edit state: State, tx: Tx, id: Str, rollout: Rollout) {
   })
 
   state.rollouts.put(id, Rollout { ..rollout, status: :applied })
-  for service, move in moves {
-    if move is :promote(version) { state.has_run.put((name, service, version), id) }
-  }
+  note_promotions(edit state.has_run, id, rollout.plan)
 
   replaced = Map.of(moves.keys(), service => (service, ring.running.get(service)))
   applied = Applied { rollout: id, ring: name, moves, replaced }
   history.record(edit state, tx, :applied(applied))
+}
+
+fn note_promotions(edit has_run: store.Table<(Text, Text, Version), Text>, id: Text, plan: Plan) {
+  claim every key: (Text, Text, Version) {
+    has_run.row(key) == if promotes(plan, key) { some(id) } else { (old has_run).row(key) }
+  }
+
+  for service, move in plan.moves {
+    invariant every key: (Text, Text, Version) {
+      has_run.row(key)
+        == if promotes(plan, key) and not _rest.has(key.1) {
+          some(id)
+        } else {
+          (old has_run).row(key)
+        }
+    }
+
+    if move is :promote(version) { has_run.put((plan.ring, service, version), id) }
+  }
+}
+
+spec fn promotes(plan: Plan, key: (Text, Text, Version)) -> Bool {
+  (ring, service, version) = key
+  ring == plan.ring and plan.moves.get(service) == some(:promote(version))
 }
 
 fn cancel(caller: SignedIn<Text>, request: Request, id: Str) -> Response {

@@ -214,6 +214,19 @@ pub State is saved_state.Stored {
     kept_carried_out = tx.keeps_rule("an applied rollout has made all its moves", is_carried_out)
     proved require kept_carried_out
 
+    is_noted = has_run.all_changes(before.has_run, (_, _, now) => now is not none)
+      and rollouts.all_changes(before.rollouts, (_, _, now) => {
+        Rollout { plan, status, .. } = now else return true
+        status is not :applied or plan.moves.all((service, move) => {
+          :promote(version) = move else return true
+          has_run.has((plan.ring, service, version))
+        })
+      })
+
+    kept_noted =
+      tx.keeps_rule("a promoted build is noted for good as one to roll back to", is_noted)
+    proved require kept_noted
+
     really_ran = has_run.all_changes(before.has_run, ((name, service, version), _, _) => {
       rings.get(name)?.running.get(service) == version
     })
@@ -253,6 +266,7 @@ pub State is saved_state.Stored {
     if not tx.skips_proof {
       proved require if before.is_compatible() { after.is_compatible() }
       proved require if before.has_rings_in_use() { after.has_rings_in_use() }
+      proved require if ladder.notes_what_runs(before) { ladder.notes_what_runs(after) }
       proved require if ladder.has_no_ties(before) { ladder.has_no_ties(after) }
       proved require if ladder.has_no_ties(before) { ladder.skips_no_ring(before, after) }
     }
@@ -278,6 +292,7 @@ spec fn State.has_rings_in_use(self) -> Bool {
 pub proof fn new_state_is_valid() {
   claim State {}.is_compatible()
   claim State {}.has_rings_in_use()
+  claim ladder.notes_what_runs(State {})
   claim ladder.has_no_ties(State {})
 }
 

@@ -37,6 +37,7 @@ fn sample() -> State {
     state.rollouts.put(ring, Rollout { ..promotion("dev", ring), status })
   }
 
+  state.has_run.put(("used", "api", v1), "used")
   state.rollouts.put("open", promotion("dev"))
   state.rollouts.put("unapproved", promotion("outsider"))
   state.rollouts.put("orphaned", promotion("approver"))  // who's no longer a developer
@@ -211,6 +212,8 @@ fn force(edit state: State, id: Text, version: Version) {
     ring.running["api"] = version
     ring.last_rollout = id
   })
+
+  state.has_run.put(("canary", "api", version), id)
 }
 
 test "what runs changes only by a whole rollout that nothing stops" {
@@ -231,6 +234,17 @@ test "an applied rollout has made all its moves" {
 test "a build is only noted as having run where it runs" {
   expect broken_rule("dev", state => state.has_run.put(("canary", "api", v1), "open"))
     == "a build is only noted as having run where it runs"
+}
+
+test "a promoted build is noted for good as one to roll back to" {
+  broken = broken_rule("dev", state => {
+    force(edit state, "open", v1)
+    state.has_run.remove(("canary", "api", v1))
+  })
+
+  rule = "a promoted build is noted for good as one to roll back to"
+  expect broken == rule
+  expect broken_rule("dev", state => state.has_run.remove(("used", "api", v1))) == rule
 }
 
 test "exposure is within the cap" {
