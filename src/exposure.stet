@@ -3,6 +3,8 @@
 // A ring's share includes the users of the rings before it, so a service counts once, for the
 // widest ring where its build is unstable. Services are added up, as if no two had a user in
 // common.
+part proofs/exposure
+
 import error
 import json { Json }
 import server/http { Request, Response, SignedIn }
@@ -10,23 +12,74 @@ import server/verbs { Verbs }
 import ./access
 import ./gate { Obstacle }
 import ./history { CapSet }
-import ./plans { moved, Plan }
+import ./plans { moved, Plan, version_after }
 import ./rings { Percent, Ring, Share }
 import ./state { database, State }
 
 pub data Excess { cap: Share, exposure: Percent, would_be: Percent }
 
+// The rule for a rollout.
 pub spec fn is_within_cap(state: State, plan: Plan, ring: Ring) -> Bool {
-  state.services.all()
-      .keys()
-      .sum(service => of_service(state, rings_after(state, plan, ring), service))
-    <= state.cap
+  all_services(state).sum(service => widest_after(state, plan, ring, service)) <= state.cap.units
+}
+
+// The rule for every state. A service that ran without being listed would escape the sum.
+pub spec fn is_capped(state: State) -> Bool {
+  exposed(state, all_rings(state)) <= state.cap.units and runs_only_listed_services(state)
+}
+
+spec fn runs_only_listed_services(state: State) -> Bool {
+  every name: Text {
+    every service: Text {
+      if state.rings.row(name) is some(ring) and ring.running.get(service) is not none {
+        state.services.row(service) is not none
+      }
+    }
+  }
+}
+
+// The claims' own definition of exposure, in hundredths of a percent.
+spec fn exposed(state: State, rings: [Ring]) -> Int {
+  opaque
+  all_services(state).sum(service => widest_unstable(state, rings, service))
+}
+
+spec fn widest_unstable(state: State, rings: [Ring], service: Text) -> Int {
+  claim result >= 0
+  claim every ring in rings {
+    if is_unstable_in(state, ring, service) { result >= ring.share.units }
+  }
+
+  claim result == 0 or any ring in rings {
+    is_unstable_in(state, ring, service) and result == ring.share.units
+  }
+
+  last = rings.last() else return 0
+  others = widest_unstable(state, rings[..rings.size - 1], service)
+  if is_unstable_in(state, last, service) { max(others, last.share.units) } else { others }
+}
+
+// The same for all of the rings, once the plan's moves have been made in `ring`.
+spec fn widest_after(state: State, plan: Plan, ring: Ring, service: Text) -> Int {
+  elsewhere = widest_unstable(state, rings_other_than(state, plan.ring), service)
+  version = version_after(ring.running, plan.moves, service)
+  is_unstable = version is some(it) and state.stable.row((service, it)) is none
+  if is_unstable { max(elsewhere, ring.share.units) } else { elsewhere }
+}
+
+spec fn is_unstable_in(state: State, ring: Ring, service: Text) -> Bool {
+  ring.running.get(service) is some(version) and state.stable.row((service, version)) is none
 }
 
 pub fn obstacles(state: State, plan: Plan, ring: Ring) -> List<Obstacle> {
   claim result.is_empty() == is_within_cap(state, plan, ring)
 
-  would_be = total_in(state, rings_after(state, plan, ring))
+  rings = rings_after(state, plan, ring)
+  prove every service: Text {
+    widest_unstable(state, rings, service) == widest_after(state, plan, ring, service)
+  }
+
+  would_be = total_in(state, rings)
   if would_be <= state.cap { return [] }
   [:over_cap(Excess { cap: state.cap, exposure: total(state), would_be })]
 }
@@ -47,20 +100,20 @@ fn rings_after(state: State, plan: Plan, ring: Ring) -> List<Ring> {
   others.map(((_, other)) => other) + [Ring { ..ring, running: moved(ring.running, plan.moves) }]
 }
 
-pub fn total(state: State) -> Percent { total_in(state, state.rings.all().values()) }
+pub fn total(state: State) -> Percent {
+  claim result.units == exposed(state, all_rings(state))
+
+  total_in(state, state.rings.all().values())
+}
 
 fn total_in(state: State, rings: [Ring]) -> Percent {
+  claim result.units == exposed(state, rings)
+
   state.services.all().keys().sum(service => of_service(state, rings, service))
 }
 
 fn of_service(state: State, rings: [Ring], service: Text) -> Share {
-  claim every ring in rings {
-    if is_unstable_in(state, ring, service) { result >= ring.share }
-  }
-
-  claim result == 0 or any ring in rings {
-    is_unstable_in(state, ring, service) and result == ring.share
-  }
+  claim result.units == widest_unstable(state, rings, service)
 
   var widest: Share = 0
   for ring in rings {
@@ -69,10 +122,6 @@ fn of_service(state: State, rings: [Ring], service: Text) -> Share {
   }
 
   widest
-}
-
-spec fn is_unstable_in(state: State, ring: Ring, service: Text) -> Bool {
-  ring.running.get(service) is some(version) and state.stable.row((service, version)) is none
 }
 
 pub fn add_routes(edit router: http.Router<Text>) {

@@ -28,14 +28,18 @@ pub fn Move.target(self) -> Version? {
   }
 }
 
+pub spec fn version_after(running: Running, moves: Moves, service: Text) -> Version? {
+  match moves.get(service) {
+    some(:promote(version)) | some(:roll_back(version)) => some(version)
+    some(:remove) => none
+    none => running.get(service)
+  }
+}
+
 // Returns what would run after the moves.
 pub fn moved(running: Running, moves: Moves) -> Running {
   claim every service: Text {
-    result.get(service) == match moves.get(service) {
-      some(:promote(version)) | some(:roll_back(version)) => some(version)
-      some(:remove) => none
-      none => running.get(service)
-    }
+    result.get(service) == version_after(running, moves, service)
   }
 
   var after = copy running

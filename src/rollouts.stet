@@ -9,6 +9,7 @@ import server/store
 import server/verbs { Verbs }
 import ./access
 import ./approvals { Approval }
+import ./exposure
 import ./gate { Obstacle }
 import ./history { Applied, OfRollout }
 import ./names { Name, Reason }
@@ -169,7 +170,9 @@ fn apply(caller: SignedIn<Text>, request: Request, id: Str) -> Response {
     obstacles = gate.obstacles(state, rollout, ring_of(state, rollout.plan), tx.now)
     if not obstacles.is_empty() { return refuse(obstacles) }
 
+    spec before = state
     carry_out(edit state, tx, id, rollout)
+    proof exposure.gate_foresees_it(before, state, rollout.plan, ring_of(before, rollout.plan))
     http.json_of(200, view(id, Rollout { ..rollout, status: :applied }))
   })
 }

@@ -235,6 +235,7 @@ pub State is saved_state.Stored {
     proved require kept_really_ran
 
     // Adding up the exposure takes a while, so it's left out when nothing could have raised it.
+    // This one's proof is at the end, since it needs to know that the cap held before.
     cannot_be_over = cap >= before.cap
       and rings.all_changes(before.rings, (_, _, _) => false)
       and stable.all_old_rows(before.stable, _ => false)
@@ -269,6 +270,9 @@ pub State is saved_state.Stored {
       proved require if ladder.notes_what_runs(before) { ladder.notes_what_runs(after) }
       proved require if ladder.has_no_ties(before) { ladder.has_no_ties(after) }
       proved require if ladder.has_no_ties(before) { ladder.skips_no_ring(before, after) }
+
+      proof exposure.only_new_builds_raise_it(before, after)
+      proved require if exposure.is_capped(before) { exposure.is_capped(after) }
     }
   }
 }
@@ -292,6 +296,7 @@ spec fn State.has_rings_in_use(self) -> Bool {
 pub proof fn new_state_is_valid() {
   claim State {}.is_compatible()
   claim State {}.has_rings_in_use()
+  claim exposure.is_capped(State {})
   claim ladder.notes_what_runs(State {})
   claim ladder.has_no_ties(State {})
 }
