@@ -56,6 +56,11 @@ fn needed(state: State, plan: Plan, ring: Ring, team: Name) -> Int {
   claim if plan.is_promotion() { result >= ring.approvals }
   claim result >= 1 or access.is_developer_on(state, plan.requester, team)
 
+  // It asks for no more than those two take.
+  claim result == 0
+    or (plan.is_promotion() and result == ring.approvals)
+    or (result == 1 and not access.is_developer_on(state, plan.requester, team))
+
   for_ring = if plan.is_promotion() { ring.approvals } else { 0 }
   for_team = if access.is_developer_on(state, plan.requester, team) { 0 } else { 1 }
   max(for_ring, for_team)

@@ -38,6 +38,14 @@ spec fn runs_only_listed_services(state: State) -> Bool {
   }
 }
 
+pub spec fn brings_nothing_unstable(state: State, plan: Plan) -> Bool {
+  every service, move in plan.moves {
+    if move is :promote(version) | :roll_back(version) {
+      state.stable.row((service, version)) is not none
+    }
+  }
+}
+
 // The claims' own definition of exposure, in hundredths of a percent.
 spec fn exposed(state: State, rings: [Ring]) -> Int {
   opaque

@@ -1,6 +1,7 @@
 // Decides whether a rollout may take effect. It's asked in the change that applies the rollout, so
 // nothing can come between the two.
 import json { Json }
+import ./access
 import ./approvals
 import ./compatibility
 import ./exposure
@@ -45,4 +46,25 @@ pub fn obstacles(state: State, rollout: Rollout, ring: Ring, now: Moment) -> Lis
     + approvals.obstacles(state, rollout, ring, now)
     + exposure.obstacles(state, plan, ring)
     + compatibility.obstacles(state.builds, moved(ring.running, plan.moves))
+}
+
+// The harm of a gate that's too strict: a team can't take its own bad build away. No freeze or want
+// of approval stops that, and nor does the cap, unless they go back to a build that isn't stable.
+pub proof fn own_rollback_is_not_held_up(state: State, rollout: Rollout, ring: Ring, now: Moment) {
+  require exposure.is_capped(state) and state.rings.row(rollout.plan.ring) == ring
+  require every name, move in rollout.plan.moves {
+    move is not :promote(_)
+      and state.services.row(name) is some(service)
+      and access.is_developer_on(state, rollout.plan.requester, service.team)
+  }
+
+  claim freezes.breaks_no_freeze(state, rollout.plan, now)
+  claim approvals.is_approved(state, rollout, ring, now)
+  claim if exposure.brings_nothing_unstable(state, rollout.plan) {
+    exposure.is_within_cap(state, rollout.plan, ring)
+  }
+
+  if exposure.brings_nothing_unstable(state, rollout.plan) {
+    exposure.stable_builds_always_fit(state, rollout.plan, ring)
+  }
 }

@@ -124,3 +124,19 @@ pub proof fn gate_foresees_it(before: State, after: State, plan: Plan, ring: Rin
     within_limits(after, before, service => widest_after(before, plan, ring, service))
   }
 }
+
+pub proof fn stable_builds_always_fit(state: State, plan: Plan, ring: Ring) {
+  require is_capped(state) and state.rings.row(plan.ring) == ring
+  require brings_nothing_unstable(state, plan)
+  claim is_within_cap(state, plan, ring)
+
+  prove every service: Text {
+    widest_after(state, plan, ring, service) <= widest_unstable(state, all_rings(state), service)
+  }
+
+  sum_le(
+    all_services(state),
+    service => widest_after(state, plan, ring, service),
+    service => widest_unstable(state, all_rings(state), service),
+  )
+}
