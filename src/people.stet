@@ -84,7 +84,10 @@ fn set_access(caller: Staff<Text>, request: Request, name: Name, access: Access)
 fn replace_token(caller: Staff<Text>, request: Request, name: Name) -> Response {
   token = auth.new_token()
   database.write(request, caller, (state, tx) => {
-    person = Person { ..error.found(state.people.get(name)), token_hash: codec.hex(token.hash) }
+    was = error.found(state.people.get(name))
+    person = Person { ..was, token_hash: codec.hex(token.hash) }
+    if person.token_hash == was.token_hash { panic("a random token isn't the old one") }
+
     state.people.put(name, person)
     history.record(edit state, tx, :token_replaced(OfPerson { person: name }))
     Created(view(name, person)).respond().with_token("token", token)

@@ -3,6 +3,7 @@ import error
 import server/saved_state { Tx }
 import server/store
 import ./access { admin_role }
+import ./audit
 import ./compatibility
 import ./exposure
 import ./freezes { Freeze, FreezeIndexes }
@@ -261,6 +262,13 @@ pub State is saved_state.Stored {
     kept_only_added_to =
       tx.keeps_rule("the history is only added to, in the caller's name", only_added_to)
     proved require kept_only_added_to
+
+    is_true = events.all_changes(before.history, (_, _, now) => {
+      now is some(event) and audit.is_true(event, before, after)
+    })
+
+    kept_true = tx.keeps_rule("an event says what really happened", is_true)
+    proved require kept_true
 
     // These are about all of the rows, so they never run. What they suppose of `before` is true of
     // a new state, and no change makes it false.

@@ -1,68 +1,13 @@
 // These tests break each rule in `State.rules` on purpose. The routes never do, so nothing else
 // would notice if one were weakened.
-import ./approvals { Approval }
-import ./history
-import ./rings { Percent }
-import ./rollouts { Status }
+import ./samples { cancel, force, freeze_from, person, promotion, sign, v1, v2, withdraw }
 import ./services { Build }
 
-const v1 = Version { major: 1, minor: 0, patch: 0 }
-const v2 = Version { major: 2, minor: 0, patch: 0 }
-
-fn person(roles: List<Role>) -> Person { Person { roles, teams: ["shop"], token_hash: "{roles}" } }
-
-fn promotion(requester: Str, ring: Str = "canary") -> Rollout {
-  moves = Map<Name, plans.Move>.of_pairs([("api", :promote(v1))])
-  plan = Plan { ring, moves, requester, reason: "" }
-  Rollout { plan, requested_at: Moment.epoch() }
-}
-
-fn freeze_from(delay: Duration) -> Freeze {
-  Freeze { ring: none, starts: Moment.epoch() + delay, ends: Moment.epoch() + 2h, reason: "" }
-}
-
-fn sample() -> State {
-  var state = State {}
-  state.people.put("dev", person([:developer]))
-  state.people.put("approver", person([:approver]))
-  state.people.put("manager", person([:release_manager]))
-  state.people.put("outsider", Person { ..person([:developer, :approver]), teams: ["bank"] })
-  state.services.put("api", Service { team: "shop" })
-  state.builds.put(("api", v1), Build { needs: Map() })
-  state.rings.put("canary", Ring { share: 1, approvals: 0, running: Map() })
-  state.stable.put(("api", v2), Moment.epoch())
-  state.freezes.put("later", freeze_from(1h))
-  for (ring, share, status) in [("used", 10, Status.applied), ("unused", 20, :canceled)] {
-    state.rings.put(ring, Ring { share: Percent(share), approvals: 0, running: Map() })
-    state.rollouts.put(ring, Rollout { ..promotion("dev", ring), status })
-  }
-
-  state.has_run.put(("used", "api", v1), "used")
-  state.rollouts.put("open", promotion("dev"))
-  state.rollouts.put("unapproved", promotion("outsider"))
-  state.rollouts.put("orphaned", promotion("approver"))  // who's no longer a developer
-  state.rollouts.put("signed", promotion("dev"))
-  sign(edit state, "approver", "signed")
-  state.rollouts.put("ended", Rollout { ..promotion("dev"), status: :canceled })
-  history.record(edit state, tx_for("admin"), :token_revoked(history.OfPerson { person: "dev" }))
-  state
-}
-
-fn tx_for(user: Str) -> Tx {
-  saved_state.fake_tx(user, Moment.epoch(), role: if user == "admin" { admin_role } else { 0 })
-}
-
-// Returns the name of the rule that an edit of the sample breaks, or "" if it breaks none.
-fn broken_rule(user: Str, make_edit: fn(edit State), is_recorded: Bool = true) -> Text {
-  before = sample()
-  var after = copy before, tx = tx_for(user)
-  make_edit(edit after)
-  if is_recorded {
-    history.record(edit after, tx, :token_revoked(history.OfPerson { person: "dev" }))
-  }
-
-  saved_state.run_rules(before, after, edit tx)
-  if tx.broken_rule is some(rule) { "{rule.text()}" } else { "" }
+// Returns the name of the rule that an edit breaks, or "" if all that it lacks is its event. The
+// history's rules come last, and audit.tests tries those.
+fn broken_rule(user: Str, make_edit: fn(edit State)) -> Text {
+  broken = samples.first_broken_rule(user, make_edit, [])
+  if broken == "every change is in the history" { "" } else { broken }
 }
 
 test "only an admin changes people" {
@@ -152,10 +97,6 @@ test "only a developer on one of its teams requests a rollout" {
     == "only a developer on one of its teams requests a rollout"
 }
 
-fn cancel(edit state: State, id: Str) {
-  _ = state.rollouts.update(id, rollout => rollout.status = :canceled)
-}
-
 test "only its requester or a release manager ends a rollout" {
   rule = "only its requester or a release manager ends a rollout"
   for (user, id, expected) in [
@@ -172,20 +113,10 @@ test "only its requester or a release manager ends a rollout" {
   }
 }
 
-fn sign(edit state: State, name: Str, id: Str = "open", token_hash: Text? = none) {
-  own_hash = state.people.get(name)?.token_hash else panic("they have a token")
-  approval = Approval { given_at: Moment.epoch(), token_hash: token_hash else own_hash }
-  _ = state.rollouts.update(id, rollout => rollout.approvals[name] = approval)
-}
-
 test "nobody approves in another's name" {
   expect broken_rule("approver", state => sign(edit state, "approver")) == ""
   expect broken_rule("dev", state => sign(edit state, "approver"))
     == "nobody approves in another's name"
-}
-
-fn withdraw(edit state: State) {
-  _ = state.rollouts.update("signed", rollout => _ = rollout.approvals.swap_remove("approver"))
 }
 
 test "nobody withdraws another's approval" {
@@ -203,17 +134,6 @@ test "only an approver on one of its teams signs a rollout" {
   // It's their own request, or it isn't their token.
   expect broken_rule("approver", state => sign(edit state, "approver", "orphaned")) == rule
   expect broken_rule("approver", state => sign(edit state, "approver", token_hash: "old")) == rule
-}
-
-// Runs this version of api in canary, in the name of a rollout, without asking the gate.
-fn force(edit state: State, id: Text, version: Version) {
-  _ = state.rollouts.update(id, rollout => rollout.status = :applied)
-  _ = state.rings.update("canary", ring => {
-    ring.running["api"] = version
-    ring.last_rollout = id
-  })
-
-  state.has_run.put(("canary", "api", version), id)
 }
 
 test "what runs changes only by a whole rollout that nothing stops" {
@@ -254,14 +174,4 @@ test "exposure is within the cap" {
   })
 
   expect broken == "exposure is within the cap"
-}
-
-test "every change is in the history" {
-  expect broken_rule("admin", state => state.people.put("new", person([])), is_recorded: false)
-    == "every change is in the history"
-}
-
-test "the history is never rewritten" {
-  expect broken_rule("admin", state => _ = state.history.update(1, event => event.by = "dev"))
-    == "the history is only added to, in the caller's name"
 }

@@ -1,0 +1,100 @@
+// Holds a change against the event that it added, for `State.rules`. This reads the rows itself,
+// and shares nothing with the routes that write the events.
+import ./freezes { Freeze, FreezeView }
+import ./history { AccessGiven, Applied, Event, OfRollout, RingSettings }
+import ./people { Person }
+import ./rings { Ring }
+import ./rollouts { Rollout, Status }
+import ./state { State }
+
+// Whether what the event says is what happened to the rows that it names.
+pub fn is_true(event: Event, before: State, after: State) -> Bool {
+  match event.action {
+    :person_added(it) => not before.people.has(it.person) and has_access(after, it)
+    :access_changed(it) => before.people.get(it.person) is some(was)
+      and after.people.get(it.person)?.token_hash == was.token_hash
+      and has_access(after, it)
+    :token_replaced(it) => keeps_access(before, after, it.person)
+      and after.people.get(it.person)?.token_hash is some(hash)
+      and before.people.get(it.person)?.token_hash != hash
+    :token_revoked(it) =>
+      keeps_access(before, after, it.person) and after.people.get(it.person)?.token_hash is none
+
+    :service_added(it) => not before.services.has(it.service)
+      and after.services.get(it.service) is some(service)
+      and service.team == it.team
+    :build_added(it) =>
+      not before.builds.has((it.service, it.version)) and after.builds.has((it.service, it.version))
+    :declared_stable(it) =>
+      not before.stable.has((it.service, it.version)) and after.stable.has((it.service, it.version))
+
+    :ring_added(it) => not before.rings.has(it.ring) and has_settings(after, it)
+    :ring_removed(it) => has_settings(before, it) and not after.rings.has(it.ring)
+    :ring_changed(it) => before.rings.get(it.ring) is some(was)
+      and after.rings.get(it.ring)?.running == was.running
+      and has_settings(after, it)
+
+    :requested(it) => not before.rollouts.has(it.rollout)
+      and rollout_in(after, it, :pending) is some(rollout)
+      and rollout.approvals.is_empty()
+    :approved(it) => before.rollouts.has(it.rollout)
+      and rollout_in(after, it, :pending) is some(rollout)
+      and rollout.approvals.get(event.by)?.given_at == event.at
+    :approval_withdrawn(it) => rollout_in(before, it, :pending) is some(was)
+      and rollout_in(after, it, :pending) is some(rollout)
+      and was.approvals.has(event.by)
+      and not rollout.approvals.has(event.by)
+    :canceled(it) => ends(before, after, it, :canceled)
+    :applied(it) => is_applied(before, after, it)
+
+    :freeze_declared(it) => not before.freezes.has(it.id) and has_freeze(after, it)
+    :freeze_lifted(it) => has_freeze(before, it) and not after.freezes.has(it.id)
+    :cap_set(it) => before.cap == it.was and after.cap == it.cap
+  }
+}
+
+fn has_access(state: State, given: AccessGiven) -> Bool {
+  person = state.people.get(given.person) else return false
+  person.roles == given.roles and person.teams == given.teams
+}
+
+fn keeps_access(before: State, after: State, name: Str) -> Bool {
+  was = before.people.get(name) else return false
+  person = after.people.get(name) else return false
+  person.roles == was.roles and person.teams == was.teams
+}
+
+fn has_settings(state: State, settings: RingSettings) -> Bool {
+  ring = state.rings.get(settings.ring) else return false
+  ring.share == settings.share and ring.approvals == settings.approvals
+}
+
+fn has_freeze(state: State, told: FreezeView) -> Bool {
+  FreezeView { id, ring, starts, ends, reason } = told
+  state.freezes.get(id) == Freeze { ring, starts, ends, reason }
+}
+
+// Returns the rollout, if it has this status, and the ring and the moves that the event gives it.
+fn rollout_in(state: State, told: OfRollout, status: Status) -> Rollout? {
+  rollout = try state.rollouts.get(told.rollout)
+  is_as_told = rollout.plan.ring == told.ring and rollout.plan.moves == told.moves
+  if is_as_told and rollout.status == status { rollout } else { none }
+}
+
+fn ends(before: State, after: State, told: OfRollout, status: Status) -> Bool {
+  was = rollout_in(before, told, :pending) else return false
+  rollout_in(after, told, status)?.approvals == was.approvals
+}
+
+fn is_applied(before: State, after: State, told: Applied) -> Bool {
+  Applied { rollout, ring: name, moves, replaced } = told
+  was = before.rings.get(name) else return false
+  ring = after.rings.get(name) else return false
+  ends(before, after, OfRollout { rollout, ring: name, moves }, :applied)
+    and ring.last_rollout == rollout
+    and ring.approvals == was.approvals
+    and moves.all((service, _) => replaced.has(service))
+    and replaced.all(
+      (service, version) => moves.has(service) and was.running.get(service) == version
+    )
+}

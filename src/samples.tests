@@ -1,0 +1,99 @@
+// A small state and some edits of it, for the tests that break the store's rules on purpose.
+import server/saved_state { Tx }
+import ./access { admin_role }
+import ./approvals { Approval }
+import ./freezes { Freeze }
+import ./history { Action }
+import ./names { Name }
+import ./people { Person, Role }
+import ./plans { Plan }
+import ./rings { Percent, Ring }
+import ./rollouts { Rollout, Status }
+import ./services { Build, Service }
+import ./state { State }
+import ./versions { Version }
+
+pub const v1 = Version { major: 1, minor: 0, patch: 0 }
+pub const v2 = Version { major: 2, minor: 0, patch: 0 }
+
+pub fn person(roles: List<Role>) -> Person {
+  Person { roles, teams: ["shop"], token_hash: "{roles}" }
+}
+
+pub fn promotion(requester: Str, ring: Str = "canary") -> Rollout {
+  moves = Map<Name, plans.Move>.of_pairs([("api", :promote(v1))])
+  plan = Plan { ring, moves, requester, reason: "" }
+  Rollout { plan, requested_at: Moment.epoch() }
+}
+
+pub fn freeze_from(delay: Duration) -> Freeze {
+  Freeze { ring: none, starts: Moment.epoch() + delay, ends: Moment.epoch() + 2h, reason: "" }
+}
+
+fn sample() -> State {
+  var state = State {}
+  state.people.put("dev", person([:developer]))
+  state.people.put("approver", person([:approver]))
+  state.people.put("manager", person([:release_manager]))
+  state.people.put("outsider", Person { ..person([:developer, :approver]), teams: ["bank"] })
+  state.services.put("api", Service { team: "shop" })
+  state.builds.put(("api", v1), Build { needs: Map() })
+  state.rings.put("canary", Ring { share: 1, approvals: 0, running: Map() })
+  state.stable.put(("api", v2), Moment.epoch())
+  state.freezes.put("later", freeze_from(1h))
+  for (ring, share, status) in [("used", 10, Status.applied), ("unused", 20, :canceled)] {
+    state.rings.put(ring, Ring { share: Percent(share), approvals: 0, running: Map() })
+    state.rollouts.put(ring, Rollout { ..promotion("dev", ring), status })
+  }
+
+  state.has_run.put(("used", "api", v1), "used")
+  state.rollouts.put("open", promotion("dev"))
+  state.rollouts.put("unapproved", promotion("outsider"))
+  state.rollouts.put("orphaned", promotion("approver"))  // who's no longer a developer
+  state.rollouts.put("signed", promotion("dev"))
+  sign(edit state, "approver", "signed")
+  state.rollouts.put("ended", Rollout { ..promotion("dev"), status: :canceled })
+  history.record(edit state, tx_for("admin"), :token_revoked(history.OfPerson { person: "dev" }))
+  state
+}
+
+fn tx_for(user: Str) -> Tx {
+  saved_state.fake_tx(user, Moment.epoch(), role: if user == "admin" { admin_role } else { 0 })
+}
+
+pub fn cancel(edit state: State, id: Str) {
+  _ = state.rollouts.update(id, rollout => rollout.status = :canceled)
+}
+
+pub fn sign(edit state: State, name: Str, id: Str = "open", token_hash: Text? = none) {
+  own_hash = state.people.get(name)?.token_hash else panic("they have a token")
+  approval = Approval { given_at: Moment.epoch(), token_hash: token_hash else own_hash }
+  _ = state.rollouts.update(id, rollout => rollout.approvals[name] = approval)
+}
+
+pub fn withdraw(edit state: State) {
+  _ = state.rollouts.update("signed", rollout => _ = rollout.approvals.swap_remove("approver"))
+}
+
+// Runs this version of api in canary, in the name of a rollout, without asking the gate.
+pub fn force(edit state: State, id: Text, version: Version) {
+  _ = state.rollouts.update(id, rollout => rollout.status = :applied)
+  _ = state.rings.update("canary", ring => {
+    ring.running["api"] = version
+    ring.last_rollout = id
+  })
+
+  state.has_run.put(("canary", "api", version), id)
+}
+
+// Edits the sample, and records the actions. Returns the name of the first rule that this breaks,
+// or "" if it breaks none.
+pub fn first_broken_rule(user: Str, make_edit: fn(edit State), actions: List<Action>) -> Text {
+  before = sample()
+  var after = copy before, tx = tx_for(user)
+  make_edit(edit after)
+  for action in actions { history.record(edit after, tx, action) }
+
+  saved_state.run_rules(before, after, edit tx)
+  if tx.broken_rule is some(rule) { "{rule.text()}" } else { "" }
+}
