@@ -1,7 +1,7 @@
 // Holds a change against the event that it added, for `State.rules`. This reads the rows itself,
 // and shares nothing with the routes that write the events.
 import ./freezes { Freeze, FreezeView }
-import ./history { AccessGiven, Applied, Event, OfRollout, RingSettings }
+import ./history { AccessGiven, Action, Applied, Event, OfRollout, RingSettings }
 import ./people { Person }
 import ./rings { Ring }
 import ./rollouts { Rollout, Status }
@@ -97,4 +97,59 @@ fn is_applied(before: State, after: State, told: Applied) -> Bool {
     and replaced.all(
       (service, version) => moves.has(service) and was.running.get(service) == version
     )
+}
+
+// Whether every row that changed is one that the action is about. With no action, nothing may
+// change.
+pub fn covers(action: Action?, before: State, after: State) -> Bool {
+  // A new table won't compile until it's listed here.
+  State { people, services, builds, stable, rings, has_run, rollouts, freezes, cap, history: _ } =
+    after
+
+  people.all_changes(before.people, (name, _, _) => changed_person(action) == name)
+    and services.all_changes(before.services, (name, _, _) => {
+      action is some(:service_added(it)) and it.service == name
+    })
+    and builds.all_changes(before.builds, (key, _, _) => {
+      action is some(:build_added(it)) and (it.service, it.version) == key
+    })
+    and stable.all_changes(before.stable, (key, _, _) => {
+      action is some(:declared_stable(it)) and (it.service, it.version) == key
+    })
+    and rings.all_changes(before.rings, (name, _, _) => changed_ring(action) == name)
+    and has_run.all_changes(before.has_run, ((ring, service, version), _, id) => {
+      action is some(:applied(it))
+        and id == it.rollout
+        and ring == it.ring
+        and it.moves.get(service) == some(:promote(version))
+    })
+    and rollouts.all_changes(before.rollouts, (id, _, _) => changed_rollout(action) == id)
+    and freezes.all_changes(before.freezes, (id, _, _) => {
+      action is some(:freeze_declared(it)) | some(:freeze_lifted(it)) and it.id == id
+    })
+    and (cap == before.cap or action is some(:cap_set(_)))
+}
+
+fn changed_person(action: Action?) -> Text? {
+  match try action {
+    :person_added(it) | :access_changed(it) => it.person
+    :token_replaced(it) | :token_revoked(it) => it.person
+    else => none
+  }
+}
+
+fn changed_ring(action: Action?) -> Text? {
+  match try action {
+    :ring_added(it) | :ring_changed(it) | :ring_removed(it) => it.ring
+    :applied(it) => it.ring
+    else => none
+  }
+}
+
+fn changed_rollout(action: Action?) -> Text? {
+  match try action {
+    :requested(it) | :approved(it) | :approval_withdrawn(it) | :canceled(it) => it.rollout
+    :applied(it) => it.rollout
+    else => none
+  }
 }

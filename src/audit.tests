@@ -135,6 +135,49 @@ test "every change is in the history" {
   expect broken_rule(change.user, state => change.make(edit state), []) == unrecorded
 }
 
+test "a true event doesn't cover a second change" {
+  (told, untold) = each(
+    (Change.person_added, Change.token_revoked),
+    (:service_added, :build_added),
+    (:build_added, :service_added),
+    (:build_added, :requested),
+    (:cap_set, :declared_stable),
+    (:declared_stable, :cap_set),
+    (:ring_added, :ring_changed),
+    (:ring_changed, :ring_removed),
+    (:canceled, :ring_changed),
+    (:canceled, :applied),
+    (:applied, :canceled),
+    (:approved, :approval_withdrawn),
+    (:freeze_declared, :freeze_lifted),
+  )
+
+  broken = broken_rule(told.user, state => for it in [told, untold] { it.make(edit state) }, [
+    told.event(),
+  ])
+  expect broken == unrecorded
+}
+
+test "an event doesn't cover a second change to the row that it names" {
+  (told, untold) = each(
+    (Change.access_changed, Change.token_replaced),
+    (:token_replaced, :access_changed),
+    (:applied, :ring_changed),
+    (:ring_changed, :applied),
+  )
+
+  broken = broken_rule(told.user, state => for it in [told, untold] { it.make(edit state) }, [
+    told.event(),
+  ])
+  expect broken == untrue
+}
+
+test "a change's event has the next number" {
+  event = Change.cap_set.event()
+  expect broken_rule("manager", state => state.cap = 50, [event, event])
+    == "a change's event has the next number"
+}
+
 test "the history is never rewritten" {
   rule = "the history is only added to, in the caller's name"
   expect broken_rule("admin", state => _ = state.history.update(1, it => it.by = "dev"), []) == rule

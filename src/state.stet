@@ -242,19 +242,6 @@ pub State is saved_state.Stored {
       and stable.all_old_rows(before.stable, _ => false)
     tx.guard_rule("exposure is within the cap", cannot_be_over or exposure.total(after) <= cap)
 
-    is_unchanged = people.all_changes(before.people, (_, _, _) => false)
-      and services.all_changes(before.services, (_, _, _) => false)
-      and builds.all_changes(before.builds, (_, _, _) => false)
-      and rings.all_changes(before.rings, (_, _, _) => false)
-      and has_run.all_changes(before.has_run, (_, _, _) => false)
-      and rollouts.all_changes(before.rollouts, (_, _, _) => false)
-      and stable.all_changes(before.stable, (_, _, _) => false)
-      and cap == before.cap
-      and freezes.all_changes(before.freezes, (_, _, _) => false)
-    is_recorded = events.size() > before.history.size() or is_unchanged
-    kept_recorded = tx.keeps_rule("every change is in the history", is_recorded)
-    proved require kept_recorded
-
     only_added_to = events.all_changes(before.history, (_, was, now) => {
       was is none and now is some(event) and event.by == tx.user_id and event.at == tx.now
     })
@@ -263,12 +250,22 @@ pub State is saved_state.Stored {
       tx.keeps_rule("the history is only added to, in the caller's name", only_added_to)
     proved require kept_only_added_to
 
+    next_number = before.history.size() + 1
+    is_next = events.all_changes(before.history, (number, _, _) => number == next_number)
+    kept_next = tx.keeps_rule("a change's event has the next number", is_next)
+    proved require kept_next
+
     is_true = events.all_changes(before.history, (_, _, now) => {
       now is some(event) and audit.is_true(event, before, after)
     })
 
     kept_true = tx.keeps_rule("an event says what really happened", is_true)
     proved require kept_true
+
+    action = if before.history.has(next_number) { none } else { events.get(next_number)?.action }
+    is_recorded = audit.covers(action, before, after)
+    kept_recorded = tx.keeps_rule("every change is in the history", is_recorded)
+    proved require kept_recorded
 
     // These are about all of the rows, so they never run. What they suppose of `before` is true of
     // a new state, and no change makes it false.
