@@ -68,6 +68,56 @@ test "a promotion that races an obstacle takes effect before it, or not at all" 
   })
 }
 
+// The disk is slow, so the second request signs in before the first has been saved.
+test "a request that was waiting can't use a token or a role that has just been taken away" {
+  (method, path, body, expected) = each(
+    ("DELETE", "/people/dev/token", "", "401 token_revoked"),
+    ("POST", "/people/dev/token", "", "401 token_revoked"),
+    ("PUT", "/people/dev", `{"roles":[],"teams":["shop"]}`, "403 wrong_role"),
+  )
+
+  with_company(it => {
+    it.add_build("api", "1.0.0")
+    id = it.request_promotion("staging", `{"api":"1.0.0"}`)
+    scenarios.set_disk_fault(:slow(2s))
+    (_, reply) = tasks.all(
+      () => admin().call(method, path, body),
+      () => {
+        scenarios.wait(1s)
+        it.apply(id)
+      },
+    )
+
+    expect scenes.refusal(reply) == expected
+    expect it.running("staging") == `{}`
+  })
+}
+
+test "of two rings that are added at once with the same share, one is" {
+  with_company(it => {
+    statuses = simulate(only: [], () => tasks.map_index(2, at => {
+      it.manager.post("/rings", "\{\"name\":\"r{at}\",\"share\":50,\"approvals\":0}").status()
+    }))
+
+    expect statuses.sorted() == [201, 409]
+  })
+}
+
+test "of a ring's removal and a request that names it, exactly one goes through" {
+  with_company(it => {
+    body = scenes.rollout_body("wide", `{"api":"remove"}`)
+    statuses = simulate(
+      only: [],
+      () => tasks.all(
+        () => it.manager.delete("/rings/wide").status(),
+        () => it.developer.post("/rollouts", body).status(),
+      ),
+    )
+
+    expect statuses is (204, 400) | (409, 201)
+  })
+}
+
 fn apply_with_key(client: TestClient, id: Str) -> Reply {
   client.with_header("idempotency-key", "k").post("/rollouts/{id}/apply", "")
 }
