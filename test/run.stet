@@ -9,11 +9,13 @@ const admin_token: Literal = "an-admin-token-for-tests"
 
 const service_count = 2_000
 const ring_count = 20
+const freeze_count = 1_000
 const batch_size = 100  // the most moves in a rollout, and the most needs of a build
 
 data Issued is Json { token: Text }
 data Requested is Json { id: Text }
 data Refusal is Json { count: Int }
+data Problem is Json { error: Text }
 data Ring is Json { running: Map<Text, Text> }
 
 // Starts the server, and waits until it says that it's ready.
@@ -62,6 +64,21 @@ fn roll_out(api: web.Client, ring: Int, first: Int, move: Str, status: Int) -> L
   send(api, "/rollouts/{json.decode<Requested>(requested).id}/apply", "", status)
 }
 
+// The services and the rings are at their limits already.
+fn check_quotas(api: web.Client) {
+  freeze = `{"starts":"2999-01-01T00:00:00Z","ends":"2999-01-02T00:00:00Z","reason":""}`
+  for _ in 0..freeze_count { _ = send(api, "/freezes", freeze, 201) }
+
+  check_over_quota(api, "/freezes", freeze)
+  check_over_quota(api, "/services", `{"name":"extra","team":"all"}`)
+  check_over_quota(api, "/rings", `{"name":"extra","share":100,"approvals":0}`)
+}
+
+fn check_over_quota(api: web.Client, path: Url, body: Text) {
+  problem = json.decode<Problem>(send(api, path, body, 409))
+  if problem.error != "over_quota" { panic("it wasn't refused for its quota") }
+}
+
 fn main() {
   url = settings.url("URL") else panic("URL isn't set")
   var server = start()
@@ -75,6 +92,7 @@ fn main() {
     _ = send(api, "/rings", "\{\"name\":\"r{ring}\",\"share\":{ring},\"approvals\":0}", 201)
   }
 
+  check_quotas(api)
   for first in 0..service_count by batch_size {
     _ = roll_out(api, 0, first, `{"promote":"1.0.0"}`, 200)
   }
