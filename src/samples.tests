@@ -50,6 +50,8 @@ fn sample() -> State {
   state.rollouts.put("open", promotion("dev"))
   state.rollouts.put("unapproved", promotion("outsider"))
   state.rollouts.put("orphaned", promotion("approver"))  // who's no longer a developer
+  state.rollouts.put("idle", promotion("dev"))
+  _ = state.rollouts.update("idle", it => it.plan.moves = Map.of_pairs([("api", :remove)]))
   state.rollouts.put("signed", promotion("dev"))
   sign(edit state, "approver", "signed")
   state.rollouts.put("ended", Rollout { ..promotion("dev"), status: :canceled })

@@ -195,8 +195,9 @@ pub State is saved_state.Stored {
     proved require kept_by_approver
 
     is_gated = rings.all_changes(before.rings, (name, was, now) => match (was, now) {
-      (some(old_ring), some(ring)) =>
-        ring.running == old_ring.running or is_cleared(before, after, name, old_ring, ring, tx.now)
+      (some(old_ring), some(ring)) => (ring.running == old_ring.running
+          and ring.last_rollout == old_ring.last_rollout)
+        or is_cleared(before, after, name, old_ring, ring, tx.now)
       (some(ring), none) | (none, some(ring)) => ring.running.is_empty()
       (none, none) => true
     })

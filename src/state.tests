@@ -146,6 +146,15 @@ test "what runs changes only by a whole rollout that nothing stops" {
   expect broken_rule("outsider", state => force(edit state, "unapproved", v1)) == rule
 }
 
+test "a rollout that would leave its ring as it is has to pass the gate too" {
+  broken = broken_rule("dev", state => {
+    _ = state.rollouts.update("idle", it => it.status = :applied)
+    _ = state.rings.update("canary", ring => ring.last_rollout = "idle")
+  })
+
+  expect broken == "what runs changes only by a whole rollout that nothing stops"
+}
+
 test "an applied rollout has made all its moves" {
   expect broken_rule("dev", state => _ = state.rollouts.update("open", it => it.status = :applied))
     == "an applied rollout has made all its moves"
