@@ -39,6 +39,11 @@ pub spec fn may_take_effect(state: State, rollout: Rollout, ring: Ring, now: Mom
 // Returns everything that stops the rollout. `ring` is the ring that it names.
 pub fn obstacles(state: State, rollout: Rollout, ring: Ring, now: Moment) -> List<Obstacle> {
   claim result.is_empty() == may_take_effect(state, rollout, ring, now)
+  claim if result.is_empty()
+      and ladder.has_no_ties(state)
+      and state.rings.row(rollout.plan.ring) == ring {
+    ladder.promotes_in_turn(state, rollout.plan)
+  }
 
   plan = rollout.plan
   ladder.obstacles(state, plan, ring)

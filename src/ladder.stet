@@ -66,6 +66,12 @@ pub spec fn skips_no_ring(before: State, after: State) -> Bool {
   }
 }
 
+pub spec fn promotes_in_turn(state: State, plan: Plan) -> Bool {
+  every service, move in plan.moves {
+    if move is :promote(version) { has_reached(state, plan.ring, service, version) }
+  }
+}
+
 spec fn has_reached(state: State, ring: Text, service: Text, version: Version) -> Bool {
   every previous: Text {
     if is_just_before(state, previous, ring) { runs(state, previous, service) == version }
@@ -89,9 +95,7 @@ spec fn is_just_before(state: State, previous: Text, next: Text) -> Bool {
 pub fn obstacles(state: State, plan: Plan, ring: Ring) -> List<Obstacle> {
   claim result.is_empty() == is_in_order(state, plan, ring)
   claim if result.is_empty() and has_no_ties(state) and state.rings.row(plan.ring) == ring {
-    every service, move in plan.moves {
-      if move is :promote(version) { has_reached(state, plan.ring, service, version) }
-    }
+    promotes_in_turn(state, plan)
   }
 
   previous = previous_ring(state, ring)
