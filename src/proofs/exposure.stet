@@ -57,6 +57,7 @@ proof fn within_limits(after: State, before: State, limit: fn(Text) -> Int) {
   )
 }
 
+// The two lists differ when a service is added. Each step takes one name out of both.
 proof fn sum_within(
   some_names: [Text],
   names: [Text],
@@ -74,7 +75,6 @@ proof fn sum_within(
   last = some_names.last() else return
   earlier = some_names[..some_names.size - 1]
   if names.find(last) is some(at) {
-    sum_without(names, at, limit)
     sum_within(earlier, names.without(at), part, limit)
   } else {
     sum_within(earlier, names, part, limit)
