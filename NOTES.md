@@ -11,9 +11,13 @@
    rollback to an unstable build, but never one to a stable build, or to none.
 6. A promotion has enough approvals at the moment that it takes effect, and its requester's own is
    never one of them.
-7. Every change is in the history, with who made it, and the history is never rewritten.
+7. Every change is in the history, as it happened and with who made it, and the history is never
+   rewritten.
 8. Only a release manager declares a build stable, since a team that could do it would be outside
-   the cap.
+   the cap. That can't be taken back.
+9. No two rings have the same share, and a ring that a pending or applied rollout names is never
+   removed.
+10. An approval is given and withdrawn only by its approver.
 
 ## Other rules that a user would notice
 - Admins manage people and take no part in releases. They're trusted, since they can issue anyone's
@@ -24,11 +28,10 @@
   zeros and no suffix, and up to 15 digits in each part.
 - A build can't need its own service, an unknown service, or a range that ends where it starts or
   before.
-- Any build can be declared stable, even before it has run, and that can't be taken back.
+- Any build can be declared stable, even before it has run.
 - The cap can't be set below the present exposure. To stop promotions, declare a freeze.
-- No two rings have the same share, and a ring's share never changes. A ring can be added between
-  others, and promotions then have to go through it. It can be removed only if no pending or applied
-  rollout names it.
+- A ring's share never changes. A ring can be added between others, and promotions then have to go
+  through it.
 - A rollback affects one ring. The build stays in any wider ring that it has reached.
 - A rollout names where each service goes, and not where it's coming from. Several may be pending
   for one service, and none expires, though its approvals do.

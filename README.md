@@ -80,8 +80,9 @@ RFC 3339. Lists other than the rings come in pages: pass `limit`, and a page's `
 | `POST /services` | developer on the team | `name`, `team` |
 | `POST /services/:service/builds` | developer on the team | `version`, `needs?` |
 | `POST /rollouts` | developer on one of its teams | `ring`, `moves`, `reason?` |
-| `PUT`, `DELETE /rollouts/:id/approval` | approver on one of its teams | None. It gives, renews or withdraws their approval |
-| `POST /rollouts/:id/apply`, `/cancel` | its requester, or a release manager | None |
+| `PUT /rollouts/:id/approval` | approver on one of its teams | None. It gives or renews their approval |
+| `DELETE /rollouts/:id/approval` | whoever gave it | None. It withdraws their approval |
+| `POST /rollouts/:id/apply`, `/cancel` | its requester while still a developer, or a release manager | None |
 | `POST /rings` | release manager | `name`, `share`, `approvals` |
 | `PATCH /rings/:ring` | release manager | `approvals` |
 | `DELETE /rings/:ring` | release manager | None |
@@ -103,21 +104,40 @@ RFC 3339. Lists other than the rings come in pages: pass `limit`, and a page's `
 
 ## What's proved, and what's tested
 
-The store makes changes one at a time, and the proofs take its word for that. **Proved,** of every
-route:
+**Proved,** of every route:
 - No ring ever runs a build without the services that it needs, at versions in its ranges.
+- Exposure is within the cap after every change.
 - What runs in a ring changes only by all the moves of one pending rollout, which then counts as
-  applied, and can't be applied again.
-- At that moment, the rollout meets every rule in the table of obstacles. No obstacle is reported
-  for a rollout that meets them all.
-- Nobody approves in another's name, and a rollout's ring, moves and requester never change.
-- Only an admin changes people. Only a release manager adds or removes rings, or changes their
-  approvals, the freezes, the cap or what's stable.
-- Each change adds an event with its caller and time, and no event is edited or removed.
+  applied, and can't be applied again. At that moment, it meets every rule in the table of obstacles.
+- No two rings have the same share. A ring gets a new service or a newer build only if that build is
+  running in the ring just before, where there is one.
+- Every build that runs in a ring is noted, for good, as one to roll back to there.
+- A ring that a pending or applied rollout names is never removed. A stable build stays stable, and
+  no freeze is edited or backdated. People are never removed. Services, builds, a ring's share, and
+  a rollout's ring, moves and requester never change.
+- Each kind of change is made only by those whom the table of writes lists for it. Nobody approves
+  their own rollout, or gives, changes or withdraws another's approval.
+- Each change adds one event, with the next number, its caller and its time. What the event says is
+  what happened, and no row changes that it isn't about. No event is edited or removed.
 
-**Checked at every change:** that exposure is within the cap, whatever was changed.
+**Proved,** of the gate: it reports no obstacle for a rollout that meets all of the rules, and asks
+for just the approvals that the table gives. So a team's own rollback waits for no approval or
+freeze, and the cap stops it only if it goes back to a build that isn't stable.
 
-**Only tested:** signing in, who may add services and builds or request, apply and cancel rollouts,
-that no two rings have the same share, that each promoted build is noted as one to roll back to,
-reading requests and versions, and what replies, obstacles and events say. The tests include races,
-crashes and disk faults, a comparison with a plain model, and a ring of the largest size.
+**Where the proofs stop:**
+- They take the store's word that changes are made one at a time, and are saved whole or not at all.
+  They take the caller from sign-in, and the time from the machine's clock.
+- They're about what's saved, and see neither the request nor the reply. A route that refused
+  everything, or saved some other allowed change than the one asked for, would pass.
+- They say nothing of a change that panics or runs out of time, which saves nothing.
+- A fact about all of the rows, such as compatibility, the cap or distinct shares, is proved of a new
+  store and kept by each change. Nothing tests it of a data folder that was edited by other means.
+
+**Checked at run time:** that a replaced token differs from the old one. Most of the proved rules,
+including the cap, are also checked at each change, which gets a 500 if it breaks one.
+
+**Only tested:** signing in, even as a token is revoked; reading requests and versions; that a valid
+request is accepted, and saves what it asked for; the limits on services, rings and freezes; what
+replies and obstacles say; and which events `?about=` finds. The tests include races, crashes and
+disk faults, a comparison with a plain model, and a ring of the largest size. They also try each
+route with each role, and search with generated requests, which have to get rollouts applied.
