@@ -42,6 +42,15 @@ test "a freeze covers only its own ring and period" with scenarios {
   })
 }
 
+test "a freeze that starts at once still holds when the clock is set back" with scenarios {
+  with_company(it => {
+    it.add_build("api", "1.0.0")
+    expect it.manager.post("/freezes", until_noon).status() == 201
+    move_clock(-5m)
+    expect outcome(it.promote("staging", `{"api":"1.0.0"}`)) == "frozen"
+  })
+}
+
 test "a rollback goes through a freeze, but can't take a promotion with it" with scenarios {
   with_company(it => {
     for service in ["api", "web"] { it.add_build(service, "1.0.0") }
