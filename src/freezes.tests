@@ -1,3 +1,4 @@
+import time
 import server/scenarios { move_clock }
 import ./plans { Move }
 import ./scenes { outcome, refusal, with_company }
@@ -48,6 +49,36 @@ test "a freeze that starts at once still holds when the clock is set back" with 
     expect it.manager.post("/freezes", until_noon).status() == 201
     move_clock(-5m)
     expect outcome(it.promote("staging", `{"api":"1.0.0"}`)) == "frozen"
+  })
+}
+
+type Minutes = Int where -600 <= it <= 600
+
+// A freeze that's declared with no start, or with one in the past, has begun whatever the clock
+// says later. One that's scheduled goes by the clock. `start` and `readings` are minutes after
+// 09:00.
+test "a freeze holds from its beginning to its end, however the clock moves" (
+  start: Minutes?,
+  readings: [Minutes; 4],
+) with scenarios {
+  nine = time.parse("2027-03-01T09:00:00Z") else panic("it's a time")
+  length = 200
+  end = max(start else 0, 0) + length
+  with_company(it => {
+    it.add_build("api", "1.0.0")
+    id = it.request_promotion("staging", `{"api":"1.0.0"}`)
+    var body = json.object().put("ends", nine + 1m * end).put("reason", "")
+    if start is some(minutes) { body = body.put("starts", nine + 1m * minutes) }
+    expect it.manager.post("/freezes", body.finish()).status() == 201
+
+    var clock = 0
+    for reading in readings {
+      move_clock(1m * (reading - clock))
+      clock = reading
+      is_waiting = start is some(minutes) and minutes > 0 and clock < minutes
+      expected = if is_waiting or clock >= end { 0 } else { 1 }
+      expect it.manager.get("/rollouts/{id}/obstacles").int_at("count") == expected
+    }
   })
 }
 
