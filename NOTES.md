@@ -6,7 +6,8 @@
 2. Builds that are requested together all move, or none does, and a refusal says what's in the way.
 3. A build is promoted to a ring only while it runs in the ring before. Having run there isn't
    enough, so a build that was rolled back goes no further.
-4. Nothing is promoted to a ring while it's frozen.
+4. Nothing is promoted to a ring while it's frozen. A freeze that began as it was declared holds
+   even if the clock is set back.
 5. The share of users on builds that aren't stable is never over the cap. So the cap also stops a
    rollback to an unstable build, but never one to a stable build, or to none.
 6. A promotion has enough approvals at the moment that it takes effect, and its requester's own is

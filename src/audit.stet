@@ -71,7 +71,11 @@ fn has_settings(state: State, settings: RingSettings) -> Bool {
 
 fn has_freeze(state: State, told: FreezeView) -> Bool {
   FreezeView { id, ring, starts, ends, reason } = told
-  state.freezes.get(id) == Freeze { ring, starts, ends, reason }
+  freeze = state.freezes.get(id) else return false
+  freeze.ring == ring
+    and freeze.starts == starts
+    and freeze.ends == ends
+    and freeze.reason == reason
 }
 
 // Returns the rollout, if it has this status, and the ring and the moves that the event gives it.

@@ -15,7 +15,15 @@ import ./state { database, State }
 const max_unended = 1_000
 
 // It includes `starts`, but not `ends`. With no ring, it covers them all, even those added later.
-pub data Freeze { ring: Text?, starts: Moment, ends: Moment, reason: Text }
+// One that began as it was declared `is_immediate`, and holds even if the clock is then set back.
+pub data Freeze {
+  ring: Text?,
+  starts: Moment,
+  ends: Moment,
+  reason: Text,
+  is_immediate: Bool = false,
+}
+
 pub data FreezeIndexes { ends: store.Index<Moment> }
 
 pub FreezeIndexes is store.Indexes<Text, Freeze> {
@@ -26,13 +34,15 @@ pub data FreezeView { id: Text, ring: Text?, starts: Moment, ends: Moment, reaso
 pub FreezeView is Json { writes_null = true }
 
 fn view(id: Str, freeze: Freeze) -> FreezeView {
-  Freeze { ring, starts, ends, reason } = freeze
+  Freeze { ring, starts, ends, reason, .. } = freeze
   FreezeView { id, ring, starts, ends, reason }
 }
 
 pub spec fn breaks_no_freeze(state: State, plan: Plan, now: Moment) -> Bool {
   not plan.is_promotion() or every id: Text {
-    if state.freezes.row(id) is some(freeze) and freeze.starts <= now < freeze.ends {
+    if state.freezes.row(id) is some(freeze)
+        and (freeze.is_immediate or freeze.starts <= now)
+        and now < freeze.ends {
       freeze.ring is some(ring) and ring != plan.ring
     }
   }
@@ -43,7 +53,8 @@ pub fn obstacles(state: State, plan: Plan, now: Moment) -> List<Obstacle> {
 
   if not plan.is_promotion() { return [] }
   in_force = unended(state, now).filter(((_, freeze)) => {
-    freeze.starts <= now and (freeze.ring is none or freeze.ring == plan.ring)
+    (freeze.is_immediate or freeze.starts <= now)
+      and (freeze.ring is none or freeze.ring == plan.ring)
   })
 
   in_force.map(((id, freeze)) => Obstacle.frozen(view(id, freeze)))
@@ -95,8 +106,9 @@ fn declare(caller: SignedIn<Text>, request: Request, new: NewFreeze) -> Response
       fail error.conflict("at most {max_unended} freezes can be ahead", code: "over_quota")
     }
 
+    NewFreeze { ring, ends, reason, .. } = new
     (id, freeze) =
-      (tx.new_id(), Freeze { ring: new.ring, starts, ends: new.ends, reason: new.reason })
+      (tx.new_id(), Freeze { ring, starts, ends, reason, is_immediate: starts == tx.now })
     tx.allow_when_full()
     state.freezes.insert(id, freeze)
     history.record(edit state, tx, :freeze_declared(view(id, freeze)))

@@ -27,7 +27,8 @@ pub fn promotion(requester: Str, ring: Str = "canary") -> Rollout {
 }
 
 pub fn freeze_from(delay: Duration) -> Freeze {
-  Freeze { ring: none, starts: Moment.epoch() + delay, ends: Moment.epoch() + 2h, reason: "" }
+  (starts, ends) = (Moment.epoch() + delay, Moment.epoch() + 2h)
+  Freeze { ring: none, starts, ends, reason: "", is_immediate: delay == 0s }
 }
 
 fn sample() -> State {

@@ -104,6 +104,14 @@ pub State is saved_state.Stored {
     kept_ahead = tx.keeps_rule("a freeze is never edited or backdated", is_ahead)
     proved require kept_ahead
 
+    is_marked = freezes.all_changes(before.freezes, (_, _, now) => {
+      freeze = now else return true
+      freeze.is_immediate == (freeze.starts == tx.now)
+    })
+
+    kept_marked = tx.keeps_rule("only a scheduled freeze waits for the clock", is_marked)
+    proved require kept_marked
+
     share_is_fixed = rings.all_changes(before.rings, (_, was, now) => {
       was is none or now is none or was?.share == now?.share
     })

@@ -62,6 +62,14 @@ test "a freeze is never edited or backdated" {
     == "a freeze is never edited or backdated"
 }
 
+test "only a scheduled freeze waits for the clock" {
+  freeze = freeze_from(each(0s, 1ms))
+  mismarked = Freeze { ..freeze, is_immediate: not freeze.is_immediate }
+  expect broken_rule("manager", state => state.freezes.put("new", freeze)) == ""
+  expect broken_rule("manager", state => state.freezes.put("new", mismarked))
+    == "only a scheduled freeze waits for the clock"
+}
+
 test "a ring keeps its share" {
   expect broken_rule("manager", state => _ = state.rings.update("canary", ring => ring.share = 50))
     == "a ring keeps its share"
