@@ -111,6 +111,19 @@ test "an approval stops counting when it's withdrawn, or its approver loses thei
   })
 }
 
+test "an approval doesn't follow its giver to another team" {
+  with_company(it => {
+    id = request_wide(it, `{"api":"1.0.0","db":"1.0.0"}`)
+    mover = add_person("mover", ["approver"], ["shop"])
+    for approver in [it.shop_approver, mover] { _ = sign_off(approver, id) }
+    _ = admin().put("/people/mover", `{"roles":["approver"],"teams":["bank"]}`)
+    expect outcome(it.apply(id)) == "needs_approval"
+
+    _ = sign_off(mover, id)
+    expect outcome(it.apply(id)) == "applied"
+  })
+}
+
 test "a rollback needs no approval, except from another team whose service it moves" {
   with_company(it => {
     id = request_wide(it, `{"api":"1.0.0","db":"1.0.0"}`)
