@@ -1,3 +1,4 @@
+import json
 import server/scenarios { move_clock }
 import ./scenes { add_person, admin, Company, outcome, refusal, sign_off, with_company }
 
@@ -121,6 +122,27 @@ test "an approval doesn't follow its giver to another team" {
 
     _ = sign_off(mover, id)
     expect outcome(it.apply(id)) == "applied"
+  })
+}
+
+const memberships: List<List<Text>> = [[], ["shop"], ["bank"], ["shop", "bank"]]
+
+test "an approval counts for the teams that its giver was on when they last signed, and is still on" {
+  (at_first, at_last) = (memberships[each(0..4)], memberships[each(0..4)])
+  renews = each(false, true)
+  with_company(it => {
+    id = request_wide(it, `{"api":"1.0.0","db":"1.0.0"}`)
+    mover = add_person("mover", ["approver"], at_first)
+    _ = sign_off(mover, id)
+    access = json.object().put("roles", ["approver"]).put("teams", at_last).finish()
+    expect admin().put("/people/mover", access).status() == 200
+    if renews { _ = sign_off(mover, id) }
+
+    obstacles = it.manager.get("/rollouts/{id}/obstacles").body
+    for team in ["shop", "bank"] {
+      has_approved = not obstacles.contains("\"team\":\"{team}\"")
+      expect has_approved == (at_last.has(team) and (renews or at_first.has(team)))
+    }
   })
 }
 
