@@ -18,7 +18,8 @@
    the cap. That can't be taken back.
 9. No two rings have the same share, and a ring that a pending or applied rollout names is never
    removed.
-10. An approval is given and withdrawn only by its approver.
+10. An approval is given and withdrawn only by its approver, and never counts for a team that they
+    joined after giving it.
 
 ## Other rules that a user would notice
 - Admins manage people and take no part in releases. They're trusted, since they can issue anyone's

@@ -62,8 +62,9 @@ is judged at that moment. If it's refused, it can be tried again.
   there, including those of earlier rings.
 - **Exposure** counts each service once, for the share of the widest ring where it runs a build that
   isn't stable, and adds the services up, as if they had no users in common. The cap starts at 25%.
-- **An approval** counts for 24 hours, while its giver is still an approver on that team and has the
-  token that they gave it with. The requester's own never counts.
+- **An approval** counts for the teams that its giver was on when they gave it. It lasts 24 hours,
+  while they're still an approver on that team and have the token that they gave it with. The
+  requester's own never counts.
 - **The history** has a numbered event for each change, with who made it and when.
 
 ## API

@@ -7,6 +7,7 @@ import ./access
 import ./gate { Obstacle }
 import ./history
 import ./names { Name }
+import ./people { Teams }
 import ./plans { Plan }
 import ./rings { Ring }
 import ./rollouts { Rollout }
@@ -15,7 +16,8 @@ import ./state { database, State }
 pub const lifetime = 24h
 
 // An approval is tied to the token that gave it, so replacing a stolen token voids what it signed.
-pub data Approval { given_at: Moment, token_hash: Text }
+// It speaks only for the `teams` that its giver was on then, and not for one that they join later.
+pub data Approval { given_at: Moment, token_hash: Text, teams: Teams = [] }
 
 pub data Shortfall { team: Text, needed: Int, valid: Int }
 
@@ -78,6 +80,7 @@ fn counts(state: State, rollout: Rollout, name: Str, team: Name, now: Moment) ->
     == (name != rollout.plan.requester
       and rollout.approvals.get(name) is some(approval)
       and 0s <= now - approval.given_at < 24h
+      and approval.teams.has(team)
       and state.people.row(name) is some(person)
       and person.token_hash == approval.token_hash
       and person.roles.has(:approver)
@@ -87,6 +90,7 @@ fn counts(state: State, rollout: Rollout, name: Str, team: Name, now: Moment) ->
   person = state.people.get(name) else return false
   name != rollout.plan.requester
     and approval.is_fresh(now)
+    and approval.teams.has(team)
     and person.token_hash == approval.token_hash
     and person.roles.has(:approver)
     and person.teams.has(team)
@@ -110,8 +114,9 @@ fn approve(caller: SignedIn<Text>, request: Request, id: Str) -> Response {
     }
 
     access.require_owner_of_any(state, tx, rollout.plan.moves)
-    token_hash = state.people.get(tx.user_id)?.token_hash else panic("the caller has a token")
-    rollout.approvals[tx.user_id] = Approval { given_at: tx.now, token_hash }
+    person = state.people.get(tx.user_id) else panic("an approver is a person")
+    token_hash = person.token_hash else panic("the caller has a token")
+    rollout.approvals[tx.user_id] = Approval { given_at: tx.now, token_hash, teams: person.teams }
     state.rollouts.put(id, rollout)
     history.record(edit state, tx, :approved(rollouts.summary(id, rollout.plan)))
     http.json_of(200, rollouts.view(id, rollout))

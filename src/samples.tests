@@ -69,8 +69,9 @@ pub fn cancel(edit state: State, id: Str) {
 }
 
 pub fn sign(edit state: State, name: Str, id: Str = "open", token_hash: Text? = none) {
-  own_hash = state.people.get(name)?.token_hash else panic("they have a token")
-  approval = Approval { given_at: Moment.epoch(), token_hash: token_hash else own_hash }
+  Person { teams, token_hash: own_hash, .. } = state.people.get(name) else panic("they exist")
+  hash = token_hash else own_hash else panic("they have a token")
+  approval = Approval { given_at: Moment.epoch(), token_hash: hash, teams }
   _ = state.rollouts.update(id, rollout => rollout.approvals[name] = approval)
 }
 

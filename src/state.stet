@@ -196,6 +196,7 @@ pub State is saved_state.Stored {
       tx.user_id != rollout.plan.requester
         and before.has_role_in(tx.user_id, :approver, rollout.plan)
         and before.people.get(tx.user_id)?.token_hash == approval.token_hash
+        and before.people.get(tx.user_id)?.teams == approval.teams
     })
 
     kept_by_approver =

@@ -142,6 +142,14 @@ test "only an approver on one of its teams signs a rollout" {
   // It's their own request, or it isn't their token.
   expect broken_rule("approver", state => sign(edit state, "approver", "orphaned")) == rule
   expect broken_rule("approver", state => sign(edit state, "approver", token_hash: "old")) == rule
+
+  // It speaks for a team that they aren't on.
+  broken = broken_rule("approver", state => {
+    sign(edit state, "approver")
+    _ = state.rollouts.update("open", it => it.approvals["approver"].teams = ["shop", "bank"])
+  })
+
+  expect broken == rule
 }
 
 test "what runs changes only by a whole rollout that nothing stops" {
