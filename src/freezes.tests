@@ -113,6 +113,20 @@ test "a freeze that could never stop anything is refused" with scenarios {
   })
 }
 
+test "a freeze can't end at a time that RFC 3339 can't write in UTC" with scenarios {
+  with_company(it => {
+    for ends in ["9999-12-31T23:59:59-05:00", "9999-12-31T23:59:60Z"] {
+      reply =
+        it.manager.post("/freezes", json.object().put("ends", ends).put("reason", "").finish())
+      expect reply.status() == 400 and reply.text_at("field") == "ends"
+    }
+
+    last = "9999-12-31T23:59:59.999999Z"
+    reply = it.manager.post("/freezes", json.object().put("ends", last).put("reason", "").finish())
+    expect reply.text_at("ends") == last
+  })
+}
+
 test "a freeze includes its start, but not its end" {
   starts = Moment.epoch()
   var state = State {}
