@@ -14,6 +14,9 @@ import ./state { database, State }
 
 const max_unended = 1_000
 
+// Replies give times in UTC, and RFC 3339 has four digits for the year.
+pub const year_10000 = Moment.from_seconds(253_402_300_800)
+
 // It includes `starts`, but not `ends`. With no ring, it covers them all, even those added later.
 // One that began as it was declared `is_immediate`, and holds even if the clock is then set back.
 pub data Freeze {

@@ -6,7 +6,7 @@ import ./access { admin_role }
 import ./audit
 import ./compatibility
 import ./exposure
-import ./freezes { Freeze, FreezeIndexes }
+import ./freezes { Freeze, FreezeIndexes, year_10000 }
 import ./gate
 import ./history { Event, EventIndexes }
 import ./ladder
@@ -111,6 +111,15 @@ pub State is saved_state.Stored {
 
     kept_marked = tx.keeps_rule("only a scheduled freeze waits for the clock", is_marked)
     proved require kept_marked
+
+    // These are the only times that a caller chooses, and a freeze starts before it ends.
+    is_writable = freezes.all_changes(before.freezes, (_, _, now) => {
+      freeze = now else return true
+      freeze.ends < year_10000
+    })
+
+    kept_writable = tx.keeps_rule("a freeze's times can be written in RFC 3339", is_writable)
+    proved require kept_writable
 
     share_is_fixed = rings.all_changes(before.rings, (_, was, now) => {
       was is none or now is none or was?.share == now?.share

@@ -70,6 +70,14 @@ test "only a scheduled freeze waits for the clock" {
     == "only a scheduled freeze waits for the clock"
 }
 
+test "a freeze's times can be written in RFC 3339" {
+  endless = Freeze { ..freeze_from(0s), ends: year_10000 }
+  longest = Freeze { ..endless, ends: year_10000 - 1us }
+  expect broken_rule("manager", state => state.freezes.put("new", longest)) == ""
+  expect broken_rule("manager", state => state.freezes.put("new", endless))
+    == "a freeze's times can be written in RFC 3339"
+}
+
 test "a ring keeps its share" {
   expect broken_rule("manager", state => _ = state.rings.update("canary", ring => ring.share = 50))
     == "a ring keeps its share"
