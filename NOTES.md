@@ -39,7 +39,7 @@
   for one service, and none expires, though its approvals do.
 - An approver who's on two of a rollout's teams counts for both.
 - A freeze includes its start and not its end, and one that's dated in the past starts now. It has
-  no exceptions: a release manager has to lift it.
+  no exceptions: a release manager has to lift it. It has to end before the year 10000 in UTC.
 - A refused request changes nothing, so it isn't in the history.
 - There can be 2,000 services, 20 rings and 1,000 freezes that haven't ended. A build can have 100
   needs with 20 exceptions each, a person 100 teams, a ring 10 approvals, and a reason 1,000 bytes.

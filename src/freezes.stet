@@ -88,7 +88,8 @@ fn list(_: SignedIn<Text>, request: Request, wanted: Wanted) -> Page<FreezeView>
   })
 }
 
-data NewFreeze is Json { ring: Name? = none, starts: Moment? = none, ends: Moment, reason: Reason }
+type End = Moment where it < year_10000, "must be before the year 10000 in UTC"
+data NewFreeze is Json { ring: Name? = none, starts: Moment? = none, ends: End, reason: Reason }
 
 fn declare(caller: SignedIn<Text>, request: Request, new: NewFreeze) -> Response {
   database.write(request, caller, (state, tx) => {
