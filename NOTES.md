@@ -1,11 +1,34 @@
 # Notes
 
+## Open questions about the spec
+- **Should there be a quota, or room kept for rollbacks?** Nothing limits what one person stores.
+  Renewing an approval of 100 moves adds about 19 KB to the history, and one approver who did that
+  in a loop filled a 400 MB server in 45 seconds. Then every team's rollbacks get 507 until the
+  server is given more memory. A limit on each person's writes would slow that, but could refuse a
+  busy pipeline. One developer can also use up all 2,000 services for good.
+- **Should a rollback in any earlier ring stop a build?** Only the ring just before is looked at. So
+  a build that was rolled back in staging, but still runs in canary, can be promoted from there. The
+  alternative is to require it in every earlier ring, which would keep staging from running ahead.
+- **Should a removal be something that can be undone?** One developer can remove their service from
+  the widest ring, with no approval. Putting it back is a promotion, so it waits for approvals and
+  freezes, and can't be done once the ring before has moved on. The alternative is to let a rollback
+  restore a build that has run there.
+- **Should a pending rollback lapse when its service moves?** One that was requested to undo 2.0.0
+  can still be applied after 3.0.0 has shipped, and then undoes that, on any approvals that are still
+  good. The alternative is for a rollout to name the versions that it replaces.
+- **May a developer also be a release manager?** Such a person can set a ring's approvals to 0, apply
+  their own promotion, and declare their own build stable. It's all in the history. The alternative
+  is to refuse that pair of roles.
+- **Should replacing a token void the rollouts that it requested?** It voids approvals only. Once
+  the person has a new token, a removal that a thief requested counts as the team's own, and a
+  release manager can apply it with no approval.
+
 ## Rules that must always hold
 1. No ring ever runs a service without the services that it needs, at versions that it can use,
    even when requests race.
 2. Builds that are requested together all move, or none does, and a refusal says what's in the way.
 3. A build is promoted to a ring only while it runs in the ring before. Having run there isn't
-   enough, so a build that was rolled back goes no further.
+   enough, so a build that was rolled back there goes no further.
 4. Nothing is promoted to a ring while it's frozen. A freeze that began as it was declared holds
    even if the clock is set back.
 5. The share of users on builds that aren't stable is never over the cap. So the cap also stops a
@@ -37,10 +60,16 @@
 - A rollback affects one ring. The build stays in any wider ring that it has reached.
 - A rollout names where each service goes, and not where it's coming from. Several may be pending
   for one service, and none expires, though its approvals do.
+- While a requester's token is revoked, they aren't counted as a developer on any team.
 - An approver who's on two of a rollout's teams counts for both.
 - A freeze includes its start and not its end, and one that's dated in the past starts now. It has
   no exceptions: a release manager has to lift it. It has to end before the year 10000 in UTC.
+- A freeze outlasts the removal of its ring, and covers a new ring of that name.
 - A refused request changes nothing, so it isn't in the history.
+- `?about=` finds nothing for a subject that's misspelled. `ring:NAME` leaves out the freezes on all
+  rings, and `person:NAME` finds changes to that person, and not those that they made.
+- When memory is full, rollouts can't be requested, applied or canceled, nor approvals given or
+  withdrawn. Freezes can still be declared and lifted, and people's access taken away.
 - There can be 2,000 services, 20 rings and 1,000 freezes that haven't ended. A build can have 100
   needs with 20 exceptions each, a person 100 teams, a ring 10 approvals, and a reason 1,000 bytes.
   Builds, rollouts and the history are kept for good, with no quota.

@@ -70,8 +70,9 @@ is judged at that moment. If it's refused, it can be tried again.
 ## API
 
 Send `Authorization: Bearer TOKEN`. Anyone who's signed in may read everything. A write that repeats
-an `Idempotency-Key` isn't done again. An error is `{"error":CODE,"message":TEXT}`, and times are
-RFC 3339. Lists other than the rings come in pages: pass `limit`, and a page's `next` as `from`.
+an `Idempotency-Key` within a day isn't done again. An error is `{"error":CODE,"message":TEXT}`, and
+times are RFC 3339. Lists other than the rings come in pages: pass `limit`, and a page's `next` as
+`from`.
 
 | Write | Who | Body (`?` is optional) |
 |-|-|-|
@@ -116,8 +117,11 @@ RFC 3339. Lists other than the rings come in pages: pass `limit`, and a page's `
 - A ring that a pending or applied rollout names is never removed. A stable build stays stable, and
   no freeze is edited or backdated. People are never removed. Services, builds, a ring's share, and
   a rollout's ring, moves and requester never change.
+- A freeze that began as it was declared stops promotions at any time before its end, even if the
+  clock is set back. No freeze is saved that ends in the year 10000 or later.
 - Each kind of change is made only by those whom the table of writes lists for it. Nobody approves
-  their own rollout, or gives, changes or withdraws another's approval.
+  their own rollout, or gives, changes or withdraws another's approval. An approval never counts
+  for a team that its giver wasn't on when they gave it.
 - Each change adds one event, with the next number, its caller and its time. What the event says is
   what happened, and no row changes that it isn't about. No event is edited or removed.
 
@@ -130,9 +134,11 @@ freeze, and the cap stops it only if it goes back to a build that isn't stable.
   They take the caller from sign-in, and the time from the machine's clock.
 - They're about what's saved, and see neither the request nor the reply. A route that refused
   everything, or saved some other allowed change than the one asked for, would pass.
-- They say nothing of a change that panics or runs out of time, which saves nothing.
+- They say nothing of a change that panics, or runs out of time or room, which saves nothing. So a
+  server that's full refuses even a rollback that the gate would let through.
 - A fact about all of the rows, such as compatibility, the cap or distinct shares, is proved of a new
-  store and kept by each change. Nothing tests it of a data folder that was edited by other means.
+  store and kept by each change. Nothing tests it of a data folder that was edited by other means,
+  or of rows that were saved before their rule was added.
 
 **Checked at run time:** that a replaced token differs from the old one. Most of the proved rules,
 including the cap, are also checked at each change, which gets a 500 if it breaks one.
