@@ -1,5 +1,5 @@
 import server/scenarios
-import ./scenes { outcome, with_company }
+import ./scenes { outcome, with_api_released, with_company }
 
 with scenarios
 
@@ -66,5 +66,15 @@ test "a build that was rolled back goes no further" {
     id = it.request_promotion("canary", `{"api":"1.0.0"}`)
     _ = it.roll_out("staging", `{"api":"remove"}`)
     expect outcome(it.apply(id)) == "skips_ring"
+  })
+}
+
+test "a rollback or a removal leaves alone a build that shipped after it was requested" {
+  moves = each(`{"api":{"roll_back":"1.0.0"}}`, `{"api":"remove"}`)
+  with_api_released(it => {
+    id = it.request("canary", moves)
+    expect outcome(it.promote("canary", `{"api":"3.0.0"}`)) == "applied"
+    expect outcome(it.apply(id)) == "moved_on"
+    expect it.running("canary") == `{"api":"3.0.0"}`
   })
 }

@@ -60,6 +60,41 @@ pub fn with_company(scene: fn(Company)) {
   })
 }
 
+// Where an incident starts. The rings are canary and prod, and only prod needs an approval. The
+// shop's api has the builds 1.0.0, 2.0.0 and 3.0.0, and the first two have gone through both rings.
+pub fn with_api_released(scene: fn(Company)) {
+  with_server(() => {
+    company = Company {
+      manager: add_person("mo", ["release_manager"]),
+      developer: add_person("ann", ["developer"], ["shop"]),
+      shop_approver: add_person("bo", ["approver"], ["shop"]),
+      bank_developer: add_person("bank-dev", ["developer"], ["bank"]),
+      bank_approver: add_person("bank-approver", ["approver"], ["bank"]),
+    }
+
+    for (client, path, body) in [
+      (company.manager, "/rings", `{"name":"canary","share":1,"approvals":0}`),
+      (company.manager, "/rings", `{"name":"prod","share":20,"approvals":1}`),
+      (company.developer, "/services", `{"name":"api","team":"shop"}`),
+    ] {
+      expect client.post(path, body).status() == 201
+    }
+
+    for version in ["1.0.0", "2.0.0", "3.0.0"] { company.add_build("api", version) }
+    for builds in [`{"api":"1.0.0"}`, `{"api":"2.0.0"}`] { company.release(builds) }
+
+    scene(company)
+  })
+}
+
+// Promotes the shop's builds through canary and prod.
+pub fn Company.release(self, builds: Str) {
+  expect outcome(@promote("canary", builds)) == "applied"
+  id = @request_promotion("prod", builds)
+  _ = sign_off(@shop_approver, id)
+  expect outcome(@apply(id)) == "applied"
+}
+
 pub fn Company.add_build(self, service: Str, version: Str, needs: Str = `{}`) {
   body = "\{\"version\":\"{version}\",\"needs\":{needs}}"
   expect @developer.post("/services/{service}/builds", body).status() == 201
@@ -100,7 +135,9 @@ pub fn outcome(reply: Reply) -> Text {
 
 pub fn sign_off(client: TestClient, id: Str) -> Reply { client.put("/rollouts/{id}/approval", "") }
 
-// Requests and applies any moves, as in {"api":{"roll_back":"1.0.0"},"web":"remove"}.
-pub fn Company.roll_out(self, ring: Str, moves: Str) -> Reply {
-  @apply(@developer.post("/rollouts", rollout_body(ring, moves)).text_at("id"))
+// Requests any moves, as in {"api":{"roll_back":"1.0.0"},"web":"remove"}, and returns the id.
+pub fn Company.request(self, ring: Str, moves: Str) -> Text {
+  @developer.post("/rollouts", rollout_body(ring, moves)).text_at("id")
 }
+
+pub fn Company.roll_out(self, ring: Str, moves: Str) -> Reply { @apply(@request(ring, moves)) }
