@@ -11,7 +11,9 @@ pub Move is Json
 
 pub type Moves = Map<Name, Move> where 1 <= it.size <= 100
 
-pub data Plan { ring: Text, moves: Moves, requester: Text, reason: Text }
+// `from` is what ran in the ring when it was requested, of the services that it rolls back or
+// removes. One that wasn't running is left out.
+pub data Plan { ring: Text, moves: Moves, requester: Text, reason: Text, from: Running = Map() }
 
 // A rollout that promotes anything is held to all the rules for a promotion.
 pub fn Plan.is_promotion(self) -> Bool {
@@ -52,4 +54,25 @@ pub fn moved(running: Running, moves: Moves) -> Running {
   }
 
   after
+}
+
+// Returns the builds that the rollbacks and removals among the moves would take out.
+pub fn taken_out(running: Running, moves: Moves) -> Running {
+  claim every service: Text {
+    result.get(service)
+      == if moves.get(service) is some(:roll_back(_)) | some(:remove) {
+        running.get(service)
+      } else {
+        none
+      }
+  }
+
+  var taken = Running()
+  for service, move in moves {
+    if move is not :promote(_) and running.get(service) is some(version) {
+      taken[service] = version
+    }
+  }
+
+  taken
 }

@@ -61,7 +61,7 @@ pub data RolloutView is Json {
 
 pub fn view(id: Str, rollout: Rollout) -> RolloutView {
   Rollout { plan, requested_at, status, .. } = rollout
-  Plan { ring, moves, requester, reason } = plan
+  Plan { ring, moves, requester, reason, .. } = plan
   given = rollout.approvals.map((by, approval) => {
     ApprovalView {
       by,
@@ -79,8 +79,7 @@ data NewRollout is Json { ring: Name, moves: Moves, reason: Reason = "" }
 fn add(caller: SignedIn<Text>, request: Request, new: NewRollout) -> Response {
   database.write(request, caller, (state, tx) => {
     access.require_role(state, tx, :developer)
-    plan = Plan { ring: new.ring, moves: new.moves, requester: tx.user_id, reason: new.reason }
-    check_plan(state, plan)
+    plan = make_plan(state, tx, new)
     access.require_owner_of_any(state, tx, plan.moves)
 
     (id, rollout) = (tx.new_id(), Rollout { plan, requested_at: tx.now })
@@ -90,12 +89,19 @@ fn add(caller: SignedIn<Text>, request: Request, new: NewRollout) -> Response {
   })
 }
 
-fn check_plan(state: State, plan: Plan) {
-  if not state.rings.has(plan.ring) {
+fn make_plan(state: State, tx: Tx, new: NewRollout) -> Plan {
+  NewRollout { ring: name, moves, reason } = new
+  ring = state.rings.get(name) else {
     fail error.with_field(error.bad_request("there's no such ring", code: "unknown_ring"), "ring")
   }
 
-  for service, move in plan.moves {
+  check_moves(state, moves)
+  from = plans.taken_out(ring.running, moves)
+  Plan { ring: name, moves, requester: tx.user_id, reason, from }
+}
+
+fn check_moves(state: State, moves: Moves) {
+  for service, move in moves {
     if not state.services.has(service) {
       problem = error.bad_request("there's no such service", code: "unknown_service")
       fail error.with_field(problem, "moves.{service}")

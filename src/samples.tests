@@ -26,6 +26,13 @@ pub fn promotion(requester: Str, ring: Str = "canary") -> Rollout {
   Rollout { plan, requested_at: Moment.epoch() }
 }
 
+pub fn removal(ring: Str, from: Version?) -> Rollout {
+  var rollout = promotion("dev", ring)
+  rollout.plan.moves = Map.of_pairs([("api", :remove)])
+  if from is some(version) { rollout.plan.from["api"] = version }
+  rollout
+}
+
 pub fn freeze_from(delay: Duration) -> Freeze {
   (starts, ends) = (Moment.epoch() + delay, Moment.epoch() + 2h)
   Freeze { ring: none, starts, ends, reason: "", is_immediate: delay == 0s }
@@ -47,12 +54,14 @@ fn sample() -> State {
     state.rollouts.put(ring, Rollout { ..promotion("dev", ring), status })
   }
 
+  _ = state.rings.update("used", ring => ring.running["api"] = v1)
   state.has_run.put(("used", "api", v1), "used")
   state.rollouts.put("open", promotion("dev"))
   state.rollouts.put("unapproved", promotion("outsider"))
   state.rollouts.put("orphaned", promotion("approver"))  // who's no longer a developer
-  state.rollouts.put("idle", promotion("dev"))
-  _ = state.rollouts.update("idle", it => it.plan.moves = Map.of_pairs([("api", :remove)]))
+  state.rollouts.put("idle", removal("canary", from: none))
+  state.rollouts.put("fresh", removal("used", from: v1))
+  state.rollouts.put("stale", removal("used", from: v2))
   state.rollouts.put("signed", promotion("dev"))
   sign(edit state, "approver", "signed")
   state.rollouts.put("ended", Rollout { ..promotion("dev"), status: :canceled })
@@ -88,6 +97,15 @@ pub fn force(edit state: State, id: Text, version: Version) {
   })
 
   state.has_run.put(("canary", "api", version), id)
+}
+
+// Takes api out of the ring "used" in the same way.
+pub fn force_removal(edit state: State, id: Text) {
+  _ = state.rollouts.update(id, rollout => rollout.status = :applied)
+  _ = state.rings.update("used", ring => {
+    ring.running = Map()
+    ring.last_rollout = id
+  })
 }
 
 // Edits the sample, and records the actions. Returns the name of the first rule that this breaks,

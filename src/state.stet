@@ -165,6 +165,14 @@ pub State is saved_state.Stored {
       tx.keeps_rule("only a developer on one of its teams requests a rollout", by_developer)
     proved require kept_by_developer
 
+    knows_from = rollouts.all_changes(before.rollouts, (_, was, now) => match (was, now) {
+      (none, some(rollout)) => before.runs_what_it_is_from(rollout.plan)
+      else => true
+    })
+
+    kept_from = tx.keeps_rule("a rollback records what ran when it was requested", knows_from)
+    proved require kept_from
+
     is_controlled = rollouts.all_changes(before.rollouts, (_, was, now) => {
       rollout = was else return true
       now?.status == rollout.status
@@ -211,6 +219,14 @@ pub State is saved_state.Stored {
     kept_by_approver =
       tx.keeps_rule("only an approver on one of its teams signs a rollout", by_approver)
     proved require kept_by_approver
+
+    is_fresh = rollouts.all_changes(before.rollouts, (_, _, now) => {
+      Rollout { plan, status, .. } = now else return true
+      status is not :applied or before.runs_what_it_is_from(plan)
+    })
+
+    kept_fresh = tx.keeps_rule("a rollback only takes out what ran when it was requested", is_fresh)
+    proved require kept_fresh
 
     is_gated = rings.all_changes(before.rings, (name, was, now) => match (was, now) {
       (some(old_ring), some(ring)) => (ring.running == old_ring.running
@@ -335,6 +351,14 @@ fn is_cleared(before: State, after: State, name: Str, was: Ring, ring: Ring, now
     and rollout.plan.ring == name
     and ring.running == plans.moved(was.running, rollout.plan.moves)
     and gate.obstacles(before, rollout, was, now).is_empty()
+}
+
+// Whether each service that the plan rolls back or removes is at the version in its `from`.
+fn State.runs_what_it_is_from(self, plan: Plan) -> Bool {
+  ring = @rings.get(plan.ring) else return false
+  plan.moves.all((service, move) => {
+    move is :promote(_) or ring.running.get(service) == plan.from.get(service)
+  })
 }
 
 // These three don't use the routes' tests in access.stet, so that a slip there breaks a rule.

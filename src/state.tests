@@ -1,6 +1,8 @@
 // These tests break each rule in `State.rules` on purpose. The routes never do, so nothing else
 // would notice if one were weakened.
-import ./samples { cancel, force, freeze_from, person, promotion, sign, v1, v2, withdraw }
+import ./samples {
+  cancel, force, force_removal, freeze_from, person, promotion, removal, sign, v1, v2, withdraw,
+}
 import ./services { Build }
 
 // Returns the name of the rule that an edit breaks, or "" if all that it lacks is its event. The
@@ -113,6 +115,14 @@ test "only a developer on one of its teams requests a rollout" {
     == "only a developer on one of its teams requests a rollout"
 }
 
+test "a rollback records what ran when it was requested" {
+  rule = "a rollback records what ran when it was requested"
+  expect broken_rule("dev", state => state.rollouts.put("new", removal("used", v1))) == ""
+  expect broken_rule("dev", state => state.rollouts.put("new", removal("used", v2))) == rule
+  expect broken_rule("dev", state => state.rollouts.put("new", removal("used", none))) == rule
+  expect broken_rule("dev", state => state.rollouts.put("new", removal("canary", v1))) == rule
+}
+
 test "only its requester or a release manager ends a rollout" {
   rule = "only its requester or a release manager ends a rollout"
   for (user, id, expected) in [
@@ -158,6 +168,12 @@ test "only an approver on one of its teams signs a rollout" {
   })
 
   expect broken == rule
+}
+
+test "a rollback only takes out what ran when it was requested" {
+  expect broken_rule("dev", state => force_removal(edit state, "fresh")) == ""
+  expect broken_rule("dev", state => force_removal(edit state, "stale"))
+    == "a rollback only takes out what ran when it was requested"
 }
 
 test "what runs changes only by a whole rollout that nothing stops" {
