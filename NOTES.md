@@ -13,9 +13,6 @@
   the widest ring, with no approval. Putting it back is a promotion, so it waits for approvals and
   freezes, and can't be done once the ring before has moved on. The alternative is to let a rollback
   restore a build that has run there.
-- **Should a pending rollback lapse when its service moves?** One that was requested to undo 2.0.0
-  can still be applied after 3.0.0 has shipped, and then undoes that, on any approvals that are still
-  good. The alternative is for a rollout to name the versions that it replaces.
 - **May a developer also be a release manager?** Such a person can set a ring's approvals to 0, apply
   their own promotion, and declare their own build stable. It's all in the history. The alternative
   is to refuse that pair of roles.
@@ -43,6 +40,7 @@
    removed.
 10. An approval is given and withdrawn only by its approver, and never counts for a team that they
     joined after giving it.
+11. A rollback or a removal only ever takes out the build that was running when it was requested.
 
 ## Other rules that a user would notice
 - Admins manage people and take no part in releases. They're trusted, since they can issue anyone's
@@ -58,8 +56,9 @@
 - A ring's share never changes. A ring can be added between others, and promotions then have to go
   through it.
 - A rollback affects one ring. The build stays in any wider ring that it has reached.
-- A rollout names where each service goes, and not where it's coming from. Several may be pending
-  for one service, and none expires, though its approvals do.
+- Several rollouts may be pending for one service, and none expires, though its approvals do. One
+  that got `moved_on` can be applied once the version in its `from` runs again.
+- A rollout that was saved before `from` was recorded has null for each version in it.
 - While a requester's token is revoked, they aren't counted as a developer on any team.
 - An approver who's on two of a rollout's teams counts for both.
 - A freeze includes its start and not its end, and one that's dated in the past starts now. It has

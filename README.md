@@ -44,12 +44,14 @@ The refusal is a 409, which counts every obstacle and lists up to 100:
 A **rollout** asks for up to 100 moves in one ring, which happen together or not at all. Each
 service's move is `{"promote":"2.0.0"}`, `{"roll_back":"1.0.0"}`, or `"remove"`, which rolls it back
 to nothing. A rollout that promotes anything is a promotion. It waits until someone applies it, and
-is judged at that moment. If it's refused, it can be tried again.
+is judged at that moment. If it's refused, it can be tried again. Its `from` has the version that
+each service that it rolls back or removes ran at when it was requested, or null for none.
 
 | Obstacle | The rule |
 |-|-|
 | `incompatible` | Afterward, every build in the ring has each service that it needs, at a version in its range |
 | `not_newer`, `skips_ring` | A promoted build is newer than the one that it replaces, and is running in the ring before |
+| `moved_on` | A service that's rolled back or removed is still at the version in `from`. If it isn't, this takes the place of the next three |
 | `not_running`, `not_older`, `never_ran` | A rollback is of a running service, to an older build that has run in this ring |
 | `frozen` | No promotion happens during a freeze on its ring. Rollbacks do |
 | `needs_approval` | A promotion has the ring's number of approvals from each team whose service moves. Any rollout has at least one from each such team that its requester isn't a developer on |

@@ -15,6 +15,7 @@ import ./state { State }
 pub type Obstacle =
   | not_newer(ladder.WrongWay)
   | skips_ring(ladder.Skip)
+  | moved_on(ladder.MovedOn)
   | not_older(ladder.WrongWay)
   | not_running(ladder.Absent)
   | never_ran(ladder.Untried)

@@ -21,6 +21,8 @@ type Signing = none_given | shop_only | both | both_long_ago
 
 type Step =
   | roll_out(Stage, (App, Wish), (App, Wish)?, Signing)
+  | request_for_later(Stage, (App, Wish), (App, Wish)?)
+  | apply_earlier
   | climb(App, Major)
   | toggle_freeze(Stage)
   | declare_stable(App, Major)
@@ -28,12 +30,16 @@ type Step =
 
 type Steps = List<Step> where it.size <= 16
 
+// `from` is all that ran when it was requested.
+data Requested { id: Text, stage: Stage, wishes: Map<App, Wish>, from: Map<(Stage, App), Int> }
+
 type Model {
   needs: Map<(App, Int, App), Need> = Map(),
   running: Map<(Stage, App), Int> = Map(),
   has_run: Set<(Stage, App, Int)> = Set(),
   stable: Set<(App, Int)> = Set(),
   freezes: Map<Stage, Text> = Map(),
+  waiting: List<Requested> = [],
 }
 
 fn Model.exposure(self) -> Int {
@@ -54,7 +60,8 @@ fn Model.before(self, stage: Stage, app: App) -> Int? {
 }
 
 // Returns the types of the obstacles, and makes the moves if there are none.
-fn Model.roll_out(edit self, stage: Stage, wishes: Map<App, Wish>, signing: Signing) -> Set<Text> {
+fn Model.apply(edit self, requested: Requested, signing: Signing) -> Set<Text> {
+  Requested { stage, wishes, from, .. } = requested
   var found = Set<Text>(), next = copy self
   promotes = wishes.any((_, wish) => wish is :promote(_))
   if promotes and @freezes.has(stage) { found.add("frozen") }
@@ -64,6 +71,7 @@ fn Model.roll_out(edit self, stage: Stage, wishes: Map<App, Wish>, signing: Sign
       :promote(major) if major <= current => found.add("not_newer")
       :promote(major) if stage is not :staging and @before(stage, app) != major =>
         found.add("skips_ring")
+      :roll_back(_) | :remove if current != (from.get((stage, app)) else 0) => found.add("moved_on")
       :roll_back(_) | :remove if current == 0 => found.add("not_running")
       :roll_back(major) if major >= current => found.add("not_older")
       :roll_back(major) if not @has_run.has((stage, app, major)) => found.add("never_ran")
@@ -110,14 +118,7 @@ fn add_builds(company: Company, model: Model) {
   }
 }
 
-// Makes the same rollout in both, and expects the same obstacles.
-fn compare(
-  company: Company,
-  edit model: Model,
-  stage: Stage,
-  wanted: [(App, Wish)],
-  signing: Signing,
-) {
+fn request(company: Company, model: Model, stage: Stage, wanted: [(App, Wish)]) -> Requested {
   var wishes = Map<App, Wish>(), moves = json.object()
   for (app, wish) in wanted {
     wishes[app] = if wish is :follow { :promote(model.before(stage, app) else 1) } else { wish }
@@ -131,24 +132,37 @@ fn compare(
     }
   }
 
-  body = scenes.rollout_body(stage.name, moves.finish())
-  id = company.developer.post("/rollouts", body).text_at("id")
+  Requested { id: company.request(stage.name, moves.finish()), stage, wishes, from: model.running }
+}
+
+// Applies the same rollout in both, and expects the same obstacles.
+fn compare(company: Company, edit model: Model, requested: Requested, signing: Signing) {
+  id = requested.id
   if signing is not :none_given { _ = sign_off(company.shop_approver, id) }
   if signing is :both | :both_long_ago { _ = sign_off(company.bank_approver, id) }
   if signing is :both_long_ago { move_clock(25h) }
 
-  expected = model.roll_out(stage, wishes, signing)
+  expected = model.apply(requested, signing)
   actual = Set<Text>.of(outcome(company.apply(id)).words().map(word => "{word}"))
   expect actual == if expected.is_empty() { Set<Text>.of(["applied"]) } else { expected }
 }
 
 fn take_step(company: Company, edit model: Model, step: Step) {
   match step {
-    :roll_out(stage, first, some(second), signing) =>
-      compare(company, edit model, stage, [first, second], signing)
-    :roll_out(stage, first, none, signing) => compare(company, edit model, stage, [first], signing)
+    :roll_out(stage, first, second, signing) => {
+      requested = request(company, model, stage, [first, second else first])
+      compare(company, edit model, requested, signing)
+    }
+    :request_for_later(stage, first, second) => {
+      requested = request(company, model, stage, [first, second else first])
+      model.waiting.push(requested)
+    }
+    :apply_earlier => if model.waiting.pop() is some(requested) {
+      compare(company, edit model, requested, :both)
+    }
     :climb(app, major) => for stage in Stage.all {
-      compare(company, edit model, stage, [(app, :promote(major))], :both)
+      requested = request(company, model, stage, [(app, :promote(major))])
+      compare(company, edit model, requested, :both)
     }
     :toggle_freeze(stage) => if model.freezes.swap_remove(stage) is some(id) {
       _ = company.manager.delete("/freezes/{id}")
@@ -178,6 +192,7 @@ test "the server agrees with a plain model" (needs: [Need; 4], steps: Steps) wit
 
     add_builds(it, model)
     for step in steps { take_step(it, edit model, step) }
+    while not model.waiting.is_empty() { take_step(it, edit model, :apply_earlier) }
 
     expect it.manager.get("/exposure").json_at("total") == "{model.exposure()}.00"
     for stage in Stage.all {

@@ -1,5 +1,6 @@
 // The way that a build may move: up through the rings, one at a time, or back to where it
 // has been.
+import json { Json }
 import ./gate { Obstacle }
 import ./plans { Move, Plan }
 import ./rings { Ring }
@@ -9,6 +10,10 @@ import ./versions { is_older, Version }
 pub data WrongWay { service: Text, version: Version, running: Version }
 pub data Absent { service: Text }
 pub data Untried { service: Text, version: Version }
+
+// `from` ran when the rollout was requested, and `running` runs now.
+pub data MovedOn { service: Text, from: Version?, running: Version? }
+pub MovedOn is Json { writes_null = true }
 
 // `ring` is the one that the build has to be running in first.
 pub data Skip { service: Text, version: Version, ring: Text }
@@ -24,10 +29,11 @@ spec fn may_move(state: State, plan: Plan, ring: Ring, service: Text, move: Move
       and (if previous_ring(state, ring) is some((_, previous)) {
         previous.running.get(service) == version
       })
-    :roll_back(version) => running is some(current)
+    :roll_back(version) => running == plan.from.get(service)
+      and running is some(current)
       and is_older(version, current)
       and state.has_run.row((plan.ring, service, version)) is not none
-    :remove => running is not none
+    :remove => running == plan.from.get(service) and running is not none
   }
 }
 
@@ -101,9 +107,10 @@ pub fn obstacles(state: State, plan: Plan, ring: Ring) -> List<Obstacle> {
   previous = previous_ring(state, ring)
   var found = List<Obstacle>()
   for service, move in plan.moves {
-    running = ring.running.get(service)
+    (from, running) = (plan.from.get(service), ring.running.get(service))
     obstacle = match move {
       :promote(version) => promotion_obstacle(service, version, running, previous)
+      :roll_back(_) | :remove if running != from => :moved_on(MovedOn { service, from, running })
       :roll_back(version) => rollback_obstacle(state, plan.ring, service, version, running)
       :remove => if running is none { :not_running(Absent { service }) } else { none }
     }

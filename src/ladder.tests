@@ -1,4 +1,4 @@
-import server/scenarios
+import server/scenarios { kill, start }
 import ./scenes { outcome, with_api_released, with_company }
 
 with scenarios
@@ -76,5 +76,51 @@ test "a rollback or a removal leaves alone a build that shipped after it was req
     expect outcome(it.promote("canary", `{"api":"3.0.0"}`)) == "applied"
     expect outcome(it.apply(id)) == "moved_on"
     expect it.running("canary") == `{"api":"3.0.0"}`
+  })
+}
+
+test "a refusal says what a service has moved on from, and to, even after a restart" {
+  with_api_released(it => {
+    ids = [`{"api":{"roll_back":"1.0.0"}}`, `{"api":"remove"}`].map(moves => {
+      reply = it.developer.post("/rollouts", scenes.rollout_body("canary", moves))
+      expect reply.json_at("from") == `{"api":"2.0.0"}`
+      reply.text_at("id")
+    })
+
+    expect it.promote("canary", `{"api":"3.0.0"}`).json_at("from") == `{}`
+    moved_on = `[{"type":"moved_on","service":"api","from":"2.0.0","running":"3.0.0"}]`
+    for _ in 0..2 {
+      for id in ids {
+        refused = it.apply(id)
+        expect refused.status() == 409 and refused.json_at("obstacles") == moved_on
+        expect it.manager.get("/rollouts/{id}/obstacles").json_at("obstacles") == moved_on
+      }
+
+      kill()
+      start([])
+    }
+  })
+}
+
+test "a stale rollout can be applied once its build runs again" {
+  with_api_released(it => {
+    rollback = it.request("canary", `{"api":{"roll_back":"1.0.0"}}`)
+    removal = it.request("canary", `{"api":"remove"}`)
+    expect outcome(it.promote("canary", `{"api":"3.0.0"}`)) == "applied"
+    expect outcome(it.roll_out("canary", `{"api":{"roll_back":"2.0.0"}}`)) == "applied"
+
+    expect outcome(it.apply(removal)) == "applied"
+    expect it.apply(rollback).json_at("obstacles")
+      == `[{"type":"moved_on","service":"api","from":"2.0.0","running":null}]`
+  })
+}
+
+test "a removal that was requested when nothing ran takes out nothing" {
+  with_company(it => {
+    it.add_build("api", "1.0.0")
+    id = it.request("staging", `{"api":"remove"}`)
+    expect outcome(it.promote("staging", `{"api":"1.0.0"}`)) == "applied"
+    expect it.apply(id).json_at("obstacles")
+      == `[{"type":"moved_on","service":"api","from":null,"running":"1.0.0"}]`
   })
 }

@@ -32,6 +32,16 @@ test "of a rollback and a promotion that clash, exactly one takes effect" {
   })
 }
 
+test "a rollback that races a fix never takes the fix out" {
+  scenes.with_api_released(it => {
+    rollback = it.request("canary", `{"api":{"roll_back":"1.0.0"}}`)
+    ids = [rollback, it.request_promotion("canary", `{"api":"3.0.0"}`)]
+    outcomes = simulate(only: [], () => tasks.map_index(2, at => outcome(it.apply(ids[at]))))
+    expect outcomes[0] is "applied" | "moved_on" and outcomes[1] == "applied"
+    expect it.running("canary") == `{"api":"3.0.0"}`
+  })
+}
+
 type Interruption = freeze | withdrawal | lower_cap
 
 test "a promotion that races an obstacle takes effect before it, or not at all" {

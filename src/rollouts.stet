@@ -52,6 +52,7 @@ pub data RolloutView is Json {
   id: Text,
   ring: Text,
   moves: Moves,
+  from: Map<Name, Version?>,
   reason: Text,
   requester: Text,
   requested_at: Moment,
@@ -62,6 +63,8 @@ pub data RolloutView is Json {
 pub fn view(id: Str, rollout: Rollout) -> RolloutView {
   Rollout { plan, requested_at, status, .. } = rollout
   Plan { ring, moves, requester, reason, .. } = plan
+  taken_back = moves.keys().filter(service => moves[service] is not :promote(_))
+  from = Map.of(taken_back, service => (service, plan.from.get(service)))
   given = rollout.approvals.map((by, approval) => {
     ApprovalView {
       by,
@@ -70,7 +73,7 @@ pub fn view(id: Str, rollout: Rollout) -> RolloutView {
     }
   })
 
-  RolloutView { id, ring, moves, reason, requester, requested_at, status, approvals: given }
+  RolloutView { id, ring, moves, from, reason, requester, requested_at, status, approvals: given }
 }
 
 data NewRollout is Json { ring: Name, moves: Moves, reason: Reason = "" }
@@ -91,9 +94,10 @@ fn add(caller: SignedIn<Text>, request: Request, new: NewRollout) -> Response {
 
 fn make_plan(state: State, tx: Tx, new: NewRollout) -> Plan {
   NewRollout { ring: name, moves, reason } = new
-  ring = state.rings.get(name) else {
-    fail error.with_field(error.bad_request("there's no such ring", code: "unknown_ring"), "ring")
-  }
+  ring = state.rings.get(name) else fail error.with_field(
+    error.bad_request("there's no such ring", code: "unknown_ring"),
+    "ring",
+  )
 
   check_moves(state, moves)
   from = plans.taken_out(ring.running, moves)

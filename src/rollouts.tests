@@ -92,3 +92,18 @@ test "one obstacle stops the whole rollout, and can be seen beforehand" {
     expect it.running("canary") == `{}`
   })
 }
+
+test "every reply shows what a rollout's rollbacks and removals were requested from" {
+  with_company(it => {
+    for service in ["api", "db"] { it.add_build(service, "1.0.0") }
+    _ = it.promote("staging", `{"api":"1.0.0","db":"1.0.0"}`)
+    id = it.request("staging", `{"api":"remove","db":{"promote":"1.0.0"},"web":"remove"}`)
+    expect it.roll_out("staging", `{"api":"remove"}`).json_at("from") == `{"api":"1.0.0"}`
+
+    from = `{"api":"1.0.0","web":null}`
+    expect it.manager.get("/rollouts/{id}").json_at("from") == from
+    expect it.manager.get("/rollouts?status=pending").json_at("items.0.from") == from
+    expect scenes.sign_off(it.shop_approver, id).json_at("from") == from
+    expect it.developer.post("/rollouts/{id}/cancel", "").json_at("from") == from
+  })
+}
