@@ -1,6 +1,8 @@
 import json
 import server/scenarios { move_clock }
-import ./scenes { add_person, admin, Company, outcome, refusal, sign_off, with_company }
+import ./scenes {
+  add_person, admin, Company, outcome, refusal, sign_off, with_api_released, with_company,
+}
 
 with scenarios
 
@@ -157,5 +159,24 @@ test "a rollback needs no approval, except from another team whose service it mo
     expect it.manager.get("/rollouts/{back}/obstacles").json_at("obstacles")
       == `[{"type":"needs_approval","team":"shop","needed":1,"valid":0}]`
     expect outcome(it.roll_out("wide", `{"api":"remove","db":"remove"}`)) == "applied"
+  })
+}
+
+test "a removal needs an approval once its requester's token has been replaced" {
+  is_by_manager = each(true, false)
+  with_api_released(it => {
+    id = it.request("prod", `{"api":"remove"}`)
+    ann = scenes.with_token("ann", admin().post("/people/ann/token", "").text_at("token"))
+    client = if is_by_manager { it.manager } else { ann }
+    refused = client.post("/rollouts/{id}/apply", "")
+    expect outcome(refused) == "needs_approval"
+    expect refused.json_at("obstacles")
+      == `[{"type":"needs_approval","team":"shop","needed":1,"valid":0}]`
+
+    _ = sign_off(it.shop_approver, id)
+    expect outcome(client.post("/rollouts/{id}/apply", "")) == "applied"
+
+    renewed = Company { ..it, developer: ann }
+    expect outcome(renewed.roll_out("canary", `{"api":{"roll_back":"1.0.0"}}`)) == "applied"
   })
 }
