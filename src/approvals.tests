@@ -180,3 +180,50 @@ test "a removal needs an approval once its requester's token has been replaced" 
     expect outcome(renewed.roll_out("canary", `{"api":{"roll_back":"1.0.0"}}`)) == "applied"
   })
 }
+
+type TokenChange = replace | revoke
+type TokenChanges = List<TokenChange> where it.size <= 3
+
+// Returns the last token that was issued.
+fn change_tokens(name: Str, changes: [TokenChange]) -> Text? {
+  var token: Text? = none
+  for change in changes {
+    match change {
+      :replace => token = admin().post("/people/{name}/token", "").text_at("token")
+      :revoke => _ = admin().delete("/people/{name}/token")
+    }
+  }
+
+  token
+}
+
+type MoveKind = promotion | rollback | removal
+
+test "a rollout is its teams' own just while its requester has the token that requested it" (
+  earlier: TokenChanges,
+  later: TokenChanges,
+  kind: MoveKind,
+) {
+  with_company(it => {
+    for version in ["1.0.0", "2.0.0", "3.0.0"] {
+      for service in ["api", "db"] { it.add_build(service, version) }
+    }
+
+    for builds in [`{"api":"1.0.0","db":"1.0.0"}`, `{"api":"2.0.0","db":"2.0.0"}`] {
+      _ = it.promote("staging", builds)
+    }
+
+    move = match kind {
+      :promotion => `{"promote":"3.0.0"}`
+      :rollback => `{"roll_back":"1.0.0"}`
+      :removal => `"remove"`
+    }
+
+    token = change_tokens("dev", earlier + [:replace]) else panic("one was issued")
+    company = Company { ..it, developer: scenes.with_token("dev", token) }
+    id = company.request("staging", "\{\"api\":{move},\"db\":{move}}")
+    _ = change_tokens("dev", later)
+    expect outcome(it.manager.post("/rollouts/{id}/apply", ""))
+      == if later.is_empty() { "applied" } else { "needs_approval needs_approval" }
+  })
+}
