@@ -16,9 +16,6 @@
 - **May a developer also be a release manager?** Such a person can set a ring's approvals to 0, apply
   their own promotion, and declare their own build stable. It's all in the history. The alternative
   is to refuse that pair of roles.
-- **Should replacing a token void the rollouts that it requested?** It voids approvals only. Once
-  the person has a new token, a removal that a thief requested counts as the team's own, and a
-  release manager can apply it with no approval.
 
 ## Rules that must always hold
 1. No ring ever runs a service without the services that it needs, at versions that it can use,
@@ -41,6 +38,8 @@
 10. An approval is given and withdrawn only by its approver, and never counts for a team that they
     joined after giving it.
 11. A rollback or a removal only ever takes out the build that was running when it was requested.
+12. Once the token that requested a rollout is replaced or revoked, the rollout needs at least one
+    approval from each of its teams.
 
 ## Other rules that a user would notice
 - Admins manage people and take no part in releases. They're trusted, since they can issue anyone's
@@ -58,8 +57,8 @@
 - A rollback affects one ring. The build stays in any wider ring that it has reached.
 - Several rollouts may be pending for one service, and none expires, though its approvals do. One
   that got `moved_on` can be applied once the version in its `from` runs again.
-- A rollout that was saved before `from` was recorded has null for each version in it.
-- While a requester's token is revoked, they aren't counted as a developer on any team.
+- A rollout that was saved before `from` was recorded has null for each version in it, and counts as
+  requested with a token that has since been replaced.
 - An approver who's on two of a rollout's teams counts for both.
 - A freeze includes its start and not its end, and one that's dated in the past starts now. It has
   no exceptions: a release manager has to lift it. It has to end before the year 10000 in UTC.

@@ -54,7 +54,7 @@ each service that it rolls back or removes ran at when it was requested, or null
 | `moved_on` | A service that's rolled back or removed is still at the version in `from`. If it isn't, this takes the place of the next three |
 | `not_running`, `not_older`, `never_ran` | A rollback is of a running service, to an older build that has run in this ring |
 | `frozen` | No promotion happens during a freeze on its ring. Rollbacks do |
-| `needs_approval` | A promotion has the ring's number of approvals from each team whose service moves. Any rollout has at least one from each such team that its requester isn't a developer on |
+| `needs_approval` | A promotion has the ring's number of approvals from each team whose service moves. Any rollout has at least one from each such team whose own it isn't |
 | `over_cap` | Afterward, exposure is within the cap |
 
 - **Versions** are three numbers, as in 1.10.0. A build's `needs` give a range for each service, as
@@ -64,6 +64,8 @@ each service that it rolls back or removes ran at when it was requested, or null
   there, including those of earlier rings.
 - **Exposure** counts each service once, for the share of the widest ring where it runs a build that
   isn't stable, and adds the services up, as if they had no users in common. The cap starts at 25%.
+- **A rollout is a team's own** while its requester is a developer on that team, and has the token
+  that they requested it with.
 - **An approval** counts for the teams that its giver was on when they gave it. It lasts 24 hours,
   while they're still an approver on that team and have the token that they gave it with. The
   requester's own never counts.

@@ -22,16 +22,21 @@ fn is_on_team(state: State, name: Str, team: Name) -> Bool {
   state.people.get(name) is some(person) and person.teams.has(team)
 }
 
-// Whether someone who can still sign in is one of this team's developers.
-pub fn is_developer_on(state: State, name: Str, team: Name) -> Bool {
+// Whether its requester is one of this team's developers, and still has the token that they
+// requested it with. A token that was taken away may have been a thief's.
+pub fn is_teams_own(state: State, plan: Plan, team: Name) -> Bool {
   claim result
-    == (state.people.row(name) is some(person)
-      and person.token_hash is not none
+    == (state.people.row(plan.requester) is some(person)
+      and plan.token_hash is some(hash)
+      and person.token_hash == hash
       and person.roles.has(:developer)
       and person.teams.has(team))
 
-  person = state.people.get(name) else return false
-  person.token_hash is not none and person.roles.has(:developer) and person.teams.has(team)
+  person = state.people.get(plan.requester) else return false
+  person.token_hash is not none
+    and person.token_hash == plan.token_hash
+    and person.roles.has(:developer)
+    and person.teams.has(team)
 }
 
 pub fn require_role(state: State, tx: Tx, role: Role) {

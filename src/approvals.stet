@@ -56,15 +56,15 @@ pub fn obstacles(state: State, rollout: Rollout, ring: Ring, now: Moment) -> Lis
 // needed, a service isn't moved without its team's word.
 fn needed(state: State, plan: Plan, ring: Ring, team: Name) -> Int {
   claim if plan.is_promotion() { result >= ring.approvals }
-  claim result >= 1 or access.is_developer_on(state, plan.requester, team)
+  claim result >= 1 or access.is_teams_own(state, plan, team)
 
   // It asks for no more than those two take.
   claim result == 0
     or (plan.is_promotion() and result == ring.approvals)
-    or (result == 1 and not access.is_developer_on(state, plan.requester, team))
+    or (result == 1 and not access.is_teams_own(state, plan, team))
 
   for_ring = if plan.is_promotion() { ring.approvals } else { 0 }
-  for_team = if access.is_developer_on(state, plan.requester, team) { 0 } else { 1 }
+  for_team = if access.is_teams_own(state, plan, team) { 0 } else { 1 }
   max(for_ring, for_team)
 }
 

@@ -1,5 +1,7 @@
 import json
 import server/scenarios { move_clock }
+import ./people
+import ./samples
 import ./scenes {
   add_person, admin, Company, outcome, refusal, sign_off, with_api_released, with_company,
 }
@@ -226,4 +228,12 @@ test "a rollout is its teams' own just while its requester has the token that re
     expect outcome(it.manager.post("/rollouts/{id}/apply", ""))
       == if later.is_empty() { "applied" } else { "needs_approval needs_approval" }
   })
+}
+
+test "a rollout that was saved without its token is never its team's own" {
+  var state = State {}, plan = samples.promotion("dev").plan
+  token_hash = each<Text?>("a hash", none)
+  state.people.put("dev", people.Person { ..samples.person([:developer]), token_hash })
+  plan.token_hash = none
+  expect not access.is_teams_own(state, plan, "shop")
 }

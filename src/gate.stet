@@ -61,7 +61,7 @@ pub proof fn own_rollback_is_not_held_up(state: State, rollout: Rollout, ring: R
   require every name, move in rollout.plan.moves {
     move is not :promote(_)
       and state.services.row(name) is some(service)
-      and access.is_developer_on(state, rollout.plan.requester, service.team)
+      and access.is_teams_own(state, rollout.plan, service.team)
   }
 
   claim freezes.breaks_no_freeze(state, rollout.plan, now)

@@ -12,8 +12,16 @@ pub Move is Json
 pub type Moves = Map<Name, Move> where 1 <= it.size <= 100
 
 // `from` is what ran in the ring when it was requested, of the services that it rolls back or
-// removes. One that wasn't running is left out.
-pub data Plan { ring: Text, moves: Moves, requester: Text, reason: Text, from: Running = Map() }
+// removes. One that wasn't running is left out. `token_hash` is of the token that requested it, or
+// none if that wasn't recorded.
+pub data Plan {
+  ring: Text,
+  moves: Moves,
+  requester: Text,
+  reason: Text,
+  from: Running = Map(),
+  token_hash: Text? = none,
+}
 
 // A rollout that promotes anything is held to all the rules for a promotion.
 pub fn Plan.is_promotion(self) -> Bool {

@@ -14,6 +14,7 @@ import ./gate { Obstacle }
 import ./history { Applied, OfRollout }
 import ./names { Name, Reason }
 import ./paging { Page, PageSize }
+import ./people { Person }
 import ./plans { Moves, Plan }
 import ./rings { Ring }
 import ./state { database, State }
@@ -101,7 +102,8 @@ fn make_plan(state: State, tx: Tx, new: NewRollout) -> Plan {
 
   check_moves(state, moves)
   from = plans.taken_out(ring.running, moves)
-  Plan { ring: name, moves, requester: tx.user_id, reason, from }
+  Person { token_hash, .. } = state.people.get(tx.user_id) else panic("a developer is a person")
+  Plan { ring: name, moves, requester: tx.user_id, reason, from, token_hash }
 }
 
 fn check_moves(state: State, moves: Moves) {

@@ -22,7 +22,7 @@ pub fn person(roles: List<Role>) -> Person {
 
 pub fn promotion(requester: Str, ring: Str = "canary") -> Rollout {
   moves = Map<Name, plans.Move>.of_pairs([("api", :promote(v1))])
-  plan = Plan { ring, moves, requester, reason: "" }
+  plan = Plan { ring, moves, requester, reason: "", token_hash: person([:developer]).token_hash }
   Rollout { plan, requested_at: Moment.epoch() }
 }
 

@@ -165,6 +165,14 @@ pub State is saved_state.Stored {
       tx.keeps_rule("only a developer on one of its teams requests a rollout", by_developer)
     proved require kept_by_developer
 
+    has_token = rollouts.all_changes(before.rollouts, (_, was, now) => match (was, now) {
+      (none, some(rollout)) => before.people.get(tx.user_id)?.token_hash == rollout.plan.token_hash
+      else => true
+    })
+
+    kept_token = tx.keeps_rule("a rollout records the token that requested it", has_token)
+    proved require kept_token
+
     knows_from = rollouts.all_changes(before.rollouts, (_, was, now) => match (was, now) {
       (none, some(rollout)) => before.runs_what_it_is_from(rollout.plan)
       else => true

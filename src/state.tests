@@ -115,6 +115,13 @@ test "only a developer on one of its teams requests a rollout" {
     == "only a developer on one of its teams requests a rollout"
 }
 
+test "a rollout records the token that requested it" {
+  var rollout = promotion("dev")
+  rollout.plan.token_hash = each<Text?>("another", none)
+  expect broken_rule("dev", state => state.rollouts.put("new", rollout))
+    == "a rollout records the token that requested it"
+}
+
 test "a rollback records what ran when it was requested" {
   rule = "a rollback records what ran when it was requested"
   expect broken_rule("dev", state => state.rollouts.put("new", removal("used", v1))) == ""
