@@ -2,38 +2,16 @@
 // largest ring that the limits allow.
 import exec
 import json { Json }
-import settings
 import web
-
-const admin_token: Literal = "an-admin-token-for-tests"
+import ./driver { add_person, Problem, Requested, send, service, start }
 
 const service_count = 2_000
 const ring_count = 20
 const freeze_count = 1_000
 const batch_size = 100  // the most moves in a rollout, and the most needs of a build
 
-data Issued is Json { token: Text }
-data Requested is Json { id: Text }
 data Refusal is Json { count: Int }
-data Problem is Json { error: Text }
 data Ring is Json { running: Map<Text, Text> }
-
-// Starts the server, and waits until it says that it's ready.
-fn start() -> exec.Child {
-  program = settings.program("PROGRAM") else panic("PROGRAM isn't set")
-  options = exec.Start {
-    output: :pipe,
-    error: :inherit,
-    settings: [exec.EnvVar { name: "ADMIN_TOKENS", value: "root:{admin_token}" }],
-    overrides: exec.any_environment(),
-  }
-
-  :started(server) = exec.start(program, options) else panic("the server didn't start")
-  if Exec.stream(server, :output)?.next() is none { panic("the server didn't start") }
-  server
-}
-
-fn service(number: Int) -> Text { "s{number}".pad_end(64, '-') }
 
 // The first hundred services need nothing, and each of the others needs all of those.
 fn add_services(api: web.Client) {
@@ -47,14 +25,6 @@ fn add_services(api: web.Client) {
     build = "\{\"version\":\"1.0.0\",\"needs\":\{{if number < batch_size { "" } else { needs }}}}"
     _ = send(api, "/services/{name}/builds", build, 201)
   }
-}
-
-// Posts JSON, and returns the reply's body.
-fn send(api: web.Client, path: Url, body: Text, status: Int) -> List<u8> {
-  request = web.Request { method: "POST", body: :bytes("application/json", body.into_bytes()) }
-  :response(response) = api.send(path, request) else panic("there was no reply")
-  if response.status != status { panic("expected {status}, but got {response.status}") }
-  response.body
 }
 
 // Requests the same move for a batch of services, and applies it.
@@ -80,13 +50,8 @@ fn check_over_quota(api: web.Client, path: Url, body: Text) {
 }
 
 fn main() {
-  url = settings.url("URL") else panic("URL isn't set")
   var server = start()
-  var api = web.Client { site: web.site(url), auth: web.bearer_from_secret("{admin_token}", url) }
-  person = `{"name":"ann","roles":["developer","release_manager"],"teams":["all"]}`
-  api.auth =
-    web.bearer_from_secret(json.decode<Issued>(send(api, "/people", person, 201)).token, url)
-
+  api = add_person("ann", ["developer", "release_manager"], ["all"])
   add_services(api)
   for ring in 0..ring_count {
     _ = send(api, "/rings", "\{\"name\":\"r{ring}\",\"share\":{ring},\"approvals\":0}", 201)
