@@ -42,8 +42,11 @@ pub fn add_person(name: Str, roles: List<Text>, teams: List<Text>) -> web.Client
 // A name of the longest size.
 pub fn service(number: Int) -> Text { "s{number}".pad_end(64, '-') }
 
-pub fn call(api: web.Client, method: Str, path: Url, body: Text = "") -> web.Response {
-  request = web.Request { method, body: :bytes("application/json", body.into_bytes()) }
+// `key` is an idempotency key.
+pub fn call(api: web.Client, method: Str, path: Url, body: Text = "", key: Str? = none) -> web.Response {
+  var headers = List<(Str, Str)>()
+  if key is some(text) { headers.push(("idempotency-key", text)) }
+  request = web.Request { method, headers, body: :bytes("application/json", body.into_bytes()) }
   :response(response) = api.send(path, request) else panic("there was no reply")
   response
 }

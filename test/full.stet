@@ -4,7 +4,8 @@ import json
 import web
 import ./driver { add_person, call, expect_status, Requested, send, service, start }
 
-const memory: Literal = "128M"
+const memory: Literal = "200M"
+const service_count = 2_000
 const batch_size = 100  // the most moves in a rollout
 
 data Team { developer: web.Client, approver: web.Client }
@@ -23,10 +24,10 @@ fn Team.add_service(self, name: Str, team: Str) {
   }
 }
 
-// The same move for each of the services.
+// The same move for each of the services, with the longest reason.
 fn rollout(ring: Str, services: [Text], move: Str) -> Text {
   moves = services.map(name => "\"{name}\":{move}").join(",")
-  "\{\"ring\":\"{ring}\",\"moves\":\{{moves}}}"
+  "\{\"ring\":\"{ring}\",\"moves\":\{{moves}},\"reason\":\"{"?".repeat(1_000)}\"}"
 }
 
 // Returns the rollout's id.
@@ -61,28 +62,91 @@ fn Team.fill_memory(self, id: Str) {
   panic("memory never filled")
 }
 
+// Any write that went on when memory was full could be repeated until rollbacks had no room either.
+fn check_others_are_refused(manager: web.Client, team: Team, promotion: Str, rollback: Str) {
+  Team { developer, approver } = team
+  _ = send(developer, "/services", `{"name":"extra","team":"shop"}`, 507)
+  _ = send(developer, "/services/api/builds", `{"version":"4.0.0"}`, 507)
+  _ = send(developer, "/rollouts", rollout("canary", ["api"], `{"promote":"3.0.0"}`), 507)
+  _ = send(developer, "/rollouts/{promotion}/apply", "", 507)
+  _ = send(manager, "/rings", `{"name":"extra","share":100,"approvals":0}`, 507)
+  _ = expect_status(team.approve(promotion), 507)
+  _ = expect_status(call(manager, "PATCH", "/rings/prod", `{"approvals":2}`), 507)
+  _ = expect_status(call(manager, "PATCH", "/exposure", `{"cap":50}`), 507)
+  _ = expect_status(call(manager, "PUT", "/services/api/builds/1.0.0/stable"), 507)
+  for id in [promotion, rollback] {
+    _ = send(developer, "/rollouts/{id}/cancel", "", 507)
+    _ = expect_status(call(approver, "DELETE", "/rollouts/{id}/approval"), 507)
+  }
+}
+
+fn check_freezes_and_revocations_work(manager: web.Client) {
+  freeze = send(manager, "/freezes", `{"ends":"2999-01-01T00:00:00Z","reason":""}`, 201)
+  _ = expect_status(call(manager, "DELETE", "/freezes/{json.decode<Requested>(freeze).id}"), 204)
+  _ = expect_status(call(driver.admin(), "DELETE", "/people/leaver/token"), 204)
+}
+
+// The store is stricter with a caller who has used a thousand idempotency keys, as a pipeline has.
+fn Team.use_keys(self, body: Text) {
+  for count in 0..1_100 {
+    _ = expect_status(call(@developer, "POST", "/rollouts", body, "early-{count}"), 201)
+  }
+}
+
+// Uses up a developer's and an approver's whole allowances, on rollouts of every size.
+fn Team.roll_back_all_day(self, services: [Text]) {
+  for count in 0..50 {
+    size = [batch_size, 1, 5, 20][count % 4]
+    move = if count < 25 { `{"roll_back":"1.0.0"}` } else { `"remove"` }
+    first = count % 25 / 4 * 200 + [0, 100, 101, 106][count % 4]
+    body = rollout("lab", services[first..first + size], move)
+    requested = expect_status(call(@developer, "POST", "/rollouts", body, "request-{count}"), 201)
+    id = json.decode<Requested>(requested).id
+    for _ in 0..2 { _ = expect_status(@approve(id), 200) }
+    _ = expect_status(call(@developer, "POST", "/rollouts/{id}/apply", "", "apply-{count}"), 200)
+  }
+}
+
 fn main() {
   var server = start(memory)
   manager = add_person("mo", ["release_manager"], [])
+  _ = add_person("leaver", [], [])
+  _ = send(manager, "/rings", `{"name":"lab","share":0,"approvals":0}`, 201)
   _ = send(manager, "/rings", `{"name":"canary","share":1,"approvals":0}`, 201)
   _ = send(manager, "/rings", `{"name":"prod","share":20,"approvals":1}`, 201)
 
-  (shop, bank) = (add_team("shop"), add_team("bank"))
+  // The fleet makes lab a large ring, and applying a rollout saves the whole of its ring.
+  (shop, bank, fleet) = (add_team("shop"), add_team("bank"), add_team("fleet"))
   shop.add_service("api", "shop")
-  shop.release(["api"], ["canary", "prod"])
+  shop.release(["api"], ["lab", "canary", "prod"])
   banks = List.filled_by(batch_size, number => service(number))
   for name in banks { bank.add_service(name, "bank") }
+  fleets = List.filled_by(service_count - batch_size - 2, number => service(batch_size + number))
+  for name in fleets { fleet.add_service(name, "fleet") }
+  for batch in fleets.chunks(batch_size) { fleet.release(batch, ["lab"]) }
+  fleet.use_keys(rollout("lab", fleets[..1], `{"promote":"3.0.0"}`))
 
-  bank.fill_memory(bank.request(rollout("canary", banks, `{"promote":"3.0.0"}`)))
-  _ = send(shop.developer, "/rollouts", rollout("canary", ["api"], `{"promote":"3.0.0"}`), 507)
+  promotion = shop.request(rollout("lab", ["api"], `{"promote":"3.0.0"}`))
+  rollback = shop.request(rollout("lab", ["api"], `{"roll_back":"1.0.0"}`))
+  for id in [promotion, rollback] { _ = expect_status(shop.approve(id), 200) }
+
+  bank.fill_memory(bank.request(rollout("lab", banks, `{"promote":"3.0.0"}`)))
+  check_others_are_refused(manager, shop, promotion, rollback)
+  check_freezes_and_revocations_work(manager)
   shop.apply(shop.request(rollout("prod", ["api"], `{"roll_back":"1.0.0"}`)))
 
   // One person's allowance runs out, and another's is untouched.
   for count in 1..=150 {
-    removal = rollout("canary", banks[..1], `"remove"`)
+    removal = rollout("lab", banks, `"remove"`)
     _ = send(bank.developer, "/rollouts", removal, if count <= 100 { 201 } else { 507 })
   }
 
   shop.apply(shop.request(rollout("canary", ["api"], `{"roll_back":"1.0.0"}`)))
+  fleet.roll_back_all_day(fleets)
+
+  _ = exec.stop(server, :kill, 0s)
+  server = start(memory)
+  shop.apply(rollback)
+  fleet.apply(fleet.request(rollout("lab", fleets.last_items(batch_size), `"remove"`)))
   if exec.stop(server, :term, 10s) is not :exited(0) { panic("the server didn't stop cleanly") }
 }
