@@ -1,11 +1,6 @@
 # Notes
 
 ## Open questions about the spec
-- **Should there be a quota, or room kept for rollbacks?** Nothing limits what one person stores.
-  Renewing an approval of 100 moves adds about 19 KB to the history, and one approver who did that
-  in a loop filled a 400 MB server in 45 seconds. Then every team's rollbacks get 507 until the
-  server is given more memory. A limit on each person's writes would slow that, but could refuse a
-  busy pipeline. One developer can also use up all 2,000 services for good.
 - **Should a rollback in any earlier ring stop a build?** Only the ring just before is looked at. So
   a build that was rolled back in staging, but still runs in canary, can be promoted from there. The
   alternative is to require it in every earlier ring, which would keep staging from running ahead.
@@ -40,6 +35,8 @@
 11. A rollback or a removal only ever takes out the build that was running when it was requested.
 12. Once the token that requested a rollout is replaced or revoked, the rollout needs at least one
     approval from each of its teams.
+13. A team's own rollback, requested with a token that's still good, waits for no approval or freeze,
+    and isn't refused for lack of room within its daily 100. README.md says how much room is kept.
 
 ## Other rules that a user would notice
 - Admins manage people and take no part in releases. They're trusted, since they can issue anyone's
@@ -66,8 +63,11 @@
 - A refused request changes nothing, so it isn't in the history.
 - `?about=` finds nothing for a subject that's misspelled. `ring:NAME` leaves out the freezes on all
   rings, and `person:NAME` finds changes to that person, and not those that they made.
-- When memory is full, rollouts can't be requested, applied or canceled, nor approvals given or
-  withdrawn. Freezes can still be declared and lifted, and people's access taken away.
+- The daily 100 are counted against whoever makes the write, even while there's room. A refusal or
+  a repeat under an `Idempotency-Key` isn't counted, and a restart resets the count.
+- When memory is full, no rollout can be canceled, nor an approval withdrawn, nor a build declared
+  stable. Freezes can still be declared and lifted, unused rings removed, and people managed. Those
+  use the room that's kept for rollbacks, so release managers and admins are trusted with it.
 - There can be 2,000 services, 20 rings and 1,000 freezes that haven't ended. A build can have 100
   needs with 20 exceptions each, a person 100 teams, a ring 10 approvals, and a reason 1,000 bytes.
   Builds, rollouts and the history are kept for good, with no quota.

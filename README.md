@@ -71,6 +71,17 @@ each service that it rolls back or removes ran at when it was requested, or null
   requester's own never counts.
 - **The history** has a numbered event for each change, with who made it and when.
 
+## When memory is full
+
+The server counts as full once its data takes 60% of its memory limit (`STET_MEMORY`), and until
+that's under 59% again. Most writes then get a 507. But requesting, approving and applying a rollout
+that promotes nothing still work, for each person's first 100 such writes in a UTC day.
+
+They have the room up to 75%, which in 400 MB holds about 1,200 of the largest requests. Past that,
+only those of a few moves are saved, up to 77%. A caller who has used 1,000 idempotency keys in a day
+has only up to 70% for writes with a key. Nothing is ever deleted, so that room doesn't come back:
+when the 507s begin, give the server more memory.
+
 ## API
 
 Send `Authorization: Bearer TOKEN`. Anyone who's signed in may read everything. A write that repeats
@@ -138,8 +149,7 @@ freeze, and the cap stops it only if it goes back to a build that isn't stable.
   They take the caller from sign-in, and the time from the machine's clock.
 - They're about what's saved, and see neither the request nor the reply. A route that refused
   everything, or saved some other allowed change than the one asked for, would pass.
-- They say nothing of a change that panics, or runs out of time or room, which saves nothing. So a
-  server that's full refuses even a rollback that the gate would let through.
+- They say nothing of a change that panics, or runs out of time or room, which saves nothing.
 - A fact about all of the rows, such as compatibility, the cap or distinct shares, is proved of a new
   store and kept by each change. Nothing tests it of a data folder that was edited by other means,
   or of rows that were saved before their rule was added.

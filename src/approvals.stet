@@ -11,6 +11,7 @@ import ./people { Teams }
 import ./plans { Plan }
 import ./rings { Ring }
 import ./rollouts { Rollout }
+import ./room
 import ./state { database, State }
 
 pub const lifetime = 24h
@@ -106,6 +107,7 @@ pub fn add_routes(edit router: http.Router<Text>) {
 
 // Approving again renews the caller's approval.
 fn approve(caller: SignedIn<Text>, request: Request, id: Str) -> Response {
+  space = room.measure()
   database.write(request, caller, (state, tx) => {
     var rollout = rollouts.find_pending(state, id)
     access.require_role(state, tx, :approver)
@@ -117,6 +119,7 @@ fn approve(caller: SignedIn<Text>, request: Request, id: Str) -> Response {
     person = state.people.get(tx.user_id) else panic("an approver is a person")
     token_hash = person.token_hash else panic("the caller has a token")
     rollout.approvals[tx.user_id] = Approval { given_at: tx.now, token_hash, teams: person.teams }
+    space.require_for(rollout.plan, edit state.allowances, edit tx)
     state.rollouts.put(id, rollout)
     history.record(edit state, tx, :approved(rollouts.summary(id, rollout.plan)))
     http.json_of(200, rollouts.view(id, rollout))
@@ -124,9 +127,11 @@ fn approve(caller: SignedIn<Text>, request: Request, id: Str) -> Response {
 }
 
 fn withdraw(caller: SignedIn<Text>, request: Request, id: Str) -> Response {
+  space = room.measure()
   database.write(request, caller, (state, tx) => {
     var rollout = rollouts.find_pending(state, id)
     _ = error.found(rollout.approvals.swap_remove(tx.user_id))
+    space.require_some()
     state.rollouts.put(id, rollout)
     history.record(edit state, tx, :approval_withdrawn(rollouts.summary(id, rollout.plan)))
     http.empty(204)

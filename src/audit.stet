@@ -106,9 +106,21 @@ fn is_applied(before: State, after: State, told: Applied) -> Bool {
 // Whether every row that changed is one that the action is about. With no action, nothing may
 // change.
 pub fn covers(action: Action?, before: State, after: State) -> Bool {
-  // A new table won't compile until it's listed here.
-  State { people, services, builds, stable, rings, has_run, rollouts, freezes, cap, history: _ } =
-    after
+  // A new table won't compile until it's listed here. Allowances aren't saved, and have a rule of
+  // their own.
+  State {
+    people,
+    services,
+    builds,
+    stable,
+    rings,
+    has_run,
+    rollouts,
+    freezes,
+    cap,
+    history: _,
+    allowances: _,
+  } = after
 
   people.all_changes(before.people, (name, _, _) => changed_person(action) == name)
     and services.all_changes(before.services, (name, _, _) => {
@@ -132,6 +144,17 @@ pub fn covers(action: Action?, before: State, after: State) -> Bool {
       action is some(:freeze_declared(it)) | some(:freeze_lifted(it)) and it.id == id
     })
     and (cap == before.cap or action is some(:cap_set(_)))
+}
+
+// Whether the action requests, approves or applies a rollout that promotes nothing.
+pub fn is_for_rollback(action: Action?) -> Bool {
+  moves = match action {
+    some(:requested(it)) | some(:approved(it)) => it.moves
+    some(:applied(it)) => it.moves
+    else => return false
+  }
+
+  moves.all((_, move) => move is not :promote(_))
 }
 
 fn changed_person(action: Action?) -> Text? {

@@ -191,3 +191,26 @@ test "an event has its caller's name, and the time of its change" {
   expect broken_rule("manager", state => state.history.put(2, event), [])
     == "the history is only added to, in the caller's name"
 }
+
+test "a rollback's write takes one from its caller's allowance" {
+  rule = "a rollback's write takes one from its caller's allowance"
+  today = Moment.epoch()
+  (rollout, key, used, expected) = each(
+    (samples.removal("canary", none), ("dev", today), 1, ""),
+    (samples.removal("canary", none), ("dev", today), 2, rule),
+    (samples.removal("canary", none), ("dev", today + 24h), 1, rule),
+    (samples.removal("canary", none), ("manager", today), 1, rule),
+    (promotion("dev"), ("dev", today), 1, rule),
+  )
+
+  broken = samples.first_broken_rule(
+    "dev",
+    state => {
+      state.rollouts.put("new", rollout)
+      state.allowances.put(key, used)
+    },
+    [:requested(rollouts.summary("new", rollout.plan))],
+  )
+
+  expect broken == expected
+}

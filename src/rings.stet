@@ -6,6 +6,7 @@ import server/verbs { Verbs }
 import ./access
 import ./history { RingSettings }
 import ./names { Name }
+import ./room
 import ./state { database, State }
 import ./versions { Version }
 
@@ -56,6 +57,7 @@ fn show(_: SignedIn<Text>, request: Request, ring: Name) -> RingView {
 data NewRing is Json { name: Name, share: Share, approvals: ApprovalCount }
 
 fn add(caller: SignedIn<Text>, request: Request, new: NewRing) -> Response {
+  space = room.measure()
   database.write(request, caller, (state, tx) => {
     NewRing { name, share, approvals } = new
     access.require_role(state, tx, :release_manager)
@@ -72,6 +74,7 @@ fn add(caller: SignedIn<Text>, request: Request, new: NewRing) -> Response {
     }
 
     ring = Ring { share, approvals, running: Map() }
+    space.require_some()
     state.rings.insert(name, ring)
     history.record(edit state, tx, :ring_added(RingSettings { ring: name, share, approvals }))
     Created(view(name, ring)).respond()
@@ -87,9 +90,11 @@ fn set_approvals(
   ring: Name,
   change: RingChange,
 ) -> Response {
+  space = room.measure()
   database.write(request, caller, (state, tx) => {
     access.require_role(state, tx, :release_manager)
     changed = Ring { ..error.found(state.rings.get(ring)), approvals: change.approvals }
+    space.require_some()
     state.rings.put(ring, changed)
     settings = RingSettings { ring, share: changed.share, approvals: changed.approvals }
     history.record(edit state, tx, :ring_changed(settings))

@@ -17,6 +17,7 @@ import ./paging { Page, PageSize }
 import ./people { Person }
 import ./plans { Moves, Plan }
 import ./rings { Ring }
+import ./room
 import ./state { database, State }
 import ./versions { Version }
 
@@ -81,12 +82,14 @@ data NewRollout is Json { ring: Name, moves: Moves, reason: Reason = "" }
 
 // This only checks that the request makes sense. Whether it may happen is judged when it's applied.
 fn add(caller: SignedIn<Text>, request: Request, new: NewRollout) -> Response {
+  space = room.measure()
   database.write(request, caller, (state, tx) => {
     access.require_role(state, tx, :developer)
     plan = make_plan(state, tx, new)
     access.require_owner_of_any(state, tx, plan.moves)
 
     (id, rollout) = (tx.new_id(), Rollout { plan, requested_at: tx.now })
+    space.require_for(plan, edit state.allowances, edit tx)
     state.rollouts.insert(id, rollout)
     history.record(edit state, tx, :requested(summary(id, plan)))
     Created(view(id, rollout)).respond()
@@ -176,12 +179,14 @@ fn show_obstacles(_: SignedIn<Text>, request: Request, id: Str) -> Obstacles {
 }
 
 fn apply(caller: SignedIn<Text>, request: Request, id: Str) -> Response {
+  space = room.measure()
   database.write(request, caller, (state, tx) => {
     rollout = find_pending(state, id)
     access.require_control_of(state, tx, rollout.plan)
     obstacles = gate.obstacles(state, rollout, ring_of(state, rollout.plan), tx.now)
     if not obstacles.is_empty() { return refuse(obstacles) }
 
+    space.require_for(rollout.plan, edit state.allowances, edit tx)
     spec before = state
     carry_out(edit state, tx, id, rollout)
     proof exposure.gate_foresees_it(before, state, rollout.plan, ring_of(before, rollout.plan))
@@ -236,9 +241,11 @@ spec fn promotes(plan: Plan, key: (Text, Text, Version)) -> Bool {
 }
 
 fn cancel(caller: SignedIn<Text>, request: Request, id: Str) -> Response {
+  space = room.measure()
   database.write(request, caller, (state, tx) => {
     rollout = Rollout { ..find_pending(state, id), status: :canceled }
     access.require_control_of(state, tx, rollout.plan)
+    space.require_some()
     state.rollouts.put(id, rollout)
     history.record(edit state, tx, :canceled(summary(id, rollout.plan)))
     http.json_of(200, view(id, rollout))

@@ -8,6 +8,7 @@ import ./access
 import ./history { OfBuild, ServiceAdded }
 import ./names { Name }
 import ./paging { Page, Wanted }
+import ./room
 import ./state { database, State }
 import ./versions { Range, Version }
 
@@ -44,6 +45,7 @@ fn list(_: SignedIn<Text>, request: Request, wanted: Wanted) -> Page<NamedServic
 }
 
 fn add(caller: SignedIn<Text>, request: Request, new: NamedService) -> Response {
+  space = room.measure()
   database.write(request, caller, (state, tx) => {
     access.require_developer_on(state, tx, new.team)
     if state.services.has(new.name) {
@@ -54,6 +56,7 @@ fn add(caller: SignedIn<Text>, request: Request, new: NamedService) -> Response 
       fail error.conflict("there can be at most {max_services} services", code: "over_quota")
     }
 
+    space.require_some()
     state.services.insert(new.name, Service { team: new.team })
     history.record(edit state, tx, :service_added(ServiceAdded {
       service: new.name,
@@ -103,6 +106,7 @@ fn show_build(_: SignedIn<Text>, request: Request, service: Name, version: Versi
 data NewBuild is Json { version: Version, needs: Needs = Map() }
 
 fn add_build(caller: SignedIn<Text>, request: Request, service: Name, new: NewBuild) -> Response {
+  space = room.measure()
   database.write(request, caller, (state, tx) => {
     NewBuild { version, needs } = new
     access.require_developer_on(state, tx, error.found(state.services.get(service)).team)
@@ -112,6 +116,7 @@ fn add_build(caller: SignedIn<Text>, request: Request, service: Name, new: NewBu
     }
 
     build = Build { needs }
+    space.require_some()
     state.builds.insert((service, version), build)
     history.record(edit state, tx, :build_added(OfBuild { service, version }))
     Created(view_build(state, service, version, build)).respond()
@@ -142,10 +147,12 @@ fn declare_stable(
   service: Name,
   version: Version,
 ) -> Response {
+  space = room.measure()
   database.write(request, caller, (state, tx) => {
     access.require_role(state, tx, :release_manager)
     build = error.found(state.builds.get((service, version)))
     if not state.stable.has((service, version)) {
+      space.require_some()
       state.stable.insert((service, version), tx.now)
       history.record(edit state, tx, :declared_stable(OfBuild { service, version }))
     }

@@ -15,6 +15,7 @@ import ./people { Person, PersonIndexes, Role }
 import ./plans { Plan }
 import ./rings { Ring, Share }
 import ./rollouts { Rollout, RolloutIndexes }
+import ./room { Allowances }
 import ./services { Builds, Service }
 import ./versions { Version }
 
@@ -31,6 +32,7 @@ pub type State {
   pub freezes: store.Table<Text, Freeze, store.InMemory, FreezeIndexes> = store.Table(),
   pub cap: Share = 25,
   pub history: store.Table<Int, Event, store.InMemory, EventIndexes> = store.Table(),
+  pub allowances: Allowances = store.Table(),
 }
 
 pub State is store.Tables
@@ -59,6 +61,7 @@ pub State is saved_state.Stored {
       freezes,
       cap,
       history: events,
+      allowances,
     } = after
 
     by_admin = people.all_changes(before.people, (_, _, _) => tx.role >= admin_role)
@@ -309,6 +312,18 @@ pub State is saved_state.Stored {
     is_recorded = audit.covers(action, before, after)
     kept_recorded = tx.keeps_rule("every change is in the history", is_recorded)
     proved require kept_recorded
+
+    // So nobody's allowance is spent by someone else, or on anything but a rollback.
+    is_spent_fairly = allowances.all_changes(before.allowances, (key, was, now) => {
+      key == (tx.user_id, tx.now.round_down(24h))
+        and (was else 0) < 100
+        and now == (was else 0) + 1
+        and audit.is_for_rollback(action)
+    })
+
+    kept_fairly =
+      tx.keeps_rule("a rollback's write takes one from its caller's allowance", is_spent_fairly)
+    proved require kept_fairly
 
     // These are about all of the rows, so they never run. What they suppose of `before` is true of
     // a new state, and no change makes it false.

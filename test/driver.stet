@@ -13,8 +13,13 @@ pub data Problem is Json { error: Text }
 // Starts the server, and waits until it says that it's ready.
 pub fn start(memory: Literal? = none) -> exec.Child {
   program = settings.program("PROGRAM") else panic("PROGRAM isn't set")
-  var variables: List<exec.EnvVar> = [exec.EnvVar { name: "ADMIN_TOKENS", value: "root:{admin_token}" }]
-  if memory is some(limit) { variables.push(exec.EnvVar { name: "STET_MEMORY", value: "{limit}" }) }
+  var variables: List<exec.EnvVar> = [
+    exec.EnvVar { name: "ADMIN_TOKENS", value: "root:{admin_token}" },
+  ]
+  if memory is some(limit) {
+    variables.push(exec.EnvVar { name: "STET_MEMORY", value: "{limit}" })
+  }
+
   options = exec.Start {
     output: :pipe,
     error: :inherit,
@@ -43,7 +48,13 @@ pub fn add_person(name: Str, roles: List<Text>, teams: List<Text>) -> web.Client
 pub fn service(number: Int) -> Text { "s{number}".pad_end(64, '-') }
 
 // `key` is an idempotency key.
-pub fn call(api: web.Client, method: Str, path: Url, body: Text = "", key: Str? = none) -> web.Response {
+pub fn call(
+  api: web.Client,
+  method: Str,
+  path: Url,
+  body: Text = "",
+  key: Str? = none,
+) -> web.Response {
   var headers = List<(Str, Str)>()
   if key is some(text) { headers.push(("idempotency-key", text)) }
   request = web.Request { method, headers, body: :bytes("application/json", body.into_bytes()) }

@@ -1,0 +1,118 @@
+// A scene has no memory limit, so these only say that it's full. test/full.stet really fills it.
+import tasks
+import server/scenarios { move_clock, Reply, TestClient }
+import ./scenes { Company, outcome, refusal, rollout_body, sign_off, with_api_released }
+
+locked type FakeMemory { full: Bool = false }
+
+FakeMemory is Memory {
+  fn is_full(self) -> Bool { @full }
+}
+
+with scenarios, Memory = FakeMemory {}
+
+fn request_removal(client: TestClient) -> Reply {
+  client.post("/rollouts", rollout_body("canary", `{"api":"remove"}`))
+}
+
+// Returns how many more removals the developer can request.
+fn allowance_left(company: Company) -> Int {
+  for count in 0..=100 {
+    reply = request_removal(company.developer)
+    if reply.status() == 201 { continue }
+    expect refusal(reply) == "507 memory"
+    return count
+  }
+
+  panic("the allowance never ran out")
+}
+
+test "when memory is full, a rollout goes on only if it promotes nothing" {
+  with_api_released(it => {
+    _ = it.developer.post("/services", `{"name":"web","team":"shop"}`)
+    it.add_build("web", "1.0.0")
+    mixed = `{"api":{"roll_back":"1.0.0"},"web":{"promote":"1.0.0"}}`
+    waiting = it.request("canary", mixed)
+
+    Memory.full = true
+    for moves in [`{"api":{"promote":"3.0.0"}}`, mixed] {
+      expect refusal(it.developer.post("/rollouts", rollout_body("canary", moves))) == "507 memory"
+    }
+
+    expect refusal(sign_off(it.shop_approver, waiting)) == "507 memory"
+    expect refusal(it.apply(waiting)) == "507 memory"
+
+    id = it.request("prod", `{"api":{"roll_back":"1.0.0"}}`)
+    expect sign_off(it.shop_approver, id).status() == 200
+    expect outcome(it.apply(id)) == "applied"
+  })
+}
+
+test "an allowance counts its owner's writes for rollbacks that succeed, full or not" {
+  with_api_released(it => {
+    expect outcome(it.roll_out("prod", `{"api":{"roll_back":"1.0.0"}}`)) == "applied"    // two
+    expect outcome(it.roll_out("prod", `{"api":{"roll_back":"3.0.0"}}`)) == "not_older"  // one
+    id = it.request("prod", `{"api":"remove"}`)                                          // one
+    expect sign_off(it.shop_approver, id).status() == 200
+    expect outcome(it.manager.post("/rollouts/{id}/apply", "")) == "applied"
+
+    keyed = it.developer.with_header("idempotency-key", "k")
+    for _ in 0..3 { expect request_removal(keyed).status() == 201 }  // one
+
+    Memory.full = true
+    expect allowance_left(it) == 95
+    expect request_removal(keyed).status() == 201
+  })
+}
+
+test "a write that the disk refused isn't counted" {
+  with_api_released(it => {
+    scenarios.set_disk_fault(:full)
+    expect request_removal(it.developer).status() == 507
+    scenarios.set_disk_fault(:ok)
+
+    Memory.full = true
+    expect allowance_left(it) == 100
+  })
+}
+
+test "past their allowance, someone's rollbacks are done only if there's room" {
+  with_api_released(it => {
+    id = it.request("canary", `{"api":"remove"}`)
+    for _ in 0..150 {
+      expect request_removal(it.developer).status() == 201
+      expect sign_off(it.shop_approver, id).status() == 200
+    }
+
+    Memory.full = true
+    expect refusal(request_removal(it.developer)) == "507 memory"
+    expect refusal(sign_off(it.shop_approver, id)) == "507 memory"
+    expect refusal(it.apply(id)) == "507 memory"
+    expect outcome(it.manager.post("/rollouts/{id}/apply", "")) == "applied"
+  })
+}
+
+test "each UTC day has its own allowance, even if the clock is set back" {
+  with_api_released(it => {
+    Memory.full = true
+    expect allowance_left(it) == 100
+    move_clock(15h - 1m)  // A scene starts just after 09:00.
+    expect allowance_left(it) == 0
+    move_clock(2m)
+    expect request_removal(it.developer).status() == 201
+    move_clock(-1h)
+    expect allowance_left(it) == 0
+    move_clock(1h)
+    expect allowance_left(it) == 99
+  })
+}
+
+test "of three writes that race for the last of an allowance, one gets it" {
+  with_api_released(it => {
+    for _ in 0..99 { _ = request_removal(it.developer) }
+    Memory.full = true
+    statuses =
+      simulate(only: [], () => tasks.map_index(3, _ => request_removal(it.developer).status()))
+    expect statuses.sorted() == [201, 507, 507]
+  })
+}
