@@ -1,23 +1,15 @@
 # Notes
 
 ## Open questions about the spec
-- **Should a rollback in any earlier ring stop a build?** Only the ring just before is looked at. So
-  a build that was rolled back in staging, but still runs in canary, can be promoted from there. The
-  alternative is to require it in every earlier ring, which would keep staging from running ahead.
-- **Should a removal be something that can be undone?** One developer can remove their service from
-  the widest ring, with no approval. Putting it back is a promotion, so it waits for approvals and
-  freezes, and can't be done once the ring before has moved on. The alternative is to let a rollback
-  restore a build that has run there.
-- **May a developer also be a release manager?** Such a person can set a ring's approvals to 0, apply
-  their own promotion, and declare their own build stable. It's all in the history. The alternative
-  is to refuse that pair of roles.
+None.
 
 ## Rules that must always hold
 1. No ring ever runs a service without the services that it needs, at versions that it can use,
    even when requests race.
 2. Builds that are requested together all move, or none does, and a refusal says what's in the way.
 3. A build is promoted to a ring only while it runs in the ring before. Having run there isn't
-   enough, so a build that was rolled back there goes no further.
+   enough, so a build that was rolled back there goes no further. Without a promotion, a ring gains
+   a service only by getting back the stable build that was last removed from it.
 4. Nothing is promoted to a ring while it's frozen. A freeze that began as it was declared holds
    even if the clock is set back.
 5. The share of users on builds that aren't stable is never over the cap. So the cap also stops a
@@ -41,6 +33,7 @@
 ## Other rules that a user would notice
 - Admins manage people and take no part in releases. They're trusted, since they can issue anyone's
   token. The service can't tell if one human has two names.
+- One person may have any roles, even developer and release manager together.
 - People and services are never removed or renamed, and a service stays with its team. A team is
   just a name that people and services share.
 - A name has 1 to 64 lower-case letters, digits, hyphens or underscores. A version has no leading
@@ -51,7 +44,9 @@
 - The cap can't be set below the present exposure. To stop promotions, declare a freeze.
 - A ring's share never changes. A ring can be added between others, and promotions then have to go
   through it.
-- A rollback affects one ring. The build stays in any wider ring that it has reached.
+- A rollback affects one ring. The build stays in any wider ring that it has reached, and can go on
+  from there, since a promotion looks only at the ring just before.
+- A removal that was applied before removals were recorded can't be undone.
 - Several rollouts may be pending for one service, and none expires, though its approvals do. One
   that got `moved_on` can be applied once the version in its `from` runs again.
 - A rollout that was saved before `from` was recorded has null for each version in it, and counts as
