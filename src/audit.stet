@@ -115,6 +115,7 @@ pub fn covers(action: Action?, before: State, after: State) -> Bool {
     stable,
     rings,
     has_run,
+    last_removed,
     rollouts,
     freezes,
     cap,
@@ -138,6 +139,9 @@ pub fn covers(action: Action?, before: State, after: State) -> Bool {
         and id == it.rollout
         and ring == it.ring
         and it.moves.get(service) == some(:promote(version))
+    })
+    and last_removed.all_changes(before.last_removed, ((ring, service), _, _) => {
+      action is some(:applied(it)) and ring == it.ring and it.moves.get(service) == some(:remove)
     })
     and rollouts.all_changes(before.rollouts, (id, _, _) => changed_rollout(action) == id)
     and freezes.all_changes(before.freezes, (id, _, _) => {

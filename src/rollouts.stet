@@ -210,6 +210,7 @@ fn carry_out(edit state: State, tx: Tx, id: Str, rollout: Rollout) {
 
   state.rollouts.put(id, Rollout { ..rollout, status: :applied })
   note_promotions(edit state.has_run, id, rollout.plan)
+  note_removals(edit state.last_removed, rollout.plan)
 
   replaced = Map.of(moves.keys(), service => (service, ring.running.get(service)))
   applied = Applied { rollout: id, ring: name, moves, replaced }
@@ -238,6 +239,35 @@ fn note_promotions(edit has_run: store.Table<(Text, Text, Version), Text>, id: T
 spec fn promotes(plan: Plan, key: (Text, Text, Version)) -> Bool {
   (ring, service, version) = key
   ring == plan.ring and plan.moves.get(service) == some(:promote(version))
+}
+
+// The gate has found that each service is still at its version in `from`.
+fn note_removals(edit last_removed: store.Table<(Text, Text), Version>, plan: Plan) {
+  claim every key: (Text, Text) {
+    last_removed.row(key) == (removed_by(plan, key) else (old last_removed).row(key))
+  }
+
+  for service, version in plan.from {
+    invariant every key: (Text, Text) {
+      last_removed.row(key)
+        == if _rest.has(key.1) {
+          (old last_removed).row(key)
+        } else {
+          removed_by(plan, key) else (old last_removed).row(key)
+        }
+    }
+
+    if plan.moves.get(service) is some(:remove) { last_removed.put((plan.ring, service), version) }
+  }
+}
+
+spec fn removed_by(plan: Plan, key: (Text, Text)) -> Version? {
+  (ring, service) = key
+  if ring == plan.ring and plan.moves.get(service) is some(:remove) {
+    plan.from.get(service)
+  } else {
+    none
+  }
 }
 
 fn cancel(caller: SignedIn<Text>, request: Request, id: Str) -> Response {

@@ -106,6 +106,8 @@ pub fn force_removal(edit state: State, id: Text) {
     ring.running = Map()
     ring.last_rollout = id
   })
+
+  state.last_removed.put(("used", "api"), v1)
 }
 
 // Edits the sample, and records the actions. Returns the name of the first rule that this breaks,

@@ -28,6 +28,8 @@ pub type State {
   pub rings: store.Table<Text, Ring> = store.Table(),
   // The rollout that last promoted a build to a ring, by ring, service and version.
   pub has_run: store.Table<(Text, Text, Version), Text> = store.Table(),
+  // The build that a service's latest removal took out of a ring, by ring and service.
+  pub last_removed: store.Table<(Text, Text), Version> = store.Table(),
   pub rollouts: store.Table<Text, Rollout, store.InMemory, RolloutIndexes> = store.Table(),
   pub freezes: store.Table<Text, Freeze, store.InMemory, FreezeIndexes> = store.Table(),
   pub cap: Share = 25,
@@ -57,6 +59,7 @@ pub State is saved_state.Stored {
       stable,
       rings,
       has_run,
+      last_removed,
       rollouts,
       freezes,
       cap,
@@ -280,6 +283,21 @@ pub State is saved_state.Stored {
 
     kept_really_ran = tx.keeps_rule("a build is only noted as having run where it runs", really_ran)
     proved require kept_really_ran
+
+    notes_removals = rings.all_changes(before.rings, (name, was, now) => {
+      earlier = was else return true
+      earlier.running.all((service, version) => {
+        now?.running.get(service) is not none or last_removed.get((name, service)) == version
+      })
+    })
+      and last_removed.all_changes(before.last_removed, ((name, service), _, now) => {
+        now is some(version)
+          and before.rings.get(name)?.running.get(service) == version
+          and rings.get(name)?.running.get(service) is none
+      })
+
+    kept_removals = tx.keeps_rule("a ring notes the build that it last lost", notes_removals)
+    proved require kept_removals
 
     // Adding up the exposure takes a while, so it's left out when nothing could have raised it.
     // This one's proof is at the end, since it needs to know that the cap held before.

@@ -223,6 +223,24 @@ test "a promoted build is noted for good as one to roll back to" {
   expect broken_rule("dev", state => state.has_run.remove(("used", "api", v1))) == rule
 }
 
+test "a ring notes the build that it last lost" {
+  rule = "a ring notes the build that it last lost"
+  key = ("used", "api")
+  expect broken_rule("dev", state => state.last_removed.put(key, v1)) == rule
+  for noted in [some(v2), none] {
+    broken = broken_rule("dev", state => {
+      force_removal(edit state, "fresh")
+      if noted is some(version) {
+        state.last_removed.put(key, version)
+      } else {
+        state.last_removed.remove(key)
+      }
+    })
+
+    expect broken == rule
+  }
+}
+
 test "exposure is within the cap" {
   broken = broken_rule("manager", state => {
     force(edit state, "open", v1)
