@@ -52,7 +52,7 @@ each service that it rolls back or removes ran at when it was requested, or null
 | `incompatible` | Afterward, every build in the ring has each service that it needs, at a version in its range |
 | `not_newer`, `skips_ring` | A promoted build is newer than the one that it replaces, and is running in the ring before |
 | `moved_on` | A service that's rolled back or removed is still at the version in `from`. If it isn't, this takes the place of the next three |
-| `not_running`, `not_older`, `never_ran` | A rollback is of a running service, to an older build that has run in this ring |
+| `not_running`, `not_older`, `never_ran` | A rollback is of a running service, to an older build that has run in this ring. Where the service isn't running, it can only put back the build that its latest removal took out of this ring, if that's stable |
 | `frozen` | No promotion happens during a freeze on its ring. Rollbacks do |
 | `needs_approval` | A promotion has the ring's number of approvals from each team whose service moves. Any rollout has at least one from each such team whose own it isn't |
 | `over_cap` | Afterward, exposure is within the cap |

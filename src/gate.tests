@@ -24,6 +24,7 @@ type Step =
   | request_for_later(Stage, (App, Wish), (App, Wish)?)
   | apply_earlier
   | climb(App, Major)
+  | remove_and_undo(Stage, App)
   | toggle_freeze(Stage)
   | declare_stable(App, Major)
   | crash
@@ -37,6 +38,7 @@ type Model {
   needs: Map<(App, Int, App), Need> = Map(),
   running: Map<(Stage, App), Int> = Map(),
   has_run: Set<(Stage, App, Int)> = Set(),
+  last_removed: Map<(Stage, App), Int> = Map(),
   stable: Set<(App, Int)> = Set(),
   freezes: Map<Stage, Text> = Map(),
   waiting: List<Requested> = [],
@@ -72,6 +74,10 @@ fn Model.apply(edit self, requested: Requested, signing: Signing) -> Set<Text> {
       :promote(major) if stage is not :staging and @before(stage, app) != major =>
         found.add("skips_ring")
       :roll_back(_) | :remove if current != (from.get((stage, app)) else 0) => found.add("moved_on")
+      :roll_back(major)
+        if current == 0
+          and @last_removed.get((stage, app)) == major
+          and @stable.has((app, major)) => {}
       :roll_back(_) | :remove if current == 0 => found.add("not_running")
       :roll_back(major) if major >= current => found.add("not_older")
       :roll_back(major) if not @has_run.has((stage, app, major)) => found.add("never_ran")
@@ -85,6 +91,7 @@ fn Model.apply(edit self, requested: Requested, signing: Signing) -> Set<Text> {
       next.has_run.add((stage, app, major))
     } else {
       _ = next.running.swap_remove((stage, app))
+      next.last_removed[(stage, app)] = current
     }
   }
 
@@ -163,6 +170,13 @@ fn take_step(company: Company, edit model: Model, step: Step) {
     :climb(app, major) => for stage in Stage.all {
       requested = request(company, model, stage, [(app, :promote(major))])
       compare(company, edit model, requested, :both)
+    }
+    :remove_and_undo(stage, app) => {
+      major = model.running.get((stage, app)) else 1
+      for wish in [Wish.remove, :roll_back(major)] {
+        requested = request(company, model, stage, [(app, wish)])
+        compare(company, edit model, requested, :none_given)
+      }
     }
     :toggle_freeze(stage) => if model.freezes.swap_remove(stage) is some(id) {
       _ = company.manager.delete("/freezes/{id}")

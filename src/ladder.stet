@@ -30,20 +30,31 @@ spec fn may_move(state: State, plan: Plan, ring: Ring, service: Text, move: Move
         previous.running.get(service) == version
       })
     :roll_back(version) => running == plan.from.get(service)
-      and running is some(current)
-      and is_older(version, current)
-      and state.has_run.row((plan.ring, service, version)) is not none
+      and if running is some(current) {
+        is_older(version, current) and state.has_run.row((plan.ring, service, version)) is not none
+      } else {
+        may_put_back(state, plan.ring, service, version)
+      }
     :remove => running == plan.from.get(service) and running is not none
   }
 }
 
-// Notes are never removed, so `never_ran` can't be said of a build that has run in the ring.
+spec fn may_put_back(state: State, ring: Text, service: Text, version: Version) -> Bool {
+  state.last_removed.row((ring, service)) == version
+    and state.stable.row((service, version)) is not none
+}
+
+// Notes are never removed, so `never_ran` can't be said of a build that has run in the ring. That
+// goes for one that could be put back, too.
 pub spec fn notes_what_runs(state: State) -> Bool {
   every ring: Text {
     every service: Text {
-      if runs(state, ring, service) is some(version) {
+      (if runs(state, ring, service) is some(version) {
         state.has_run.row((ring, service, version)) is not none
-      }
+      })
+        and if state.last_removed.row((ring, service)) is some(version) {
+          state.has_run.row((ring, service, version)) is not none
+        }
     }
   }
 }
@@ -60,13 +71,15 @@ pub spec fn has_no_ties(state: State) -> Bool {
 }
 
 // The harm itself, stated without rollouts: whenever a change gives a ring a new service or a newer
-// build, that build was running in every ring that comes just before.
+// build, that build was running in every ring that comes just before. The one exception is that a
+// ring which lacks a service may get back the stable build that was last removed from it.
 pub spec fn skips_no_ring(before: State, after: State) -> Bool {
   every name: Text {
     every service: Text {
       if runs(after, name, service) is some(version) {
         (runs(before, name, service) is some(was) and not is_older(was, version))
           or has_reached(before, name, service, version)
+          or (runs(before, name, service) is none and may_put_back(before, name, service, version))
       }
     }
   }
@@ -144,7 +157,12 @@ fn rollback_obstacle(
   version: Version,
   running: Version?,
 ) -> Obstacle? {
-  current = running else return :not_running(Absent { service })
+  current = running else {
+    was_last_removed = state.last_removed.get((ring, service)) == version
+    if was_last_removed and state.stable.has((service, version)) { return none }
+    return :not_running(Absent { service })
+  }
+
   if version >= current {
     :not_older(WrongWay { service, version, running: current })
   } else if not state.has_run.has((ring, service, version)) {

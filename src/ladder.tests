@@ -124,3 +124,60 @@ test "a removal that was requested when nothing ran takes out nothing" {
       == `[{"type":"moved_on","service":"api","from":null,"running":"1.0.0"}]`
   })
 }
+
+test "a removal is undone by a rollback, even in a freeze, and after the ring before has moved on" {
+  with_api_released(it => {
+    for version in ["1.0.0", "2.0.0"] { it.declare_stable("api", version) }
+    expect outcome(it.promote("canary", `{"api":"3.0.0"}`)) == "applied"
+    expect it.manager.post("/freezes", `{"ends":"2028-01-01T00:00:00Z","reason":""}`).status()
+      == 201
+    expect outcome(it.roll_out("prod", `{"api":"remove"}`)) == "applied"
+    expect outcome(it.roll_out("prod", `{"api":{"roll_back":"1.0.0"}}`)) == "not_running"
+
+    kill()
+    start([])
+    undone = it.roll_out("prod", `{"api":{"roll_back":"2.0.0"}}`)
+    expect outcome(undone) == "applied" and undone.json_at("from") == `{"api":null}`
+    expect it.running("prod") == `{"api":"2.0.0"}`
+  })
+}
+
+test "a removed build is put back only if it's stable when the rollback is applied" {
+  with_api_released(it => {
+    expect outcome(it.roll_out("prod", `{"api":"remove"}`)) == "applied"
+    id = it.request("prod", `{"api":{"roll_back":"2.0.0"}}`)
+    expect outcome(it.apply(id)) == "not_running"
+
+    it.declare_stable("api", "2.0.0")
+    expect outcome(it.apply(id)) == "applied"
+  })
+}
+
+test "only the latest removal from that very ring can be undone" {
+  with_api_released(it => {
+    for version in ["1.0.0", "2.0.0"] { it.declare_stable("api", version) }
+    for moves in [`"remove"`, `{"roll_back":"2.0.0"}`, `{"roll_back":"1.0.0"}`, `"remove"`] {
+      expect outcome(it.roll_out("prod", "\{\"api\":{moves}}")) == "applied"
+    }
+
+    expect outcome(it.roll_out("canary", `{"api":"remove"}`)) == "applied"
+    expect outcome(it.roll_out("canary", `{"api":{"roll_back":"1.0.0"}}`)) == "not_running"
+    expect outcome(it.roll_out("prod", `{"api":{"roll_back":"2.0.0"}}`)) == "not_running"
+    expect outcome(it.roll_out("prod", `{"api":{"roll_back":"1.0.0"}}`)) == "applied"
+  })
+}
+
+test "what's put back has to be compatible" {
+  with_api_released(it => {
+    _ = it.developer.post("/services", `{"name":"web","team":"shop"}`)
+    it.add_build("web", "1.0.0", `{"api":{"at_least":"2.0.0"}}`)
+    it.declare_stable("api", "2.0.0")
+    it.declare_stable("web", "1.0.0")
+    it.release(`{"web":"1.0.0"}`)
+    expect outcome(it.roll_out("prod", `{"api":"remove","web":"remove"}`)) == "applied"
+
+    expect outcome(it.roll_out("prod", `{"web":{"roll_back":"1.0.0"}}`)) == "incompatible"
+    both = `{"web":{"roll_back":"1.0.0"},"api":{"roll_back":"2.0.0"}}`
+    expect outcome(it.roll_out("prod", both)) == "applied"
+  })
+}

@@ -38,7 +38,7 @@ pub fn freeze_from(delay: Duration) -> Freeze {
   Freeze { ring: none, starts, ends, reason: "", is_immediate: delay == 0s }
 }
 
-fn sample() -> State {
+pub fn sample() -> State {
   var state = State {}
   state.people.put("dev", person([:developer]))
   state.people.put("approver", person([:approver]))
@@ -110,10 +110,15 @@ pub fn force_removal(edit state: State, id: Text) {
   state.last_removed.put(("used", "api"), v1)
 }
 
-// Edits the sample, and records the actions. Returns the name of the first rule that this breaks,
-// or "" if it breaks none.
-pub fn first_broken_rule(user: Str, make_edit: fn(edit State), actions: List<Action>) -> Text {
-  before = sample()
+// Edits the sample, or `start`, and records the actions. Returns the name of the first rule that
+// this breaks, or "" if it breaks none.
+pub fn first_broken_rule(
+  user: Str,
+  make_edit: fn(edit State),
+  actions: List<Action>,
+  start: State? = none,
+) -> Text {
+  before = start else sample()
   var after = copy before, tx = tx_for(user)
   make_edit(edit after)
   for action in actions { history.record(edit after, tx, action) }

@@ -95,6 +95,10 @@ pub fn Company.release(self, builds: Str) {
   expect outcome(@apply(id)) == "applied"
 }
 
+pub fn Company.declare_stable(self, service: Str, version: Str) {
+  expect @manager.put("/services/{service}/builds/{version}/stable", "").status() == 200
+}
+
 pub fn Company.add_build(self, service: Str, version: Str, needs: Str = `{}`) {
   body = "\{\"version\":\"{version}\",\"needs\":{needs}}"
   expect @developer.post("/services/{service}/builds", body).status() == 201

@@ -242,6 +242,20 @@ pub State is saved_state.Stored {
     kept_fresh = tx.keeps_rule("a rollback only takes out what ran when it was requested", is_fresh)
     proved require kept_fresh
 
+    only_puts_back = rollouts.all_changes(before.rollouts, (_, _, now) => {
+      Rollout { plan, status, .. } = now else return true
+      status is not :applied or plan.moves.all((service, move) => {
+        :roll_back(version) = move else return true
+        before.rings.get(plan.ring)?.running.get(service) is not none
+          or (before.last_removed.get((plan.ring, service)) == version
+            and before.stable.has((service, version)))
+      })
+    })
+
+    kept_puts_back =
+      tx.keeps_rule("a rollback only adds the stable build that was last removed", only_puts_back)
+    proved require kept_puts_back
+
     is_gated = rings.all_changes(before.rings, (name, was, now) => match (was, now) {
       (some(old_ring), some(ring)) => (ring.running == old_ring.running
           and ring.last_rollout == old_ring.last_rollout)

@@ -183,6 +183,23 @@ test "a rollback only takes out what ran when it was requested" {
     == "a rollback only takes out what ran when it was requested"
 }
 
+test "a rollback only adds the stable build that was last removed" {
+  rule = "a rollback only adds the stable build that was last removed"
+  (removed, version, expected) = each<(Version?, Version, Str)>(
+    (v2, v2, "every change is in the history"),
+    (v1, v1, rule),  // It isn't stable.
+    (v1, v2, rule),
+    (none, v2, rule),
+  )
+
+  var before = samples.sample()
+  before.builds.put(("api", v2), Build { needs: Map() })
+  _ = before.rollouts.update("open", it => it.plan.moves["api"] = :roll_back(version))
+  if removed is some(last) { before.last_removed.put(("canary", "api"), last) }
+  expect samples.first_broken_rule("dev", state => force(edit state, "open", version), [], before)
+    == expected
+}
+
 test "what runs changes only by a whole rollout that nothing stops" {
   rule = "what runs changes only by a whole rollout that nothing stops"
   expect broken_rule("dev", state => force(edit state, "open", v1)) == ""
