@@ -16,7 +16,7 @@ import ./names { Name, Reason }
 import ./paging { Page, PageSize }
 import ./people { Person }
 import ./plans { Moves, Plan }
-import ./rings { Ring }
+import ./rings { Ring, Running }
 import ./room
 import ./state { database, State }
 import ./versions { Version }
@@ -210,7 +210,7 @@ fn carry_out(edit state: State, tx: Tx, id: Str, rollout: Rollout) {
 
   state.rollouts.put(id, Rollout { ..rollout, status: :applied })
   note_promotions(edit state.has_run, id, rollout.plan)
-  note_removals(edit state.last_removed, rollout.plan)
+  note_removals(edit state.last_removed, rollout.plan, ring.running)
 
   replaced = Map.of(moves.keys(), service => (service, ring.running.get(service)))
   applied = Applied { rollout: id, ring: name, moves, replaced }
@@ -241,33 +241,31 @@ spec fn promotes(plan: Plan, key: (Text, Text, Version)) -> Bool {
   ring == plan.ring and plan.moves.get(service) == some(:promote(version))
 }
 
-// The gate has found that each service is still at its version in `from`.
-fn note_removals(edit last_removed: store.Table<(Text, Text), Version>, plan: Plan) {
+fn note_removals(edit last_removed: store.Table<(Text, Text), Version>, plan: Plan, ran: Running) {
   claim every key: (Text, Text) {
-    last_removed.row(key) == (removed_by(plan, key) else (old last_removed).row(key))
+    last_removed.row(key)
+      == if removes(plan, ran, key) { ran.get(key.1) } else { (old last_removed).row(key) }
   }
 
-  for service, version in plan.from {
+  for service, move in plan.moves {
     invariant every key: (Text, Text) {
       last_removed.row(key)
-        == if _rest.has(key.1) {
-          (old last_removed).row(key)
+        == if removes(plan, ran, key) and not _rest.has(key.1) {
+          ran.get(key.1)
         } else {
-          removed_by(plan, key) else (old last_removed).row(key)
+          (old last_removed).row(key)
         }
     }
 
-    if plan.moves.get(service) is some(:remove) { last_removed.put((plan.ring, service), version) }
+    if move is :remove and ran.get(service) is some(version) {
+      last_removed.put((plan.ring, service), version)
+    }
   }
 }
 
-spec fn removed_by(plan: Plan, key: (Text, Text)) -> Version? {
+spec fn removes(plan: Plan, ran: Running, key: (Text, Text)) -> Bool {
   (ring, service) = key
-  if ring == plan.ring and plan.moves.get(service) is some(:remove) {
-    plan.from.get(service)
-  } else {
-    none
-  }
+  ring == plan.ring and plan.moves.get(service) == some(:remove) and ran.get(service) is not none
 }
 
 fn cancel(caller: SignedIn<Text>, request: Request, id: Str) -> Response {
