@@ -77,10 +77,10 @@ The server counts as full once its data takes 60% of its memory limit (`STET_MEM
 that's under 59% again. Most writes then get a 507. But requesting, approving and applying a rollout
 that promotes nothing still work, for each person's first 100 such writes in a UTC day.
 
-They have the room up to 75%, which in 400 MB holds about 1,200 of the largest requests. Past that,
-only those of a few moves are saved, up to 77%. A caller who has used 1,000 idempotency keys in a day
-has only up to 70% for writes with a key. Nothing is ever deleted, so that room doesn't come back:
-when the 507s begin, give the server more memory.
+They have the room up to 75%, which holds about 1,200 of the largest requests in 400 MB, 200 in
+64 MB, and hardly any in 32 MB. Past that, only those of a few moves are saved, up to 77%. A caller
+who has used 1,000 idempotency keys in a day has only up to 70% for writes with a key. The history is
+kept for good, so that room doesn't come back: when the 507s begin, give the server more memory.
 
 ## API
 
@@ -127,22 +127,31 @@ times are RFC 3339. Lists other than the rings come in pages: pass `limit`, and 
 - What runs in a ring changes only by all the moves of one pending rollout, which then counts as
   applied, and can't be applied again. At that moment, it meets every rule in the table of obstacles.
 - No two rings have the same share. A ring gets a new service or a newer build only if that build is
-  running in the ring just before, where there is one.
+  running in the ring just before, where there is one, or if the ring lacks the service and gets
+  back the stable build that was last removed from it. A rollback adds nothing else to a ring.
+- A rollback or a removal only takes out the build that was running when it was requested.
+- A rollout is a team's own only while its requester has the token that they had at the request.
 - Every build that runs in a ring is noted, for good, as one to roll back to there.
 - A ring that a pending or applied rollout names is never removed. A stable build stays stable, and
   no freeze is edited or backdated. People are never removed. Services, builds, a ring's share, and
-  a rollout's ring, moves and requester never change.
+  a rollout's ring, moves, `from` and requester never change.
 - A freeze that began as it was declared stops promotions at any time before its end, even if the
   clock is set back. No freeze is saved that ends in the year 10000 or later.
 - Each kind of change is made only by those whom the table of writes lists for it. Nobody approves
   their own rollout, or gives, changes or withdraws another's approval. An approval never counts
   for a team that its giver wasn't on when they gave it.
 - Each change adds one event, with the next number, its caller and its time. What the event says is
-  what happened, and no row changes that it isn't about. No event is edited or removed.
+  what happened, and no saved row changes that it isn't about. No event is edited or removed.
+- A person's daily 100 are used up only by their own requests, approvals and applications of rollouts
+  that promote nothing, one at a time.
 
 **Proved,** of the gate: it reports no obstacle for a rollout that meets all of the rules, and asks
 for just the approvals that the table gives. So a team's own rollback waits for no approval or
 freeze, and the cap stops it only if it goes back to a build that isn't stable.
+
+**Proved,** of the check for room: it refuses a write for a rollout just when it's told that memory
+is full, and the rollout promotes something or the caller's daily 100 are used up. That each route
+makes the right check, and that the room is really there, are only tested.
 
 **Where the proofs stop:**
 - They take the store's word that changes are made one at a time, and are saved whole or not at all.
@@ -160,5 +169,6 @@ including the cap, are also checked at each change, which gets a 500 if it break
 **Only tested:** signing in, even as a token is revoked; reading requests and versions; that a valid
 request is accepted, and saves what it asked for; the limits on services, rings and freezes; what
 replies and obstacles say; and which events `?about=` finds. The tests include races, crashes and
-disk faults, a comparison with a plain model, and a ring of the largest size. They also try each
-route with each role, and search with generated requests, which have to get rollouts applied.
+disk faults, a comparison with a plain model, a ring of the largest size, and a server whose memory
+is full. They also try each route with each role, and search with generated requests, which have to
+get rollouts applied.
