@@ -29,6 +29,11 @@ None.
     approval from each of its teams.
 13. A team's own rollback, requested with a token that's still good, waits for no approval or freeze,
     and isn't refused for lack of room within its daily 100. README.md says how much room is kept.
+14. While a build is recalled, no ring starts running it, whenever the rollout was requested or
+    approved, and even when requests race.
+15. Only a release manager lifts a recall.
+16. If nothing has changed since a way out was shown, its moves take the build out of that ring, and
+    meet no obstacle but approvals and the cap.
 
 ## Other rules that a user would notice
 - Admins manage people and take no part in releases. They're trusted, since they can issue anyone's
@@ -40,12 +45,15 @@ None.
   zeros and no suffix, and up to 15 digits in each part.
 - A build can't need its own service, an unknown service, or a range that ends where it starts or
   before.
-- Any build can be declared stable, even before it has run.
+- Any build that isn't recalled can be declared stable, even before it has run.
+- Any build can be recalled, even one that's stable or has never run, and the reason may be empty.
+  On the paths for recalls, an unknown build gets 404 before the caller's role is looked at.
+- A way out never adds a service to a ring or moves one forward, even where that would change fewer.
 - The cap can't be set below the present exposure. To stop promotions, declare a freeze.
 - A ring's share never changes. A ring can be added between others, and promotions then have to go
   through it.
 - A rollback affects one ring. The build stays in any wider ring that it has reached, and can go on
-  from there, since a promotion looks only at the ring just before.
+  from there unless it's recalled, since a promotion looks only at the ring just before.
 - A removal that was applied before removals were recorded can't be undone.
 - Several rollouts may be pending for one service, and none expires, though its approvals do. One
   that got `moved_on` can be applied once the version in its `from` runs again.
@@ -59,7 +67,8 @@ None.
 - `?about=` finds nothing for a subject that's misspelled. `ring:NAME` leaves out the freezes on all
   rings, and `person:NAME` finds changes to that person, and not those that they made.
 - The daily 100 are counted against whoever makes the write, even while there's room. A refusal or
-  a repeat under an `Idempotency-Key` isn't counted, and a restart resets the count.
+  a repeat under an `Idempotency-Key` isn't counted, and a restart resets the count. A recall or a
+  lift that changes nothing isn't counted either, and gets 200 even once they're used up.
 - When memory is full, no rollout can be canceled, nor an approval withdrawn, nor a build declared
   stable. Freezes can still be declared and lifted, unused rings removed, and people managed. Those
   use the room that's kept for rollbacks, so release managers and admins are trusted with it.
