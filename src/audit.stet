@@ -6,6 +6,7 @@ import ./people { Person }
 import ./rings { Ring }
 import ./rollouts { Rollout, Status }
 import ./state { State }
+import ./versions { Version }
 
 // Whether what the event says is what happened to the rows that it names.
 pub fn is_true(event: Event, before: State, after: State) -> Bool {
@@ -27,6 +28,13 @@ pub fn is_true(event: Event, before: State, after: State) -> Bool {
       not before.builds.has((it.service, it.version)) and after.builds.has((it.service, it.version))
     :declared_stable(it) =>
       not before.stable.has((it.service, it.version)) and after.stable.has((it.service, it.version))
+    :recalled(it) => not before.recalls.has((it.service, it.version))
+      and after.recalls.get((it.service, it.version)) is some(recall)
+      and recall.by == event.by
+      and recall.at == event.at
+      and recall.reason == it.reason
+    :recall_lifted(it) => before.recalls.has((it.service, it.version))
+      and not after.recalls.has((it.service, it.version))
 
     :ring_added(it) => not before.rings.has(it.ring) and has_settings(after, it)
     :ring_removed(it) => has_settings(before, it) and not after.rings.has(it.ring)
@@ -113,6 +121,7 @@ pub fn covers(action: Action?, before: State, after: State) -> Bool {
     services,
     builds,
     stable,
+    recalls,
     rings,
     has_run,
     last_removed,
@@ -133,6 +142,7 @@ pub fn covers(action: Action?, before: State, after: State) -> Bool {
     and stable.all_changes(before.stable, (key, _, _) => {
       action is some(:declared_stable(it)) and (it.service, it.version) == key
     })
+    and recalls.all_changes(before.recalls, (key, _, _) => changed_recall(action) == key)
     and rings.all_changes(before.rings, (name, _, _) => changed_ring(action) == name)
     and has_run.all_changes(before.has_run, ((ring, service, version), _, id) => {
       action is some(:applied(it))
@@ -165,6 +175,14 @@ fn changed_person(action: Action?) -> Text? {
   match try action {
     :person_added(it) | :access_changed(it) => it.person
     :token_replaced(it) | :token_revoked(it) => it.person
+    else => none
+  }
+}
+
+fn changed_recall(action: Action?) -> (Text, Version)? {
+  match try action {
+    :recalled(it) => (it.service, it.version)
+    :recall_lifted(it) => (it.service, it.version)
     else => none
   }
 }

@@ -1,7 +1,9 @@
 // Makes each kind of change, and records it truly and falsely.
 import json
 import ./history { Action }
-import ./samples { cancel, force, freeze_from, person, promotion, sign, v1, v2, withdraw }
+import ./samples {
+  cancel, force, freeze_from, person, promotion, recall_by, sign, v1, v2, v3, withdraw,
+}
 import ./services { Build, Service }
 
 const untrue = "an event says what really happened"
@@ -15,6 +17,8 @@ table Change         | user: Str {
   service_added      | "dev"
   build_added        | "dev"
   declared_stable    | "manager"
+  recalled           | "dev"
+  recall_lifted      | "manager"
   ring_added         | "manager"
   ring_changed       | "manager"
   ring_removed       | "manager"
@@ -37,6 +41,8 @@ fn Change.make(self, edit state: State) {
     :service_added => state.services.put("new", Service { team: "shop" })
     :build_added => state.builds.put(("api", v2), Build { needs: Map() })
     :declared_stable => state.stable.put(("api", v1), Moment.epoch())
+    :recalled => state.recalls.put(("api", v1), recall_by("dev"))
+    :recall_lifted => state.recalls.remove(("api", v3))
     :ring_added => state.rings.put("new", Ring { share: 50, approvals: 2, running: Map() })
     :ring_changed => _ = state.rings.update("canary", it => it.approvals = 2)
     :ring_removed => state.rings.remove("unused")
@@ -63,6 +69,8 @@ fn Change.event(self) -> Text {
     :service_added => `"service":"new","team":"shop"`
     :build_added => `"service":"api","version":"2.0.0"`
     :declared_stable => `"service":"api","version":"1.0.0"`
+    :recalled => `"service":"api","version":"1.0.0","reason":""`
+    :recall_lifted => `"service":"api","version":"3.0.0"`
     :ring_added => `"ring":"new","share":50,"approvals":2`
     :ring_changed => `"ring":"canary","share":1,"approvals":2`
     :ring_removed => `"ring":"unused","share":20,"approvals":0`
@@ -143,6 +151,8 @@ test "a true event doesn't cover a second change" {
     (:build_added, :requested),
     (:cap_set, :declared_stable),
     (:declared_stable, :cap_set),
+    (:declared_stable, :recall_lifted),
+    (:recall_lifted, :recalled),
     (:ring_added, :ring_changed),
     (:ring_changed, :ring_removed),
     (:canceled, :ring_changed),
@@ -170,6 +180,14 @@ test "an event doesn't cover a second change to the row that it names" {
     told.event(),
   ])
   expect broken == untrue
+}
+
+test "a recall has the caller and the time of its event" {
+  (by, delay) = each(("manager", 0s), ("dev", 1ms))
+  var recall = recall_by(by)
+  recall.at += delay
+  event = Change.recalled.event()
+  expect broken_rule("dev", state => state.recalls.put(("api", v1), recall), [event]) == untrue
 }
 
 test "a change's event has the next number" {

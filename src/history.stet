@@ -34,6 +34,8 @@ pub type Action =
   | freeze_declared(FreezeView)
   | freeze_lifted(FreezeView)
   | cap_set(CapSet)
+  | recalled(Recalled)
+  | recall_lifted(OfBuild)
 
 pub Action is Json { tag = :member("type") }
 
@@ -41,6 +43,7 @@ pub data AccessGiven { person: Text, roles: List<Role>, teams: List<Text> }
 pub data OfPerson { person: Text }
 pub data ServiceAdded { service: Text, team: Text }
 pub data OfBuild { service: Text, version: Version }
+pub data Recalled { service: Text, version: Version, reason: Text }
 pub data RingSettings { ring: Text, share: Share, approvals: Int }
 pub data CapSet { cap: Share, was: Share }
 pub data OfRollout { rollout: Text, ring: Text, moves: Moves }
@@ -54,7 +57,8 @@ fn Action.subjects(self) -> List<Text> {
     :person_added(it) | :access_changed(it) => ["person:{it.person}"]
     :token_replaced(it) | :token_revoked(it) => ["person:{it.person}"]
     :service_added(it) => ["service:{it.service}"]
-    :build_added(it) | :declared_stable(it) => ["service:{it.service}"]
+    :build_added(it) | :declared_stable(it) | :recall_lifted(it) => ["service:{it.service}"]
+    :recalled(it) => ["service:{it.service}"]
     :ring_added(it) | :ring_changed(it) | :ring_removed(it) => ["ring:{it.ring}"]
     :cap_set(_) => ["cap"]
     :requested(it) | :approved(it) | :approval_withdrawn(it) | :canceled(it) =>

@@ -1,5 +1,5 @@
 import server/scenarios { kill, start }
-import ./scenes { add_person, admin, sign_off, with_company, with_server }
+import ./scenes { add_person, admin, lift_recall, recall, sign_off, with_company, with_server }
 
 with scenarios
 
@@ -73,6 +73,13 @@ test "what the events about services say" {
     for _ in 0..2 { _ = it.manager.put("/services/mail/builds/1.2.3/stable", "") }
     expect_event("manager", `{"type":"declared_stable","service":"mail","version":"1.2.3"}`, about)
     expect it.manager.get("/history?about=service:mail").int_at("items.size") == 3
+
+    _ = recall(it.developer, "mail", "1.2.3")
+    recalled = `{"type":"recalled","service":"mail","version":"1.2.3","reason":"leaks"}`
+    expect_event("dev", recalled, about)
+
+    _ = lift_recall(it.manager, "mail", "1.2.3")
+    expect_event("manager", `{"type":"recall_lifted","service":"mail","version":"1.2.3"}`, about)
   })
 }
 

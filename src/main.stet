@@ -13,6 +13,7 @@ import ./exposure
 import ./freezes
 import ./history
 import ./people
+import ./recalls
 import ./rings
 import ./rollouts
 import ./services
@@ -21,6 +22,7 @@ import ./state { database }
 fn add_routes(edit router: http.Router<Text>) {
   people.add_routes(edit router)
   services.add_routes(edit router)
+  recalls.add_routes(edit router)
   rings.add_routes(edit router)
   rollouts.add_routes(edit router)
   approvals.add_routes(edit router)

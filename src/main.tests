@@ -4,7 +4,9 @@ import tasks
 import server/access_test { Customer }
 import server/request_search
 import server/scenarios { Reply, TestClient }
-import ./scenes { add_person, admin, outcome, sign_off, with_company, with_server }
+import ./scenes {
+  add_person, admin, lift_recall, outcome, recall, sign_off, with_company, with_server,
+}
 
 with scenarios
 
@@ -214,6 +216,9 @@ fn set_up_team(name: Str) -> Customer {
   }
 
   _ = manager.put("/services/{web}/builds/3.0.0/stable", "")
+  _ = recall(developer, "api", "2.0.0")
+  _ = lift_recall(manager, "api", "2.0.0")
+  _ = recall(developer, web, "4.0.0")
 
   for move in round_trip {
     id = request_both(developer, "staging", move)
@@ -226,14 +231,16 @@ fn set_up_team(name: Str) -> Customer {
   _ = sign_off(approver, pending)
 
   writes = "POST PUT PATCH DELETE"
+  recall_path = "/services/:service/builds/:version/recall"
   Customer {
     people: [manager, developer, approver, admin()],
     refused: [
       (manager, "{writes} /people/*"),
       (
         developer,
-        "{writes} /* except /services /services/:service/builds /rollouts /rollouts/:id/apply /rollouts/:id/cancel",
+        "{writes} /* except /services /services/:service/builds /rollouts /rollouts/:id/apply /rollouts/:id/cancel {recall_path}",
       ),
+      (developer, "DELETE {recall_path}"),
       (approver, "{writes} /* except /rollouts/:id/approval"),
       (admin(), "{writes} /* except /people/*"),
     ],

@@ -7,6 +7,7 @@ import ./history { Action }
 import ./names { Name }
 import ./people { Person, Role }
 import ./plans { Plan }
+import ./recalls { Recall }
 import ./rings { Percent, Ring }
 import ./rollouts { Rollout, Status }
 import ./services { Build, Service }
@@ -15,6 +16,7 @@ import ./versions { Version }
 
 pub const v1 = Version { major: 1, minor: 0, patch: 0 }
 pub const v2 = Version { major: 2, minor: 0, patch: 0 }
+pub const v3 = Version { major: 3, minor: 0, patch: 0 }
 
 pub fn person(roles: List<Role>) -> Person {
   Person { roles, teams: ["shop"], token_hash: "{roles}" }
@@ -38,6 +40,8 @@ pub fn freeze_from(delay: Duration) -> Freeze {
   Freeze { ring: none, starts, ends, reason: "", is_immediate: delay == 0s }
 }
 
+pub fn recall_by(name: Str) -> Recall { Recall { by: name, at: Moment.epoch(), reason: "" } }
+
 pub fn sample() -> State {
   var state = State {}
   state.people.put("dev", person([:developer]))
@@ -48,6 +52,7 @@ pub fn sample() -> State {
   state.builds.put(("api", v1), Build { needs: Map() })
   state.rings.put("canary", Ring { share: 1, approvals: 0, running: Map() })
   state.stable.put(("api", v2), Moment.epoch())
+  state.recalls.put(("api", v3), recall_by("dev"))
   state.freezes.put("later", freeze_from(1h))
   for (ring, share, status) in [("used", 10, Status.applied), ("unused", 20, :canceled)] {
     state.rings.put(ring, Ring { share: Percent(share), approvals: 0, running: Map() })

@@ -87,6 +87,56 @@ pub fn with_api_released(scene: fn(Company)) {
   })
 }
 
+// Where a recall starts. The shop also has web, which needs api, and the team "data" has db, which
+// api needs. Their 1.0.0 builds and then their 2.0.0 builds have gone through both rings together,
+// and api 2.1.0 has reached canary. The cap is 100, and data's people stand in for the bank's.
+pub fn with_stack_released(scene: fn(Company)) {
+  with_server(() => {
+    company = Company {
+      manager: add_person("mo", ["release_manager"]),
+      developer: add_person("ann", ["developer"], ["shop"]),
+      shop_approver: add_person("bo", ["approver"], ["shop"]),
+      bank_developer: add_person("cy", ["developer"], ["data"]),
+      bank_approver: add_person("di", ["approver"], ["data"]),
+    }
+
+    expect company.manager.patch("/exposure", `{"cap":100}`).status() == 200
+    for (client, path, body) in [
+      (company.manager, "/rings", `{"name":"canary","share":1,"approvals":0}`),
+      (company.manager, "/rings", `{"name":"prod","share":20,"approvals":1}`),
+      (company.developer, "/services", `{"name":"api","team":"shop"}`),
+      (company.developer, "/services", `{"name":"web","team":"shop"}`),
+      (company.bank_developer, "/services", `{"name":"db","team":"data"}`),
+      (company.bank_developer, "/services/db/builds", `{"version":"1.0.0"}`),
+      (company.bank_developer, "/services/db/builds", `{"version":"2.0.0"}`),
+    ] {
+      expect client.post(path, body).status() == 201
+    }
+
+    company.add_build("api", "1.0.0", `{"db":{"at_least":"1.0.0","below":"2.0.0"}}`)
+    company.add_build("api", "2.0.0", `{"db":{"at_least":"2.0.0"}}`)
+    company.add_build("api", "2.1.0", `{"db":{"at_least":"2.0.0"}}`)
+    company.add_build("web", "1.0.0", `{"api":{"at_least":"1.0.0"}}`)
+    company.add_build("web", "2.0.0", `{"api":{"at_least":"2.0.0"}}`)
+    for builds in [
+      `{"api":"1.0.0","db":"1.0.0","web":"1.0.0"}`,
+      `{"api":"2.0.0","db":"2.0.0","web":"2.0.0"}`,
+    ] {
+      for ring in ["canary", "prod"] {
+        id = company.request_promotion(ring, builds)
+        for approver in [company.shop_approver, company.bank_approver] {
+          _ = sign_off(approver, id)
+        }
+
+        expect outcome(company.apply(id)) == "applied"
+      }
+    }
+
+    expect outcome(company.promote("canary", `{"api":"2.1.0"}`)) == "applied"
+    scene(company)
+  })
+}
+
 // Promotes the shop's builds through canary and prod.
 pub fn Company.release(self, builds: Str) {
   expect outcome(@promote("canary", builds)) == "applied"
@@ -145,3 +195,12 @@ pub fn Company.request(self, ring: Str, moves: Str) -> Text {
 }
 
 pub fn Company.roll_out(self, ring: Str, moves: Str) -> Reply { @apply(@request(ring, moves)) }
+
+pub fn recall(client: TestClient, service: Str, version: Str, reason: Str = "leaks") -> Reply {
+  body = json.object().put("reason", reason).finish()
+  client.put("/services/{service}/builds/{version}/recall", body)
+}
+
+pub fn lift_recall(client: TestClient, service: Str, version: Str) -> Reply {
+  client.delete("/services/{service}/builds/{version}/recall")
+}

@@ -8,6 +8,7 @@ import ./access
 import ./history { OfBuild, ServiceAdded }
 import ./names { Name }
 import ./paging { Page, Wanted }
+import ./recalls { Recall }
 import ./room
 import ./state { database, State }
 import ./versions { Range, Version }
@@ -67,14 +68,23 @@ fn add(caller: SignedIn<Text>, request: Request, new: NamedService) -> Response 
   })
 }
 
-data BuildView is Json { service: Text, version: Version, needs: Needs, is_stable: Bool }
+pub data BuildView {
+  service: Text,
+  version: Version,
+  needs: Needs,
+  is_stable: Bool,
+  recall: Recall?,
+}
 
-fn view_build(state: State, service: Str, version: Version, build: Build) -> BuildView {
+pub BuildView is Json { writes_null = true }
+
+pub fn view_build(state: State, service: Str, version: Version, build: Build) -> BuildView {
   BuildView {
     service,
     version,
     needs: build.needs,
     is_stable: state.stable.has((service, version)),
+    recall: state.recalls.get((service, version)),
   }
 }
 

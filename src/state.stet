@@ -13,6 +13,7 @@ import ./ladder
 import ./names { Name }
 import ./people { Person, PersonIndexes, Role }
 import ./plans { Plan }
+import ./recalls { Recall }
 import ./rings { Ring, Share }
 import ./rollouts { Rollout, RolloutIndexes }
 import ./room { Allowances }
@@ -25,6 +26,8 @@ pub type State {
   pub builds: Builds = store.Table(),
   // When a build was declared stable, by service and version.
   pub stable: store.Table<(Text, Version), Moment> = store.Table(),
+  // The recalls that haven't been lifted, by service and version.
+  pub recalls: store.Table<(Text, Version), Recall> = store.Table(),
   pub rings: store.Table<Text, Ring> = store.Table(),
   // The rollout that last promoted a build to a ring, by ring, service and version.
   pub has_run: store.Table<(Text, Text, Version), Text> = store.Table(),
@@ -57,6 +60,7 @@ pub State is saved_state.Stored {
       services,
       builds,
       stable,
+      recalls,
       rings,
       has_run,
       last_removed,
@@ -101,6 +105,23 @@ pub State is saved_state.Stored {
     stays_stable = stable.all_old_rows(before.stable, _ => false)
     kept_stable = tx.keeps_rule("a stable build stays stable", stays_stable)
     proved require kept_stable
+
+    may_recall = recalls.all_changes(before.recalls, ((service, _), _, _) => {
+      before.has_role_for(tx.user_id, :developer, service)
+        or access.has_role(before, tx.user_id, :release_manager)
+    })
+
+    kept_may_recall =
+      tx.keeps_rule("only its team's developers or a release manager recall a build", may_recall)
+    proved require kept_may_recall
+
+    may_lift = recalls.all_changes(before.recalls, (_, was, now) => {
+      was is none or (now is none and access.has_role(before, tx.user_id, :release_manager))
+    })
+
+    kept_may_lift =
+      tx.keeps_rule("a recall stays as it is until a release manager lifts it", may_lift)
+    proved require kept_may_lift
 
     is_ahead = freezes.all_changes(before.freezes, (_, was, now) => {
       freeze = now else return true

@@ -1,7 +1,8 @@
 // These tests break each rule in `State.rules` on purpose. The routes never do, so nothing else
 // would notice if one were weakened.
 import ./samples {
-  cancel, force, force_removal, freeze_from, person, promotion, removal, sign, v1, v2, withdraw,
+  cancel, force, force_removal, freeze_from, person, promotion, recall_by, removal, sign, v1, v2,
+  v3, withdraw,
 }
 import ./services { Build }
 
@@ -56,6 +57,21 @@ test "a stable build stays stable" {
   rule = "a stable build stays stable"
   expect broken_rule("manager", state => state.stable.remove(("api", v2))) == rule
   expect broken_rule("manager", state => state.stable.put(("api", v2), Moment.epoch() + 1h)) == rule
+}
+
+test "only its team's developers or a release manager recall a build" {
+  user = each("dev", "manager", "outsider", "approver", "admin")
+  rule = "only its team's developers or a release manager recall a build"
+  expect broken_rule(user, state => state.recalls.put(("api", v1), recall_by(user)))
+    == if user is "dev" | "manager" { "" } else { rule }
+}
+
+test "a recall stays as it is until a release manager lifts it" {
+  rule = "a recall stays as it is until a release manager lifts it"
+  expect broken_rule("manager", state => state.recalls.remove(("api", v3))) == ""
+  expect broken_rule("dev", state => state.recalls.remove(("api", v3))) == rule
+  expect broken_rule("manager", state => state.recalls.put(("api", v3), recall_by("manager")))
+    == rule
 }
 
 test "a freeze is never edited or backdated" {
