@@ -6,8 +6,10 @@ import ./approvals
 import ./compatibility
 import ./exposure
 import ./freezes
+import ./history { OfBuild }
 import ./ladder
 import ./plans { moved }
+import ./recalls
 import ./rings { Ring }
 import ./rollouts { Rollout }
 import ./state { State }
@@ -19,6 +21,7 @@ pub type Obstacle =
   | not_older(ladder.WrongWay)
   | not_running(ladder.Absent)
   | never_ran(ladder.Untried)
+  | recalled(OfBuild)
   | frozen(freezes.FreezeView)
   | needs_approval(approvals.Shortfall)
   | over_cap(exposure.Excess)
@@ -31,6 +34,7 @@ pub Obstacle is Json { tag = :member("type") }
 pub spec fn may_take_effect(state: State, rollout: Rollout, ring: Ring, now: Moment) -> Bool {
   plan = rollout.plan
   ladder.is_in_order(state, plan, ring)
+    and recalls.brings_nothing_recalled(state, plan)
     and freezes.breaks_no_freeze(state, plan, now)
     and approvals.is_approved(state, rollout, ring, now)
     and exposure.is_within_cap(state, plan, ring)
@@ -48,6 +52,7 @@ pub fn obstacles(state: State, rollout: Rollout, ring: Ring, now: Moment) -> Lis
 
   plan = rollout.plan
   ladder.obstacles(state, plan, ring)
+    + recalls.obstacles(state, plan)
     + freezes.obstacles(state, plan, now)
     + approvals.obstacles(state, rollout, ring, now)
     + exposure.obstacles(state, plan, ring)

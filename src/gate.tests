@@ -1,7 +1,7 @@
 // Compares the server with a plain model of README.md's rules, which calls none of its code.
 // Versions are single numbers here, and 2 stands for 2.0.0.
 import server/scenarios { kill, move_clock, start }
-import ./scenes { Company, outcome, sign_off, with_company }
+import ./scenes { Company, lift_recall, outcome, recall, sign_off, with_company }
 
 type App = api | web | db
 type Major = Int where 1 <= it <= 3
@@ -27,6 +27,7 @@ type Step =
   | remove_and_undo(Stage, App)
   | toggle_freeze(Stage)
   | declare_stable(App, Major)
+  | toggle_recall(App, Major)
   | crash
 
 type Steps = List<Step> where it.size <= 16
@@ -40,6 +41,7 @@ type Model {
   has_run: Set<(Stage, App, Int)> = Set(),
   last_removed: Map<(Stage, App), Int> = Map(),
   stable: Set<(App, Int)> = Set(),
+  recalled: Set<(App, Int)> = Set(),
   freezes: Map<Stage, Text> = Map(),
   waiting: List<Requested> = [],
 }
@@ -87,6 +89,7 @@ fn Model.apply(edit self, requested: Requested, signing: Signing) -> Set<Text> {
     is_signed = signing is :both or (signing is :shop_only and app is not :db)
     if promotes and stage.needs_approval and not is_signed { found.add("needs_approval") }
     if wish is :promote(major) | :roll_back(major) {
+      if @recalled.has((app, major)) { found.add("recalled") }
       next.running[(stage, app)] = major
       next.has_run.add((stage, app, major))
     } else {
@@ -187,7 +190,13 @@ fn take_step(company: Company, edit model: Model, step: Step) {
     }
     :declare_stable(app, major) => {
       _ = company.manager.put("/services/{app.name}/builds/{major}.0.0/stable", "")
-      model.stable.add((app, major))
+      if not model.recalled.has((app, major)) { model.stable.add((app, major)) }
+    }
+    :toggle_recall(app, major) => if model.recalled.swap_remove((app, major)) {
+      _ = lift_recall(company.manager, app.name, "{major}.0.0")
+    } else {
+      _ = recall(company.developer, app.name, "{major}.0.0")
+      model.recalled.add((app, major))
     }
     :crash => {
       kill()

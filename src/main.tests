@@ -44,7 +44,7 @@ test "a rollback that races a fix never takes the fix out" {
   })
 }
 
-type Interruption = freeze | withdrawal | lower_cap
+type Interruption = freeze | withdrawal | lower_cap | recall
 
 test "a promotion that races an obstacle takes effect before it, or not at all" {
   interruption = each(Interruption.all)
@@ -63,19 +63,22 @@ test "a promotion that races an obstacle takes effect before it, or not at all" 
           :freeze => it.manager.post("/freezes", `{"ends":"2028-01-01T00:00:00Z","reason":""}`)
           :withdrawal => it.shop_approver.delete("/rollouts/{id}/approval")
           :lower_cap => it.manager.patch("/exposure", `{"cap":1}`)
+          :recall => recall(it.manager, "api", "1.0.0")
         },
       ),
     )
 
-    // A promotion that came first is followed only by the freeze, since the others are then
-    // refused.
+    // A promotion that came first is followed only by the freeze or the recall, since the others
+    // are then refused.
     newest = it.manager.get("/history").text_at("items.0.action.type")
     expect (outcome(applied), newest) == match (interruption, applied.status() == 200) {
       (:freeze, true) => ("applied", "freeze_declared")
+      (:recall, true) => ("applied", "recalled")
       (_, true) => ("applied", "applied")
       (:freeze, false) => ("frozen", "freeze_declared")
       (:withdrawal, false) => ("needs_approval", "approval_withdrawn")
       (:lower_cap, false) => ("over_cap", "cap_set")
+      (:recall, false) => ("recalled", "recalled")
     }
   })
 }

@@ -1,17 +1,41 @@
-// Builds that have been marked as bad. A recall moves nothing.
+// Builds that have been marked as bad. A recall moves nothing, but no ring starts running its
+// build.
 import error
 import json { Json }
 import server/http { Request, Response, SignedIn }
 import server/verbs { Verbs }
 import ./access
+import ./gate { Obstacle }
 import ./history { OfBuild, Recalled }
 import ./names { Name, Reason }
+import ./plans { Plan }
 import ./room
 import ./services { view_build }
-import ./state { database }
+import ./state { database, State }
 import ./versions { Version }
 
 pub data Recall is Json { by: Text, at: Moment, reason: Text }
+
+pub spec fn brings_nothing_recalled(state: State, plan: Plan) -> Bool {
+  every service, move in plan.moves {
+    if move is :promote(version) | :roll_back(version) {
+      state.recalls.row((service, version)) is none
+    }
+  }
+}
+
+pub fn obstacles(state: State, plan: Plan) -> List<Obstacle> {
+  claim result.is_empty() == brings_nothing_recalled(state, plan)
+
+  var found = List<Obstacle>()
+  for service, move in plan.moves {
+    if move.target() is some(version) and state.recalls.has((service, version)) {
+      found.push(:recalled(OfBuild { service, version }))
+    }
+  }
+
+  found
+}
 
 pub fn add_routes(edit router: http.Router<Text>) {
   router.write("PUT /services/:service/builds/:version/recall", add)

@@ -1,6 +1,8 @@
 import tasks
 import server/scenarios { kill, start }
-import ./scenes { admin, Company, lift_recall, recall, refusal, with_stack_released }
+import ./scenes {
+  admin, Company, lift_recall, outcome, recall, refusal, sign_off, with_stack_released,
+}
 
 with scenarios
 
@@ -80,5 +82,71 @@ test "of two recalls at once, one is kept, and both callers are shown it" {
     )
 
     expect shown[0] == shown[1] and count_events(it, "recalled") == 1
+  })
+}
+
+test "a recall moves nothing, and stops a promotion that was approved before it, until it's lifted" {
+  with_stack_released(it => {
+    id = it.request_promotion("prod", `{"api":"2.1.0"}`)
+    _ = sign_off(it.shop_approver, id)
+    _ = recall(it.developer, "api", "2.1.0")
+
+    obstacles = `[{"type":"recalled","service":"api","version":"2.1.0"}]`
+    for _ in 0..2 {
+      refused = it.apply(id)
+      expect refusal(refused) == "409 blocked" and refused.json_at("obstacles") == obstacles
+      kill()
+      start([])
+    }
+
+    expect it.manager.get("/rollouts/{id}/obstacles").json_at("obstacles") == obstacles
+    expect it.manager.get("/rings/canary").text_at("running.api") == "2.1.0"
+    expect it.manager.get("/exposure").json_at("total") == "60.00"
+    expect refusal(it.manager.put("/services/api/builds/2.1.0/stable", "")) == "409 recalled"
+
+    _ = lift_recall(it.manager, "api", "2.1.0")
+    expect outcome(it.apply(id)) == "applied"
+    it.declare_stable("api", "2.1.0")
+  })
+}
+
+test "a recalled build stays stable, but isn't put back, and recalls work in a freeze" {
+  with_stack_released(it => {
+    it.declare_stable("web", "2.0.0")
+    expect it.manager.post("/freezes", `{"ends":"2030-01-01T00:00:00Z","reason":""}`).status()
+      == 201
+    expect outcome(it.roll_out("prod", `{"web":"remove"}`)) == "applied"
+    expect recall(it.developer, "web", "2.0.0").json_at("is_stable") == "true"
+    it.declare_stable("web", "2.0.0")
+
+    rollback = it.request("prod", `{"web":{"roll_back":"2.0.0"}}`)
+    expect outcome(it.apply(rollback)) == "recalled"
+    promotion = it.request_promotion("prod", `{"web":"2.0.0"}`)
+    expect sign_off(it.shop_approver, promotion).status() == 200
+    expect outcome(it.apply(promotion)) == "recalled frozen"
+
+    _ = lift_recall(it.manager, "web", "2.0.0")
+    expect outcome(it.apply(rollback)) == "applied"
+  })
+}
+
+test "nothing is rolled back onto a recalled build, whatever else is in the way" {
+  with_stack_released(it => {
+    _ = recall(it.developer, "api", "2.0.0")
+    id = it.request("canary", `{"api":{"roll_back":"2.0.0"}}`)
+    expect outcome(it.apply(id)) == "recalled"
+    expect outcome(it.roll_out("prod", `{"api":{"roll_back":"2.0.0"}}`)) == "not_older recalled"
+
+    it.add_build("api", "2.2.0")
+    expect outcome(it.promote("canary", `{"api":"2.2.0"}`)) == "applied"
+    expect outcome(it.apply(id)) == "moved_on recalled"
+  })
+}
+
+test "a recalled build that's running still meets others' needs" {
+  with_stack_released(it => {
+    _ = recall(it.developer, "api", "2.1.0")
+    it.add_build("web", "3.0.0", `{"api":{"at_least":"2.1.0"}}`)
+    expect outcome(it.promote("canary", `{"web":"3.0.0"}`)) == "applied"
   })
 }

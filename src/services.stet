@@ -150,7 +150,7 @@ fn check_needs(state: State, service: Str, needs: Needs) {
   }
 }
 
-// This is final. A build that turns out to be bad is rolled back.
+// This is final. A build that turns out to be bad is recalled and rolled back.
 fn declare_stable(
   caller: SignedIn<Text>,
   request: Request,
@@ -162,6 +162,10 @@ fn declare_stable(
     access.require_role(state, tx, :release_manager)
     build = error.found(state.builds.get((service, version)))
     if not state.stable.has((service, version)) {
+      if state.recalls.has((service, version)) {
+        fail error.conflict("it has been recalled", code: "recalled")
+      }
+
       space.require_some()
       state.stable.insert((service, version), tx.now)
       history.record(edit state, tx, :declared_stable(OfBuild { service, version }))

@@ -123,6 +123,21 @@ pub State is saved_state.Stored {
       tx.keeps_rule("a recall stays as it is until a release manager lifts it", may_lift)
     proved require kept_may_lift
 
+    is_trusted = stable.all_changes(before.stable, (key, _, _) => not before.recalls.has(key))
+    kept_trusted = tx.keeps_rule("a recalled build isn't declared stable", is_trusted)
+    proved require kept_trusted
+
+    // The harm itself, stated without rollouts or the gate.
+    is_contained = rings.all_changes(before.rings, (_, was, now) => {
+      ring = now else return true
+      ring.running.all((service, version) => {
+        was?.running.get(service) == version or not before.recalls.has((service, version))
+      })
+    })
+
+    kept_contained = tx.keeps_rule("no ring starts running a recalled build", is_contained)
+    proved require kept_contained
+
     is_ahead = freezes.all_changes(before.freezes, (_, was, now) => {
       freeze = now else return true
       was is none and tx.now <= freeze.starts < freeze.ends

@@ -74,6 +74,16 @@ test "a recall stays as it is until a release manager lifts it" {
     == rule
 }
 
+test "a recalled build isn't declared stable" {
+  expect broken_rule("manager", state => state.stable.put(("api", v3), Moment.epoch()))
+    == "a recalled build isn't declared stable"
+}
+
+test "no ring starts running a recalled build" {
+  expect broken_rule("dev", state => force(edit state, "open", v3))
+    == "no ring starts running a recalled build"
+}
+
 test "a freeze is never edited or backdated" {
   (id, delay) = each(("later", 30m), ("new", -1ms), ("new", 2h))
   expect broken_rule("manager", state => state.freezes.put(id, freeze_from(delay)))
