@@ -68,7 +68,8 @@ None.
   rings, and `person:NAME` finds changes to that person, and not those that they made.
 - The daily 100 are counted against whoever makes the write, even while there's room. A refusal or
   a repeat under an `Idempotency-Key` isn't counted, and a restart resets the count. A recall or a
-  lift that changes nothing isn't counted either, and gets 200 even once they're used up.
+  lift that changes nothing isn't counted either, and gets 200 even once they're used up. When
+  memory is full, its `Idempotency-Key` isn't kept, so a repeat is judged afresh.
 - When memory is full, no rollout can be canceled, nor an approval withdrawn, nor a build declared
   stable. Freezes can still be declared and lifted, unused rings removed, and people managed. Those
   use the room that's kept for rollbacks, so release managers and admins are trusted with it.

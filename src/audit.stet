@@ -160,9 +160,11 @@ pub fn covers(action: Action?, before: State, after: State) -> Bool {
     and (cap == before.cap or action is some(:cap_set(_)))
 }
 
-// Whether the action requests, approves or applies a rollout that promotes nothing.
-pub fn is_for_rollback(action: Action?) -> Bool {
+// Whether the action makes or lifts a recall, or requests, approves or applies a rollout that
+// promotes nothing.
+pub fn is_urgent(action: Action?) -> Bool {
   moves = match action {
+    some(:recalled(_)) | some(:recall_lifted(_)) => return true
     some(:requested(it)) | some(:approved(it)) => it.moves
     some(:applied(it)) => it.moves
     else => return false

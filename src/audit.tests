@@ -210,8 +210,8 @@ test "an event has its caller's name, and the time of its change" {
     == "the history is only added to, in the caller's name"
 }
 
-test "a rollback's write takes one from its caller's allowance" {
-  rule = "a rollback's write takes one from its caller's allowance"
+test "an urgent write takes one from its caller's allowance" {
+  rule = "an urgent write takes one from its caller's allowance"
   today = Moment.epoch()
   (rollout, key, used, expected) = each(
     (samples.removal("canary", none), ("dev", today), 1, ""),
@@ -231,4 +231,18 @@ test "a rollback's write takes one from its caller's allowance" {
   )
 
   expect broken == expected
+}
+
+test "of the changes here, only a recall and its lifting may use an allowance" {
+  change = each(Change.all)
+  broken = broken_rule(
+    change.user,
+    state => {
+      change.make(edit state)
+      state.allowances.put((change.user, Moment.epoch()), 1)
+    },
+    [change.event()],
+  )
+
+  expect (broken == "") == (change is :recalled | :recall_lifted)
 }

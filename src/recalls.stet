@@ -59,9 +59,11 @@ fn add(
       access.require_developer_on(state, tx, error.found(state.services.get(service)).team)
     }
 
-    if not state.recalls.has((service, version)) {
+    if state.recalls.has((service, version)) {
+      space.use_none(edit tx)
+    } else {
       NewRecall { reason } = new
-      space.require_some()
+      space.require_for_urgent(edit state.allowances, edit tx)
       state.recalls.insert((service, version), Recall { by: tx.user_id, at: tx.now, reason })
       history.record(edit state, tx, :recalled(Recalled { service, version, reason }))
     }
@@ -76,9 +78,11 @@ fn lift(caller: SignedIn<Text>, request: Request, service: Name, version: Versio
     build = error.found(state.builds.get((service, version)))
     access.require_role(state, tx, :release_manager)
     if state.recalls.has((service, version)) {
-      space.require_some()
+      space.require_for_urgent(edit state.allowances, edit tx)
       state.recalls.remove((service, version))
       history.record(edit state, tx, :recall_lifted(OfBuild { service, version }))
+    } else {
+      space.use_none(edit tx)
     }
 
     http.json_of(200, view_build(state, service, version, build))

@@ -1,7 +1,9 @@
 // A scene has no memory limit, so these only say that it's full. test/full.stet really fills it.
 import tasks
 import server/scenarios { move_clock, Reply, TestClient }
-import ./scenes { Company, outcome, refusal, rollout_body, sign_off, with_api_released }
+import ./scenes {
+  Company, lift_recall, outcome, recall, refusal, rollout_body, sign_off, with_api_released,
+}
 
 locked type FakeMemory { full: Bool = false }
 
@@ -114,5 +116,44 @@ test "of three writes that race for the last of an allowance, one gets it" {
     statuses =
       simulate(only: [], () => tasks.map_index(3, _ => request_removal(it.developer).status()))
     expect statuses.sorted() == [201, 507, 507]
+  })
+}
+
+test "when memory is full, recalls and their lifting go on within the caller's allowance" {
+  with_api_released(it => {
+    expect recall(it.developer, "api", "3.0.0").status() == 200  // one
+    Memory.full = true
+    for _ in 0..3 { expect recall(it.developer, "api", "2.0.0").status() == 200 }  // one
+    expect allowance_left(it) == 98
+    expect refusal(recall(it.developer, "api", "1.0.0")) == "507 memory"
+    expect recall(it.developer, "api", "2.0.0").status() == 200
+
+    for _ in 0..50 {
+      expect recall(it.manager, "api", "1.0.0").status() == 200
+      for _ in 0..2 {
+        expect lift_recall(it.manager, "api", "1.0.0").status() == 200
+      }
+    }
+
+    expect refusal(lift_recall(it.manager, "api", "2.0.0")) == "507 memory"
+    Memory.full = false
+    expect lift_recall(it.manager, "api", "2.0.0").json_at("recall") == "null"
+  })
+}
+
+test "a write that changes nothing saves its idempotency key only while there's room" {
+  is_full = each(false, true)
+  with_api_released(it => {
+    Memory.full = is_full
+    lifter = it.manager.with_header("idempotency-key", "lift")
+    expect lift_recall(lifter, "api", "2.0.0").status() == 200
+    _ = recall(it.developer, "api", "2.0.0")
+    recaller = it.developer.with_header("idempotency-key", "recall")
+    expect recall(recaller, "api", "2.0.0").status() == 200
+
+    // A key that was saved can't be used for another request.
+    expected = if is_full { 200 } else { 409 }
+    expect recall(recaller, "api", "1.0.0").status() == expected
+    expect lift_recall(lifter, "api", "1.0.0").status() == expected
   })
 }

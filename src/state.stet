@@ -381,16 +381,16 @@ pub State is saved_state.Stored {
     kept_recorded = tx.keeps_rule("every change is in the history", is_recorded)
     proved require kept_recorded
 
-    // So nobody's allowance is spent by someone else, or on anything but a rollback.
+    // So nobody's allowance is spent by someone else, or on anything but a rollback or a recall.
     is_spent_fairly = allowances.all_changes(before.allowances, (key, was, now) => {
       key == (tx.user_id, tx.now.round_down(24h))
         and (was else 0) < 100
         and now == (was else 0) + 1
-        and audit.is_for_rollback(action)
+        and audit.is_urgent(action)
     })
 
     kept_fairly =
-      tx.keeps_rule("a rollback's write takes one from its caller's allowance", is_spent_fairly)
+      tx.keeps_rule("an urgent write takes one from its caller's allowance", is_spent_fairly)
     proved require kept_fairly
 
     // These are about all of the rows, so they never run. What they suppose of `before` is true of
