@@ -8,7 +8,9 @@ import ./access
 import ./gate { Obstacle }
 import ./history { OfBuild, Recalled }
 import ./names { Name, Reason }
+import ./paging { Page, Wanted }
 import ./plans { Plan }
+import ./rings
 import ./room
 import ./services { view_build }
 import ./state { database, State }
@@ -38,8 +40,28 @@ pub fn obstacles(state: State, plan: Plan) -> List<Obstacle> {
 }
 
 pub fn add_routes(edit router: http.Router<Text>) {
+  router.read("GET /recalls", list)
   router.write("PUT /services/:service/builds/:version/recall", add)
   router.write("DELETE /services/:service/builds/:version/recall", lift)
+}
+
+data StillRunning is Json { service: Text, version: Version, rings: List<Text> }
+
+// Lists the recalled builds that still run somewhere.
+fn list(_: SignedIn<Text>, request: Request, wanted: Wanted) -> Page<StillRunning> {
+  database.read(request, state => {
+    all_rings = rings.widest_first(state)
+    recalled = state.recalls.all()
+    page = recalled.page<StillRunning>(wanted.from, wanted.limit, ((service, version), _) => {
+      names = all_rings.filter_map(((name, ring)) => {
+        if ring.running.get(service) == version { copy name } else { none }
+      })
+
+      if names.is_empty() { none } else { StillRunning { service, version, rings: names } }
+    })
+
+    Page { items: page.items, next: page.next }
+  })
 }
 
 data NewRecall is Json { reason: Reason }

@@ -150,3 +150,44 @@ test "a recalled build that's running still meets others' needs" {
     expect outcome(it.promote("canary", `{"web":"3.0.0"}`)) == "applied"
   })
 }
+
+test "a recalled build is listed until it runs nowhere, or its recall is lifted" {
+  with_stack_released(it => {
+    expect it.shop_approver.get("/recalls").body == `{"items":[],"next":null}`
+    in_prod = `{"service":"api","version":"2.0.0","rings":["prod"]}`
+    in_canary = `{"service":"api","version":"2.1.0","rings":["canary"]}`
+    _ = recall(it.developer, "api", "2.1.0")
+    expect it.shop_approver.get("/recalls").json_at("items") == "[{in_canary}]"
+    _ = recall(it.developer, "api", "2.0.0")
+    expect it.shop_approver.get("/recalls").json_at("items") == "[{in_prod},{in_canary}]"
+
+    _ = lift_recall(it.manager, "api", "2.0.0")
+    expect outcome(it.roll_out("canary", `{"api":{"roll_back":"2.0.0"}}`)) == "applied"
+    expect it.shop_approver.get("/recalls").json_at("items") == "[]"
+  })
+}
+
+test "pages of recalls go by service and then version, and skip builds that don't run" {
+  with_stack_released(it => {
+    it.add_build("api", "2.10.0")
+    it.add_build("api", "2.9.0")
+    it.release(`{"api":"2.9.0"}`)
+    expect outcome(it.promote("canary", `{"api":"2.10.0"}`)) == "applied"
+    for (service, version) in [
+      ("web", "1.0.0"),
+      ("db", "2.0.0"),
+      ("db", "1.0.0"),
+      ("api", "2.10.0"),
+      ("api", "2.9.0"),
+      ("api", "1.0.0"),
+    ] {
+      expect recall(it.manager, service, version).status() == 200
+    }
+
+    first = it.manager.get("/recalls?limit=2")
+    expect first.json_at("items")
+      == `[{"service":"api","version":"2.9.0","rings":["prod"]},{"service":"api","version":"2.10.0","rings":["canary"]}]`
+    expect it.manager.get("/recalls?limit=1&from={first.text_at("next")}").body
+      == `{"items":[{"service":"db","version":"2.0.0","rings":["prod","canary"]}],"next":null}`
+  })
+}

@@ -28,6 +28,11 @@ pub data Ring {
   last_rollout: Text? = none,
 }
 
+// Returns all of the rings, with their names.
+pub fn widest_first(state: State) -> List<(Text, Ring)> {
+  state.rings.all().to_list().sorted_by(((_, ring)) => -ring.share)
+}
+
 pub fn add_routes(edit router: http.Router<Text>) {
   router.read("GET /rings", list)
   router.read("GET /rings/:ring", show)
