@@ -18,11 +18,13 @@ import ./rings
 import ./rollouts
 import ./services
 import ./state { database }
+import ./way_out
 
 fn add_routes(edit router: http.Router<Text>) {
   people.add_routes(edit router)
   services.add_routes(edit router)
   recalls.add_routes(edit router)
+  way_out.add_routes(edit router)
   rings.add_routes(edit router)
   rollouts.add_routes(edit router)
   approvals.add_routes(edit router)
