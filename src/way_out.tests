@@ -1,5 +1,8 @@
+import random
 import server/scenarios { Reply }
 import ./scenes { Company, outcome, recall, rollout_body, sign_off, with_stack_released }
+import ./services { Build }
+import ./samples
 
 with scenarios
 
@@ -80,4 +83,145 @@ test "a way out has up to 100 moves" {
     it.add_user_of_api("one-more")
     expect it.way_out("api", "2.1.0").json_at("items") == `[{"ring":"canary","moves":null}]`
   })
+}
+
+// A plain model of the steps in README.md, which looks at every need each time. Versions are single
+// numbers here, and 2 stands for 2.0.0.
+
+const apps: List<Text> = ["a", "a-b", "a0", "a_b", "aa", "b"]  // in byte order
+const newest = 5
+
+// A build can use the versions from `lowest` to `highest`, other than `except`.
+data Span { lowest: Int, highest: Int, except: Int }
+
+fn Span.has(self, major: Int) -> Bool { @lowest <= major <= @highest and major != @except }
+
+type Model {
+  needs: Map<(Text, Int, Text), Span> = Map(),
+  running: Map<Text, Int> = Map(),
+  has_run: Set<(Text, Int)> = Set(),
+  recalled: Set<(Text, Int)> = Set(),
+}
+
+// Oldest first.
+fn Model.fallbacks(self, app: Text) -> List<Int> {
+  reached = @running.get(app) else return []
+  List
+    .filled_by(reached, major => major)
+    .filter(major => @has_run.has((app, major)) and not @recalled.has((app, major)))
+}
+
+fn Model.step_back(edit self, app: Text) {
+  if @fallbacks(app).last() is some(major) {
+    @running[app] = major
+  } else {
+    _ = @running.swap_remove(app)
+  }
+}
+
+fn Model.first_unmet(self) -> (Text, Text, Span)? {
+  for app in apps {
+    for other in apps {
+      span = @needs.get((app, @running.get(app) else continue, other)) else continue
+      if not (@running.get(other) is some(major) and span.has(major)) { return (app, other, span) }
+    }
+  }
+
+  none
+}
+
+// Returns what runs once the app's build is out.
+fn Model.without(take self, first: Text) -> Map<Text, Int> {
+  @step_back(first)
+  while @first_unmet() is some((app, other, span)) {
+    if @fallbacks(other).last_where(major => span.has(major)) is some(major) {
+      @running[other] = major
+    } else {
+      @step_back(app)
+    }
+  }
+
+  @running
+}
+
+// Returns a compatible ring, in which older builds may need anything.
+fn random_model(edit rng: random.Rng) -> Model {
+  var model = Model {}, order = copy apps
+  rng.shuffle(edit order)
+  for app in order {
+    if rng.chance(0.9) { model.running[app] = rng.between(newest - 1, newest) }
+  }
+
+  for app in order {
+    for major in 1..=newest {
+      is_running = model.running.get(app) == major
+      if is_running or rng.chance(0.8) { model.has_run.add((app, major)) }
+      if rng.chance(0.15) { model.recalled.add((app, major)) }
+      for other in order {
+        lowest = rng.between(1, newest)
+        span = Span {
+          lowest,
+          highest: lowest + rng.below(newest),
+          except: rng.between(1, newest * 2),
+        }
+
+        is_met = model.running.get(other) is some(found) and span.has(found)
+        if other != app and if is_running { is_met } else { rng.chance(0.25) } {
+          model.needs[(app, major, other)] = span
+        }
+      }
+    }
+  }
+
+  model
+}
+
+fn version_of(major: Int) -> Version { Version { major, minor: 0, patch: 0 } }
+
+// Every build has run in the rings on either side of "ring", which mustn't count.
+fn Model.state(self) -> State {
+  var state = State {}
+  for app in apps {
+    for major in 1..=newest {
+      var needs = Map<Name, Range>()
+      for (user, user_major, other), span in @needs {
+        if user != app or user_major != major { continue }
+        below = if span.highest > newest { none } else { some(version_of(span.highest + 1)) }
+        needs[other] = Range {
+          at_least: version_of(span.lowest),
+          below,
+          except: [version_of(span.except)],
+        }
+      }
+
+      version = version_of(major)
+      state.builds.put((app, version), Build { needs })
+      for ring in ["rin", "ring-2"] { state.has_run.put((ring, app, version), "") }
+      if @has_run.has((app, major)) { state.has_run.put(("ring", app, version), "") }
+      if @recalled.has((app, major)) { state.recalls.put((app, version), samples.recall_by("")) }
+    }
+  }
+
+  state
+}
+
+test "ways out agree with a plain model" (seed: u64) {
+  var rng = random.new(seed)
+  for _ in 0..10 {
+    model = random_model(edit rng)
+    state = model.state()
+    running = Running.of(model.running.keys(), app => (app, version_of(model.running[app])))
+    for first, _ in model.running {
+      after = model.without(first)
+      var expected = Map<Name, Move>()
+      for app, major in model.running {
+        match after.get(app) {
+          none => expected[app] = :remove
+          some(reached) => if reached != major { expected[app] = :roll_back(version_of(reached)) }
+        }
+      }
+
+      expect moves_out(state, "ring", running, first) == expected
+    }
+  }
 }
