@@ -9,6 +9,8 @@ const admin_token: Literal = "an-admin-token-for-tests"
 data Issued is Json { token: Text }
 pub data Requested is Json { id: Text }
 pub data Problem is Json { error: Text }
+pub data Item is Json { ring: Text, moves: Map<Text, json.RawJson>? }
+pub data WayOut is Json { items: List<Item> }
 
 // Starts the server, and waits until it says that it's ready.
 pub fn start(memory: Literal? = none) -> exec.Child {
@@ -71,4 +73,14 @@ pub fn expect_status(response: web.Response, status: Int) -> List<u8> {
 // Posts JSON, and returns the reply's body.
 pub fn send(api: web.Client, path: Url, body: Text, status: Int) -> List<u8> {
   expect_status(call(api, "POST", path, body), status)
+}
+
+// Recalls a build, with the longest reason.
+pub fn recall(api: web.Client, name: Str, version: Str, status: Int) {
+  body = json.object().put("reason", "?".repeat(1_000)).finish()
+  _ = expect_status(call(api, "PUT", "/services/{name}/builds/{version}/recall", body), status)
+}
+
+pub fn way_out(api: web.Client, name: Str, version: Str) -> List<Item> {
+  api.get_json<WayOut>("/services/{name}/builds/{version}/way-out").items
 }

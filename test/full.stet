@@ -2,7 +2,9 @@
 import exec
 import json
 import web
-import ./driver { add_person, call, expect_status, Requested, send, service, start }
+import ./driver {
+  add_person, call, expect_status, recall, Requested, send, service, start, way_out,
+}
 
 const memory: Literal = "200M"
 const service_count = 2_000
@@ -86,6 +88,14 @@ fn check_freezes_and_revocations_work(manager: web.Client) {
   _ = expect_status(call(driver.admin(), "DELETE", "/people/leaver/token"), 204)
 }
 
+fn check_recalls_work(manager: web.Client, team: Team) {
+  recall(team.developer, "web", "2.0.0", 200)
+  [item] = way_out(team.developer, "web", "2.0.0") else panic("it runs in one ring")
+  team.apply(team.request(json.encode(item)))
+  if not way_out(team.developer, "web", "2.0.0").is_empty() { panic("it's still running") }
+  _ = expect_status(call(manager, "DELETE", "/services/web/builds/2.0.0/recall"), 200)
+}
+
 // The store is stricter with a caller who has used a thousand idempotency keys, as a pipeline has.
 fn Team.use_keys(self, body: Text) {
   for count in 0..1_100 {
@@ -119,9 +129,11 @@ fn main() {
   (shop, bank, fleet) = (add_team("shop"), add_team("bank"), add_team("fleet"))
   shop.add_service("api", "shop")
   shop.release(["api"], ["lab", "canary", "prod"])
+  shop.add_service("web", "shop")
+  shop.release(["web"], ["lab"])
   banks = List.filled_by(batch_size, number => service(number))
   for name in banks { bank.add_service(name, "bank") }
-  fleets = List.filled_by(service_count - batch_size - 2, number => service(batch_size + number))
+  fleets = List.filled_by(service_count - batch_size - 3, number => service(batch_size + number))
   for name in fleets { fleet.add_service(name, "fleet") }
   for batch in fleets.chunks(batch_size) { fleet.release(batch, ["lab"]) }
   fleet.use_keys(rollout("lab", fleets[..1], `{"promote":"3.0.0"}`))
@@ -133,6 +145,7 @@ fn main() {
   bank.fill_memory(bank.request(rollout("lab", banks, `{"promote":"3.0.0"}`)))
   check_others_are_refused(manager, shop, promotion, rollback)
   check_freezes_and_revocations_work(manager)
+  check_recalls_work(manager, shop)
   shop.apply(shop.request(rollout("prod", ["api"], `{"roll_back":"1.0.0"}`)))
 
   // One person's allowance runs out, and another's is untouched.
@@ -140,6 +153,10 @@ fn main() {
     removal = rollout("lab", banks, `"remove"`)
     _ = send(bank.developer, "/rollouts", removal, if count <= 100 { 201 } else { 507 })
   }
+
+  recall(bank.developer, banks[0], "2.0.0", 507)
+  recall(manager, banks[0], "2.0.0", 200)
+  recall(bank.developer, banks[0], "2.0.0", 200)  // This changes nothing.
 
   shop.apply(shop.request(rollout("canary", ["api"], `{"roll_back":"1.0.0"}`)))
   fleet.roll_back_all_day(fleets)

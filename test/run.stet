@@ -3,7 +3,7 @@
 import exec
 import json { Json }
 import web
-import ./driver { add_person, Problem, Requested, send, service, start }
+import ./driver { add_person, Problem, recall, Requested, send, service, start, way_out }
 
 const service_count = 2_000
 const ring_count = 20
@@ -11,6 +11,7 @@ const freeze_count = 1_000
 const batch_size = 100  // the most moves in a rollout, and the most needs of a build
 
 data Refusal is Json { count: Int }
+data Recalls is Json { items: List<json.RawJson>, next: Text? }
 data Ring is Json { running: Map<Text, Text> }
 
 // The first hundred services need nothing, and each of the others needs all of those.
@@ -49,6 +50,19 @@ fn check_over_quota(api: web.Client, path: Url, body: Text) {
   if problem.error != "over_quota" { panic("it wasn't refused for its quota") }
 }
 
+// Each of the first hundred services is needed by 1,900 others, and nothing needs the last.
+fn check_recalls(api: web.Client) {
+  for number in 0..service_count { recall(api, service(number), "1.0.0", 200) }
+  page = api.get_json<Recalls>("/recalls?limit=200")
+  if page.items.size != 200 or page.next is none { panic("the page is short") }
+
+  [needed] = way_out(api, service(0), "1.0.0") else panic("it runs in one ring")
+  if needed.moves is not none { panic("more than 100 services have to move") }
+
+  [unneeded] = way_out(api, service(service_count - 1), "1.0.0") else panic("it runs in one ring")
+  if unneeded.moves?.size != 1 { panic("no other service has to move") }
+}
+
 fn main() {
   var server = start()
   api = add_person("ann", ["developer", "release_manager"], ["all"])
@@ -65,6 +79,8 @@ fn main() {
   // This upsets every need of every other service.
   refusal = json.decode<Refusal>(roll_out(api, 0, 0, `"remove"`, 409))
   if refusal.count != (service_count - batch_size) * batch_size { panic("conflicts were missed") }
+
+  check_recalls(api)
 
   // It's all really on the disk.
   _ = exec.stop(server, :kill, 0s)
