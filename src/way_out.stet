@@ -1,14 +1,24 @@
 // Works out, on paper, the moves that take a build out of a ring and leave the ring compatible.
+part proofs/way_out
+
 import error
 import json { Json }
 import server/http { Request, SignedIn }
 import server/verbs { Verbs }
+import ./approvals
+import ./compatibility { is_compatible }
+import ./exposure
+import ./freezes
+import ./gate
+import ./ladder
 import ./names { Name }
-import ./plans { Move, Moves }
-import ./rings { Running }
+import ./plans { Move, moved, Moves, version_after }
+import ./recalls
+import ./rings { Ring, Running }
+import ./rollouts { Rollout }
+import ./services { Build, Needs }
 import ./state { database, State }
-import ./versions { Range, Version }
-import ./services
+import ./versions { is_in_range, is_older, Range, Version }
 
 const max_moves = 100  // the most that a rollout can have
 const any_version = Range { at_least: Version { major: 0, minor: 0, patch: 0 } }
@@ -20,17 +30,25 @@ type Paper {
   running: Running,
   // Each service that has moved, with those that may need it.
   users: Map<Text, List<Text>> = Map(),
-  // Each service that has unmet needs, with the services that they're of.
+  // Each service that has unmet needs, with the services that it lacks.
   unmet: Map<Text, Set<Text>> = Map(),
 }
 
 // Returns none if it takes more moves than a rollout can have.
 fn moves_out(state: State, ring: Text, running: Running, service: Text) -> Moves? {
+  claim if result is some(moves) and is_compatible(state.builds, running) and running.has(service) {
+    leads_out(state, ring, running, service, moves)
+  }
+
   var paper = Paper { ring, running }
   paper.step_back(state, service)
 
   // Services only go back, so this ends, and one that has moved never returns to where it was.
   while paper.users.size <= max_moves {
+    invariant paper.ring == ring and paper.users.has(service)
+    invariant if running.has(service) { paper.only_went_back(state, running) }
+    invariant if is_compatible(state.builds, running) { paper.overlooks_nothing(state) }
+
     user = paper.unmet.map((name, _) => name[..]).min() else return paper.moves()
     needed = paper.unmet[user].keys().min() else panic("it has an unmet need")
     range = build_of(state, user, paper.running[user]).needs[needed]
@@ -45,11 +63,20 @@ fn moves_out(state: State, ring: Text, running: Running, service: Text) -> Moves
 }
 
 fn Paper.moves(self) -> Moves {
+  claim every service: Text {
+    result.get(service)
+      == if not @users.has(service) {
+        none
+      } else if @running.get(service) is some(version) {
+        some(Move.roll_back(version))
+      } else {
+        some(Move.remove)
+      }
+  }
+
   Map.of(@users.keys().sorted(), service => {
-    (
-      Name(service),
-      if @running.get(service) is some(version) { Move.roll_back(version) } else { :remove },
-    )
+    move = if @running.get(service) is some(version) { Move.roll_back(version) } else { :remove }
+    (Name(service), move)
   })
 }
 
@@ -58,12 +85,22 @@ fn Paper.step_back(edit self, state: State, service: Text) {
 }
 
 fn Paper.newest_fallback(self, state: State, service: Text, range: Range) -> Version? {
+  claim if result is some(version) {
+    @running.get(service) is some(from) and is_fallback(state, @ring, service, version, from)
+  }
+
   reached = try @running.get(service)
-  limit = min(reached, range.below else reached)
-  older = state.has_run.all().from((@ring, service, range.at_least)).before((@ring, service, limit))
-  for row in older.reversed() {
+
+  // A service may have thousands of builds, so this only walks those that could do.
+  builds = state.has_run.all()
+    .under((@ring, service))
+    .from((@ring, service, range.at_least))
+    .before((@ring, service, min(reached, range.below else reached)))
+  for row in builds.reversed() {
     (_, _, version) = row.key()
-    if range.allows(version) and not state.recalls.has((service, version)) { return version }
+    if version < reached and range.allows(version) and not state.recalls.has((service, version)) {
+      return version
+    }
   }
 
   none
@@ -71,28 +108,81 @@ fn Paper.newest_fallback(self, state: State, service: Text, range: Range) -> Ver
 
 // With no target, this removes the service.
 fn Paper.move(edit self, state: State, service: Text, target: Version?) {
+  claim @ring == old @ring
+  claim every name: Text {
+    @running.get(name) == (if name == service { target } else { (old @running).get(name) })
+      and @users.has(name) == (name == service or (old @users).has(name))
+  }
+
+  claim if (old self).overlooks_nothing(state) { @overlooks_nothing(state) }
+
   _ = @unmet.swap_remove(service)
   if target is some(version) {
     @running[service] = version
-    for needed, _ in build_of(state, service, version).needs {
-      if edit @users.get(needed) is some(users) { users.push_unique(service) }
-      @note(service, needed, @judge(state, service, needed))
-    }
+    @review_needs_of(state, service, build_of(state, service, version).needs)
   } else {
     _ = @running.swap_remove(service)
   }
 
+  @review_needs_on(state, service)
+}
+
+fn Paper.review_needs_of(edit self, state: State, user: Text, needs: Needs) {
+  claim @adds_to(state, old self)
+  claim every name: Text { @users.has(name) == (old @users).has(name) }
+  claim every needed, _ in needs {
+    @is_noted(state, user, needed) and @is_listed(state, user, needed)
+  }
+
+  for needed, _ in needs {
+    invariant @adds_to(state, old self)
+    invariant every name: Text { @users.has(name) == (old @users).has(name) }
+    invariant every name, _ in needs {
+      _rest.has(name) or (@is_noted(state, user, name) and @is_listed(state, user, name))
+    }
+
+    if edit @users.get(needed) is some(users) { users.push_unique(user) }
+    @note(user, needed, @judge(state, user, needed))
+  }
+}
+
+// The first time that a service moves, this goes through the whole ring to find its users.
+fn Paper.review_needs_on(edit self, state: State, needed: Text) {
+  claim @adds_to(state, old self)
+  claim every name: Text {
+    @users.has(name) == (name == needed or (old @users).has(name))
+  }
+
+  claim every user: Text {
+    if (old self).is_listed(state, user, needed) { @is_noted(state, user, needed) }
+  }
+
+  candidates = @users.get(needed) else @running.keys()
   var users = List<Text>()
-  for user in take (@users.swap_remove(service) else @running.keys()) {
-    need = @judge(state, user, service)
-    @note(user, service, need)
+  for at, user in candidates {
+    invariant @adds_to(state, old self) and identical(@users, old @users)
+    invariant every name in candidates[..at] {
+      @is_noted(state, name, needed)
+        and if @range_needed(state, name, needed) is not none { users.has(name) }
+    }
+
+    need = @judge(state, user, needed)
+    @note(user, needed, need)
     if need is not :absent { users.push(user) }
   }
 
-  @users[service] = users
+  @users[needed] = users
 }
 
 fn Paper.note(edit self, user: Text, needed: Text, need: Need) {
+  claim identical(self, Paper { ..old self, unmet: @unmet })
+  claim every a: Text {
+    every b: Text {
+      @has_noted(a, b)
+        == if a == user and b == needed { need is :unmet } else { (old self).has_noted(a, b) }
+    }
+  }
+
   if need is :unmet {
     @unmet.get_or_insert(user, Set()).add(needed)
   } else if edit @unmet.get(user) is some(others) {
@@ -104,6 +194,9 @@ fn Paper.note(edit self, user: Text, needed: Text, need: Need) {
 type Need = absent | met | unmet
 
 fn Paper.judge(self, state: State, user: Text, needed: Text) -> Need {
+  claim (result is :absent) == (@range_needed(state, user, needed) is none)
+  claim (result is :unmet) == @lacks(state, user, needed)
+
   version = @running.get(user) else return :absent
   need = state.builds.read((user, version), build => {
     range = build.needs.get(needed) else return Need.absent
@@ -113,7 +206,7 @@ fn Paper.judge(self, state: State, user: Text, needed: Text) -> Need {
   need else panic("a build that has run exists")
 }
 
-fn build_of(state: State, service: Text, version: Version) -> services.Build {
+fn build_of(state: State, service: Text, version: Version) -> Build {
   state.builds.get((service, version)) else panic("a build that has run exists")
 }
 
@@ -129,12 +222,21 @@ data WayOut is Json { items: List<Item> }
 fn show(_: SignedIn<Text>, request: Request, service: Name, version: Version) -> WayOut {
   database.read(request, state => {
     _ = error.found(state.builds.get((service, version)))
-    var items = List<Item>()
-    for (name, ring) in rings.widest_first(state) {
-      if ring.running.get(service) != version { continue }
-      items.push(Item { ring: name, moves: moves_out(state, name, ring.running, service) })
-    }
+    WayOut { items: items_for(state, service, version) }
+  })
+}
 
-    WayOut { items }
+fn items_for(state: State, service: Text, version: Version) -> List<Item> {
+  claim every item in result { is_sound(state, service, version, item) }
+  claim every name: Text {
+    if state.rings.row(name)?.running.get(service) == version {
+      any item in result { item.ring == name }
+    }
+  }
+
+  running_it = rings.widest_first(state).filter(((_, ring)) => ring.running.get(service) == version)
+  running_it.map(((name, ring)) => Item {
+    ring: name,
+    moves: moves_out(state, name, ring.running, service),
   })
 }

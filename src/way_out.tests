@@ -1,7 +1,6 @@
 import random
 import server/scenarios { Reply }
 import ./scenes { Company, outcome, recall, rollout_body, sign_off, with_stack_released }
-import ./services { Build }
 import ./samples
 
 with scenarios
