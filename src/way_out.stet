@@ -21,15 +21,16 @@ import ./state { database, State }
 import ./versions { is_in_range, is_older, Range, Version }
 
 const max_moves = 100  // the most that a rollout can have
-const any_version = Range { at_least: Version { major: 0, minor: 0, patch: 0 } }
+const oldest = Version { major: 0, minor: 0, patch: 0 }
+const any_version = Range { at_least: oldest }
 
 // A ring, as it would be after the steps so far. It starts out compatible, so a need can only be
 // unmet if one of its two services has moved, and a step looks at no others.
 type Paper {
   ring: Text,
   running: Running,
-  // Each service that has moved, with those that may need it.
-  users: Map<Text, List<Text>> = Map(),
+  // Each service that has moved, with those that may need it, and the edge of each one's need.
+  users: Map<Text, Map<Text, Version>> = Map(),
   // Each service that has unmet needs, with the services that it lacks.
   unmet: Map<Text, Set<Text>> = Map(),
 }
@@ -114,76 +115,95 @@ fn Paper.move(edit self, state: State, service: Text, target: Version?) {
       and @users.has(name) == (name == service or (old @users).has(name))
   }
 
-  claim if (old self).overlooks_nothing(state) { @overlooks_nothing(state) }
+  claim if (old self).overlooks_nothing(state) and (old self).is_back(service, target) {
+    @overlooks_nothing(state)
+  }
 
+  affected = @users_affected(service, target)
+  @place(state, service, target)
+  if target is some(version) {
+    @review_needs_of(state, service, build_of(state, service, version).needs)
+  }
+
+  @review_needs_on(state, service, affected)
+}
+
+// Moves the service without judging any need.
+fn Paper.place(edit self, state: State, service: Text, target: Version?) {
+  claim every user: Text {
+    every needed: Text {
+      if (old self).is_tracked(state, user, needed)
+          and (old self).is_back(service, target)
+          and user != service
+          and not (needed == service and (old self).is_affected(user, service, target)) {
+        @is_tracked(state, user, needed)
+      }
+    }
+  }
+
+  _ = @users.get_or_insert(service, Map())
   _ = @unmet.swap_remove(service)
   if target is some(version) {
     @running[service] = version
-    @review_needs_of(state, service, build_of(state, service, version).needs)
   } else {
     _ = @running.swap_remove(service)
   }
+}
 
-  @review_needs_on(state, service)
+// Those whose need of a service has to be judged again if it goes back to `target`. The first time
+// that it moves, its users aren't known, so that's the whole ring.
+fn Paper.users_affected(self, needed: Text, target: Version?) -> List<Text> {
+  claim every user: Text {
+    if @is_affected(user, needed, target) { result.has(user) }
+  }
+
+  users = @users.get(needed) else return @running.keys()
+  version = target else return users.keys()
+  users.filter_map((user, edge) => if version <= edge { copy user } else { none })
 }
 
 fn Paper.review_needs_of(edit self, state: State, user: Text, needs: Needs) {
   claim @adds_to(state, old self)
-  claim every name: Text { @users.has(name) == (old @users).has(name) }
-  claim every needed, _ in needs {
-    @is_noted(state, user, needed) and @is_listed(state, user, needed)
-  }
+  claim every needed, _ in needs { @is_tracked(state, user, needed) }
 
   for needed, _ in needs {
     invariant @adds_to(state, old self)
-    invariant every name: Text { @users.has(name) == (old @users).has(name) }
-    invariant every name, _ in needs {
-      _rest.has(name) or (@is_noted(state, user, name) and @is_listed(state, user, name))
-    }
+    invariant every name, _ in needs { _rest.has(name) or @is_tracked(state, user, name) }
 
-    if edit @users.get(needed) is some(users) { users.push_unique(user) }
-    @note(user, needed, @judge(state, user, needed))
+    @review(state, user, needed)
   }
 }
 
-// The first time that a service moves, this goes through the whole ring to find its users.
-fn Paper.review_needs_on(edit self, state: State, needed: Text) {
+fn Paper.review_needs_on(edit self, state: State, needed: Text, users: [Text]) {
   claim @adds_to(state, old self)
-  claim every name: Text {
-    @users.has(name) == (name == needed or (old @users).has(name))
+  claim every user in users { @is_tracked(state, user, needed) }
+
+  for at, user in users {
+    invariant @adds_to(state, old self)
+    invariant every name in users[..at] { @is_tracked(state, name, needed) }
+
+    @review(state, user, needed)
   }
-
-  claim every user: Text {
-    if (old self).is_listed(state, user, needed) { @is_noted(state, user, needed) }
-  }
-
-  candidates = @users.get(needed) else @running.keys()
-  var users = List<Text>()
-  for at, user in candidates {
-    invariant @adds_to(state, old self) and identical(@users, old @users)
-    invariant every name in candidates[..at] {
-      @is_noted(state, name, needed)
-        and if @range_needed(state, name, needed) is not none { users.has(name) }
-    }
-
-    need = @judge(state, user, needed)
-    @note(user, needed, need)
-    if need is not :absent { users.push(user) }
-  }
-
-  @users[needed] = users
 }
 
-fn Paper.note(edit self, user: Text, needed: Text, need: Need) {
+fn Paper.review(edit self, state: State, user: Text, needed: Text) {
+  claim @adds_to(state, old self) and @is_tracked(state, user, needed)
+
+  need = @judge(state, user, needed) else return
+  if edit @users.get(needed) is some(users) { users[user] = need.edge }
+  @note(user, needed, need.is_met)
+}
+
+fn Paper.note(edit self, user: Text, needed: Text, is_met: Bool) {
   claim identical(self, Paper { ..old self, unmet: @unmet })
   claim every a: Text {
     every b: Text {
       @has_noted(a, b)
-        == if a == user and b == needed { need is :unmet } else { (old self).has_noted(a, b) }
+        == if a == user and b == needed { not is_met } else { (old self).has_noted(a, b) }
     }
   }
 
-  if need is :unmet {
+  if not is_met {
     @unmet.get_or_insert(user, Set()).add(needed)
   } else if edit @unmet.get(user) is some(others) {
     _ = others.swap_remove(needed)
@@ -191,19 +211,38 @@ fn Paper.note(edit self, user: Text, needed: Text, need: Need) {
   }
 }
 
-type Need = absent | met | unmet
+// Whether a need is met can't change until the needed service goes back to `edge`, or past it.
+data Need { is_met: Bool, edge: Version }
 
-fn Paper.judge(self, state: State, user: Text, needed: Text) -> Need {
-  claim (result is :absent) == (@range_needed(state, user, needed) is none)
-  claim (result is :unmet) == @lacks(state, user, needed)
+// Returns none if the user has no such need.
+fn Paper.judge(self, state: State, user: Text, needed: Text) -> Need? {
+  claim (result is none) == (@range_needed(state, user, needed) is none)
+  claim if result is some(need) {
+    need.is_met != @lacks(state, user, needed) and @is_steady_above(state, user, needed, need.edge)
+  }
 
-  version = @running.get(user) else return :absent
+  version = try @running.get(user)
   need = state.builds.read((user, version), build => {
-    range = build.needs.get(needed) else return Need.absent
-    if @running.get(needed) is some(found) and range.allows(found) { :met } else { :unmet }
+    range = try build.needs.get(needed)
+    found = @running.get(needed) else return some(Need { is_met: false, edge: oldest })
+    some(Need { is_met: range.allows(found), edge: next_edge(range, found) })
   })
 
   need else panic("a build that has run exists")
+}
+
+// The newest version that the range names, up to `found`.
+fn next_edge(range: Range, found: Version) -> Version {
+  claim is_steady(range, result, found)
+
+  var edge = oldest
+  if range.at_least <= found { edge = range.at_least }
+  if range.below is some(limit) and edge < limit <= found { edge = limit }
+  for excepted in range.except {
+    if edge < excepted <= found { edge = excepted }
+  }
+
+  edge
 }
 
 fn build_of(state: State, service: Text, version: Version) -> Build {

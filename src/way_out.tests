@@ -224,3 +224,26 @@ test "ways out agree with a plain model" (seed: u64) {
     }
   }
 }
+
+// Judging every user at every step would take this past its time limit.
+test "a service with many users can go back through many builds" {
+  last = 50_000
+  var state = State {}, running = Running()
+  for major in 1..=last {
+    needs = if major == 1 { Map<Name, Range>() } else { Map.of_pairs([(Name("db"), any_version)]) }
+    state.builds.put(("api", version_of(major)), Build { needs })
+    state.has_run.put(("ring", "api", version_of(major)), "")
+  }
+
+  state.builds.put(("db", version_of(1)), Build { needs: Map() })
+  running["db"] = version_of(1)
+  running["api"] = version_of(last)
+  for number in 0..1_998 {
+    needs = Map.of_pairs([(Name("api"), any_version)])
+    state.builds.put(("user-{number}", version_of(1)), Build { needs })
+    running["user-{number}"] = version_of(1)
+  }
+
+  expect json.encode(moves_out(state, "ring", running, "db"))
+    == `{"api":{"roll_back":"1.0.0"},"db":"remove"}`
+}

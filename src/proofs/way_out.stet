@@ -67,33 +67,57 @@ spec fn Paper.has_noted(self, user: Text, needed: Text) -> Bool {
   @unmet.get(user) is some(others) and others.has(needed)
 }
 
-spec fn Paper.is_noted(self, state: State, user: Text, needed: Text) -> Bool {
-  if @lacks(state, user, needed) { @has_noted(user, needed) }
+// The range gives every version that's newer than `edge`, up to `found`, the same answer.
+spec fn is_steady(range: Range, edge: Version, found: Version) -> Bool {
+  every version: Version {
+    if is_older(edge, version) and is_older(version, found) {
+      is_in_range(version, range) == is_in_range(found, range)
+    }
+  }
 }
 
-spec fn Paper.is_listed(self, state: State, user: Text, needed: Text) -> Bool {
-  if @range_needed(state, user, needed) is not none and @users.get(needed) is some(users) {
-    users.has(user)
+spec fn Paper.is_steady_above(self, state: State, user: Text, needed: Text, edge: Version) -> Bool {
+  if @range_needed(state, user, needed) is some(range) and @running.get(needed) is some(found) {
+    is_steady(range, edge, found)
   }
+}
+
+// The need is noted if it's unmet, and will be judged again before that can change.
+spec fn Paper.is_tracked(self, state: State, user: Text, needed: Text) -> Bool {
+  (if @lacks(state, user, needed) { @has_noted(user, needed) })
+    and if @range_needed(state, user, needed) is not none and @users.get(needed) is some(users) {
+      users.get(user) is some(edge) and @is_steady_above(state, user, needed, edge)
+    }
 }
 
 spec fn Paper.overlooks_nothing(self, state: State) -> Bool {
   (every service, version in @running { state.builds.row((service, version)) is not none })
     and every user: Text {
-      every needed: Text {
-        @is_noted(state, user, needed) and @is_listed(state, user, needed)
-      }
+      every needed: Text { @is_tracked(state, user, needed) }
     }
 }
 
 // Nothing has moved since `earlier`, and nothing that it knew has been lost.
 spec fn Paper.adds_to(self, state: State, earlier: Paper) -> Bool {
-  @ring == earlier.ring and identical(@running, earlier.running) and every user: Text {
-    every needed: Text {
-      (if earlier.is_noted(state, user, needed) { @is_noted(state, user, needed) })
-        and if earlier.is_listed(state, user, needed) { @is_listed(state, user, needed) }
+  @ring == earlier.ring
+    and identical(@running, earlier.running)
+    and (every name: Text { @users.has(name) == earlier.users.has(name) })
+    and every user: Text {
+      every needed: Text {
+        if earlier.is_tracked(state, user, needed) { @is_tracked(state, user, needed) }
+      }
     }
+}
+
+spec fn Paper.is_back(self, service: Text, target: Version?) -> Bool {
+  if target is some(version) {
+    @running.get(service) is some(from) and is_older(version, from)
   }
+}
+
+spec fn Paper.is_affected(self, user: Text, needed: Text, target: Version?) -> Bool {
+  users = @users.get(needed) else return @running.has(user)
+  users.get(user) is some(edge) and if target is some(version) { not is_older(edge, version) }
 }
 
 spec fn is_fallback(
