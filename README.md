@@ -53,6 +53,7 @@ each service that it rolls back or removes ran at when it was requested, or null
 | `not_newer`, `skips_ring` | A promoted build is newer than the one that it replaces, and is running in the ring before |
 | `moved_on` | A service that's rolled back or removed is still at the version in `from`. If it isn't, this takes the place of the next three |
 | `not_running`, `not_older`, `never_ran` | A rollback is of a running service, to an older build that has run in this ring. Where the service isn't running, it can only put back the build that its latest removal took out of this ring, if that's stable |
+| `recalled` | No move promotes, rolls back to or puts back a build that's recalled |
 | `frozen` | No promotion happens during a freeze on its ring. Rollbacks do |
 | `needs_approval` | A promotion has the ring's number of approvals from each team whose service moves. Any rollout has at least one from each such team whose own it isn't |
 | `over_cap` | Afterward, exposure is within the cap |
@@ -71,11 +72,37 @@ each service that it rolls back or removes ran at when it was requested, or null
   requester's own never counts.
 - **The history** has a numbered event for each change, with who made it and when.
 
+## Getting rid of a bad build
+
+**Recall it,** and no ring starts running it, nor can it be declared stable, until a release manager
+lifts the recall. A build shows its `recall`, as null or `{"by","at","reason"}`. A recall moves
+nothing: a stable build stays stable, and one that's running still meets others' needs. Recalling it
+again, or lifting where there's no recall, changes nothing.
+
+**Ask for its way out,** which any build has, recalled or not. There's an item for each ring where it
+runs, widest first, to post to `/rollouts` as it stands:
+
+    {"items":[{"ring":"canary","moves":{"api":{"roll_back":"1.0.0"},"web":"remove"}}]}
+
+The moves are worked out on paper, for each ring alone. A service's fallbacks are its builds that
+have run in that ring, aren't recalled, and are older than the one that it has reached on paper. A
+removed service has none. Stepping back moves it to its newest fallback, or removes it if it has none.
+
+1. Step this build's service back.
+2. Take the first unmet need, by the name of the service that has it and then of the one needed. If
+   the needed service has a fallback in that range, move it to the newest such. Otherwise step back
+   the service that has the need.
+3. Repeat step 2 until every need is met.
+
+`moves` is null if more than 100 services changed. Approvals and the cap are judged as usual, when
+it's applied.
+
 ## When memory is full
 
 The server counts as full once its data takes 60% of its memory limit (`STET_MEMORY`), and until
 that's under 59% again. Most writes then get a 507. But requesting, approving and applying a rollout
-that promotes nothing still work, for each person's first 100 such writes in a UTC day.
+that promotes nothing still work, as do recalling a build and lifting a recall, for each person's
+first 100 such writes in a UTC day.
 
 They have the room up to 75%, which holds about 1,200 of the largest requests in 400 MB, 200 in
 64 MB, and hardly any in 32 MB. Past that, only those of a few moves are saved, up to 77%. A caller
@@ -96,6 +123,8 @@ times are RFC 3339. Lists other than the rings come in pages: pass `limit`, and 
 | `POST`, `DELETE /people/:name/token` | admin | None. It replaces or revokes their token |
 | `POST /services` | developer on the team | `name`, `team` |
 | `POST /services/:service/builds` | developer on the team | `version`, `needs?` |
+| `PUT /services/:service/builds/:version/recall` | developer on the team, or a release manager | `reason` |
+| `DELETE /services/:service/builds/:version/recall` | release manager | None |
 | `POST /rollouts` | developer on one of its teams | `ring`, `moves`, `reason?` |
 | `PUT /rollouts/:id/approval` | approver on one of its teams | None. It gives or renews their approval |
 | `DELETE /rollouts/:id/approval` | whoever gave it | None. It withdraws their approval |
@@ -114,6 +143,8 @@ times are RFC 3339. Lists other than the rings come in pages: pass `limit`, and 
 | `GET /rings`, `/rings/:ring` | What runs where |
 | `GET /rollouts?status=pending`, `/rollouts/:id` | Rollouts, which are `pending`, `applied` or `canceled` |
 | `GET /rollouts/:id/obstacles` | What would stop it now |
+| `GET /recalls` | The recalled builds that still run, by service and then oldest first, each with its `rings`, widest first |
+| `GET /services/:service/builds/:version/way-out` | The moves that take it out of each ring |
 | `GET /freezes` | The freezes that haven't ended |
 | `GET /exposure` | The cap, the total and each service's part |
 | `GET /history?about=service:api` | Events, newest first. `about` is optional, and may also be `ring:NAME`, `rollout:ID`, `person:NAME`, `freezes` or `cap` |
@@ -130,6 +161,8 @@ times are RFC 3339. Lists other than the rings come in pages: pass `limit`, and 
   running in the ring just before, where there is one, or if the ring lacks the service and gets
   back the stable build that was last removed from it. A rollback adds nothing else to a ring.
 - A rollback or a removal only takes out the build that was running when it was requested.
+- While a build is recalled, no ring starts running it, and it doesn't become stable. A recall stays
+  as it is until a release manager lifts it.
 - A rollout is a team's own only while its requester has the token that they had at the request.
 - Every build that runs in a ring is noted, for good, as one to roll back to there.
 - A ring that a pending or applied rollout names is never removed. A stable build stays stable, and
@@ -142,16 +175,21 @@ times are RFC 3339. Lists other than the rings come in pages: pass `limit`, and 
   for a team that its giver wasn't on when they gave it.
 - Each change adds one event, with the next number, its caller and its time. What the event says is
   what happened, and no saved row changes that it isn't about. No event is edited or removed.
-- A person's daily 100 are used up only by their own requests, approvals and applications of rollouts
-  that promote nothing, one at a time.
+- A person's daily 100 are used up one at a time, and only by their own recalls and lifts, and their
+  own requests, approvals and applications of rollouts that promote nothing.
 
 **Proved,** of the gate: it reports no obstacle for a rollout that meets all of the rules, and asks
 for just the approvals that the table gives. So a team's own rollback waits for no approval or
 freeze, and the cap stops it only if it goes back to a build that isn't stable.
 
-**Proved,** of the check for room: it refuses a write for a rollout just when it's told that memory
-is full, and the rollout promotes something or the caller's daily 100 are used up. That each route
-makes the right check, and that the room is really there, are only tested.
+**Proved,** of a way out: it has items for just the rings where the build runs. If an item has moves,
+and nothing has changed, they take the build out of that ring, and meet no obstacle but approvals and
+the cap. That they're the very moves that the three steps give, that they're null only past 100
+services, and the order of the items, are only tested.
+
+**Proved,** of the check for room: it refuses a write for a rollout or a recall just when it's told
+that memory is full, and the write is for a promotion or the caller's daily 100 are used up. That
+each route makes the right check, and that the room is really there, are only tested.
 
 **Where the proofs stop:**
 - They take the store's word that changes are made one at a time, and are saved whole or not at all.
@@ -168,7 +206,7 @@ including the cap, are also checked at each change, which gets a 500 if it break
 
 **Only tested:** signing in, even as a token is revoked; reading requests and versions; that a valid
 request is accepted, and saves what it asked for; the limits on services, rings and freezes; what
-replies and obstacles say; and which events `?about=` finds. The tests include races, crashes and
-disk faults, a comparison with a plain model, a ring of the largest size, and a server whose memory
-is full. They also try each route with each role, and search with generated requests, which have to
-get rollouts applied.
+replies and obstacles say; which builds `GET /recalls` lists; and which events `?about=` finds. The
+tests include races, crashes and disk faults, comparisons with plain models of the gate and of the
+way out, a ring of the largest size, and a server whose memory is full. They also try each route with
+each role, and search with generated requests, which have to get rollouts applied.
