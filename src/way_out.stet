@@ -166,24 +166,14 @@ fn Paper.review_needs_of(edit self, state: State, user: Text, needs: Needs) {
   claim @adds_to(state, old self)
   claim every needed, _ in needs { @is_tracked(state, user, needed) }
 
-  for needed, _ in needs {
-    invariant @adds_to(state, old self)
-    invariant every name, _ in needs { _rest.has(name) or @is_tracked(state, user, name) }
-
-    @review(state, user, needed)
-  }
+  for needed, _ in needs { @review(state, user, needed) }
 }
 
 fn Paper.review_needs_on(edit self, state: State, needed: Text, users: [Text]) {
   claim @adds_to(state, old self)
   claim every user in users { @is_tracked(state, user, needed) }
 
-  for at, user in users {
-    invariant @adds_to(state, old self)
-    invariant every name in users[..at] { @is_tracked(state, name, needed) }
-
-    @review(state, user, needed)
-  }
+  for user in users { @review(state, user, needed) }
 }
 
 fn Paper.review(edit self, state: State, user: Text, needed: Text) {
