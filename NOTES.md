@@ -1,7 +1,11 @@
 # Notes
 
 ## Open questions about the spec
-None.
+- Should a ring's share be allowed to rise when that would put exposure over the cap? The ticket
+  says that a share may go up and counts at once, and doesn't mention the cap. Rule 5 is kept, so
+  such a request gets a 409 `over_cap`. If the traffic has already moved, exposure reads too low
+  until a release manager raises the cap, or builds are declared stable or rolled back, and the
+  share is sent again. The cap can't pass 100, so raising it isn't always enough.
 
 ## Rules that must always hold
 1. No ring ever runs a service without the services that it needs, at versions that it can use,
@@ -13,7 +17,8 @@ None.
 4. Nothing is promoted to a ring while it's frozen. A freeze that began as it was declared holds
    even if the clock is set back.
 5. The share of users on builds that aren't stable is never over the cap. So the cap also stops a
-   rollback to an unstable build, but never one to a stable build, or to none.
+   rollback to an unstable build, but never one to a stable build, or to none. It stops a rise in a
+   ring's share too.
 6. A promotion has enough approvals at the moment that it takes effect, and its requester's own is
    never one of them.
 7. Every change is in the history, as it happened and with who made it, and the history is never
@@ -34,6 +39,8 @@ None.
 15. Only a release manager lifts a recall.
 16. If nothing has changed since a way out was shown, its moves take the build out of that ring, and
     meet no obstacle but approvals and the cap.
+17. Changing a share moves no build, and never changes the order of the rings.
+18. Only a release manager changes a share, and each change is in the history.
 
 ## Other rules that a user would notice
 - Admins manage people and take no part in releases. They're trusted, since they can issue anyone's
@@ -50,8 +57,9 @@ None.
   On the paths for recalls, an unknown build gets 404 before the caller's role is looked at.
 - A way out never adds a service to a ring or moves one forward, even where that would change fewer.
 - The cap can't be set below the present exposure. To stop promotions, declare a freeze.
-- A ring's share never changes. A ring can be added between others, and promotions then have to go
-  through it.
+- A ring can be added between others, and promotions then have to go through it.
+- A change to a ring gets 400 if its `share` or `approvals` is null. A share that's both out of order
+  and over the cap gets `out_of_order`. A change that repeats the present values still adds an event.
 - A rollback affects one ring. The build stays in any wider ring that it has reached, and can go on
   from there unless it's recalled, since a promotion looks only at the ring just before.
 - A removal that was applied before removals were recorded can't be undone.
