@@ -104,6 +104,7 @@ fn is_applied(before: State, after: State, told: Applied) -> Bool {
   ring = after.rings.get(name) else return false
   ends(before, after, OfRollout { rollout, ring: name, moves }, :applied)
     and ring.last_rollout == rollout
+    and ring.share == was.share
     and ring.approvals == was.approvals
     and moves.all((service, _) => replaced.has(service))
     and replaced.all(

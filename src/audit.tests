@@ -2,7 +2,7 @@
 import json
 import ./history { Action }
 import ./samples {
-  cancel, force, freeze_from, person, promotion, recall_by, sign, v1, v2, v3, withdraw,
+  cancel, force, freeze_from, person, promotion, recall_by, set_share, sign, v1, v2, v3, withdraw,
 }
 import ./services { Build, Service }
 
@@ -180,6 +180,18 @@ test "an event doesn't cover a second change to the row that it names" {
     told.event(),
   ])
   expect broken == untrue
+}
+
+test "a change of share needs an event that has the new share" {
+  event = `{"type":"ring_changed","ring":"canary","share":5,"approvals":0}`
+  (events, expected) = each<(List<Text>, Str)>(
+    ([event], ""),
+    ([event.replace("5", "1")], untrue),
+    ([`{"type":"ring_changed","ring":"used","share":10,"approvals":0}`], unrecorded),
+    ([], unrecorded),
+  )
+
+  expect broken_rule("manager", state => set_share(edit state, "canary", 5), events) == expected
 }
 
 test "a recall has the caller and the time of its event" {

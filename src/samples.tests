@@ -8,7 +8,7 @@ import ./names { Name }
 import ./people { Person, Role }
 import ./plans { Plan }
 import ./recalls { Recall }
-import ./rings { Percent, Ring }
+import ./rings { Percent, Ring, Share }
 import ./rollouts { Rollout, Status }
 import ./services { Build, Service }
 import ./state { State }
@@ -76,6 +76,10 @@ pub fn sample() -> State {
 
 fn tx_for(user: Str) -> Tx {
   saved_state.fake_tx(user, Moment.epoch(), role: if user == "admin" { admin_role } else { 0 })
+}
+
+pub fn set_share(edit state: State, name: Str, share: Share) {
+  _ = state.rings.update(name, ring => ring.share = share)
 }
 
 pub fn cancel(edit state: State, id: Str) {

@@ -94,7 +94,9 @@ pub State is saved_state.Stored {
     kept_by_team = tx.keeps_rule("only a team's developers add its services and builds", by_team)
     proved require kept_by_team
 
-    same_terms = rings.all_changes(before.rings, (_, was, now) => was?.approvals == now?.approvals)
+    same_terms = rings.all_changes(before.rings, (_, was, now) => {
+      was?.share == now?.share and was?.approvals == now?.approvals
+    })
       and freezes.all_changes(before.freezes, (_, _, _) => false)
       and stable.all_changes(before.stable, (_, _, _) => false)
       and cap == before.cap
@@ -163,21 +165,38 @@ pub State is saved_state.Stored {
     kept_writable = tx.keeps_rule("a freeze's times can be written in RFC 3339", is_writable)
     proved require kept_writable
 
-    share_is_fixed = rings.all_changes(before.rings, (_, was, now) => {
-      was is none or now is none or was?.share == now?.share
-    })
-
-    kept_share = tx.keeps_rule("a ring keeps its share", share_is_fixed)
-    proved require kept_share
-
-    is_unique = rings.all_changes(before.rings, (name, was, now) => match (was, now) {
-      (none, some(added)) =>
-        rings.all().to_list().all(((other, ring)) => other == name or ring.share != added.share)
-      else => true
+    is_unique = rings.all_changes(before.rings, (name, was, now) => {
+      changed = now else return true
+      was?.share == changed.share
+        or rings.all()
+          .to_list()
+          .all(((other, ring)) => other == name or ring.share != changed.share)
     })
 
     kept_unique = tx.keeps_rule("no two rings have the same share", is_unique)
     proved require kept_unique
+
+    is_in_place = rings.all_changes(before.rings, (_, was, now) => match (was, now) {
+      (some(old_ring), some(ring)) if ring.share != old_ring.share => before.rings.all()
+        .to_list()
+        .all(((name, old_other)) => {
+          other = rings.get(name) else return true
+          (other.share < ring.share) == (old_other.share < old_ring.share)
+        })
+      else => true
+    })
+
+    kept_in_place = tx.keeps_rule("the rings stay in their order", is_in_place)
+    proved require kept_in_place
+
+    same_shares = rings.all_changes(before.rings, (_, was, now) => {
+      was is none or now is none or was?.share == now?.share
+    })
+
+    moves_nothing =
+      same_shares or rings.all_changes(before.rings, (_, was, now) => was?.running == now?.running)
+    kept_still = tx.keeps_rule("changing a share moves no build", moves_nothing)
+    proved require kept_still
 
     has_ring = rings.all_changes(before.rings, (name, _, now) => {
       now is not none or rollouts.count_by(it => it.uses_ring, name) == 0

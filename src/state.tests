@@ -1,8 +1,8 @@
 // These tests break each rule in `State.rules` on purpose. The routes never do, so nothing else
 // would notice if one were weakened.
 import ./samples {
-  cancel, force, force_removal, freeze_from, person, promotion, recall_by, removal, sign, v1, v2,
-  v3, withdraw,
+  cancel, force, force_removal, freeze_from, person, promotion, recall_by, removal, set_share, sign,
+  v1, v2, v3, withdraw,
 }
 import ./services { Build }
 
@@ -48,6 +48,7 @@ test "only a release manager sets the terms of releases" {
   expect broken_rule(user, state => _ = state.rings.update("canary", ring => ring.approvals = 1))
     == expected
 
+  expect broken_rule(user, state => set_share(edit state, "canary", 5)) == expected
   expect broken_rule(user, state => state.freezes.put("f", freeze_from(0s))) == expected
   expect broken_rule(user, state => state.cap = 100) == expected
   expect broken_rule(user, state => state.stable.put(("api", v1), Moment.epoch())) == expected
@@ -106,16 +107,37 @@ test "a freeze's times can be written in RFC 3339" {
     == "a freeze's times can be written in RFC 3339"
 }
 
-test "a ring keeps its share" {
-  expect broken_rule("manager", state => _ = state.rings.update("canary", ring => ring.share = 50))
-    == "a ring keeps its share"
-}
-
 test "no two rings have the same share" {
   twin = Ring { share: 1, approvals: 0, running: Map() }
   expect broken_rule("manager", state => state.rings.put("new", Ring { ..twin, share: 1.01 })) == ""
   expect broken_rule("manager", state => state.rings.put("new", twin))
     == "no two rings have the same share"
+  expect broken_rule("manager", state => set_share(edit state, "canary", 10))
+    == "no two rings have the same share"
+}
+
+test "the rings stay in their order" {
+  rule = "the rings stay in their order"
+  (share, expected) = each<(Share, Str)>((0.99, rule), (1.01, ""), (19.99, ""), (20.01, rule))
+  expect broken_rule("manager", state => set_share(edit state, "used", share)) == expected
+
+  // Neither passes the share that the other had.
+  broken = broken_rule("manager", state => {
+    set_share(edit state, "canary", 6)
+    set_share(edit state, "used", 5)
+  })
+
+  expect broken == rule
+}
+
+test "changing a share moves no build" {
+  ring = each("canary", "used")
+  broken = broken_rule("manager", state => {
+    set_share(edit state, ring, 5)
+    force(edit state, "open", v1)
+  })
+
+  expect broken == "changing a share moves no build"
 }
 
 test "a pending or applied rollout's ring exists" {
@@ -291,4 +313,19 @@ test "exposure is within the cap" {
   })
 
   expect broken == "exposure is within the cap"
+}
+
+test "a wider ring is within the cap too" {
+  var before = samples.sample()
+  before.cap = 15
+  (share, expected) = each<(Share, Str)>(
+    (15, "every change is in the history"),
+    (15.01, "exposure is within the cap"),
+  )
+  expect samples.first_broken_rule(
+    "manager",
+    state => set_share(edit state, "used", share),
+    [],
+    before,
+  ) == expected
 }
