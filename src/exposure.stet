@@ -109,6 +109,19 @@ fn rings_after(state: State, plan: Plan, ring: Ring) -> List<Ring> {
   others.map(((_, other)) => other) + [Ring { ..ring, running: moved(ring.running, plan.moves) }]
 }
 
+// For a change that has widened a ring. `state` has the new share.
+pub fn require_within_cap(state: State) {
+  claim fails == (exposed(state, all_rings(state)) > state.cap.units)
+
+  would_be = total(state)
+  if would_be > state.cap {
+    fail error.conflict(
+      "{would_be}% would be exposed, and the cap is {state.cap}%",
+      code: "over_cap",
+    )
+  }
+}
+
 pub fn total(state: State) -> Percent {
   claim result.units == exposed(state, all_rings(state))
 

@@ -1,6 +1,6 @@
 import tasks
 import server/scenarios
-import ./scenes { Company, outcome, refusal, sign_off, with_company }
+import ./scenes { Company, outcome, refusal, sign_off, with_builds_under_way, with_company }
 
 with scenarios
 
@@ -68,6 +68,26 @@ test "a rollback to an unstable build isn't a way around the cap" {
 
     _ = it.manager.put("/services/api/builds/1.0.0/stable", "")
     expect outcome(it.roll_out("canary", `{"api":{"roll_back":"1.0.0"}}`)) == "applied"
+  })
+}
+
+test "a wider ring isn't a way around the cap" {
+  with_builds_under_way(it => {
+    (listed, events) = (it.manager.get("/rings").body, it.manager.get("/history").body)
+    refused = it.manager.patch("/rings/early", `{"share":24.01,"approvals":3}`)
+    expect refusal(refused) == "409 over_cap"
+    expect refused.text_at("message") == "25.01% would be exposed, and the cap is 25.00%"
+    expect it.manager.get("/rings").body == listed and it.manager.get("/history").body == events
+
+    expect it.set_share("early", "24").status() == 200
+    expect refusal(it.set_share("canary", "1.01")) == "409 over_cap"
+    give_cap(it, "25.01")
+    expect it.set_share("canary", "1.01").status() == 200
+
+    // A ring whose builds are all stable exposes nobody, however wide it is.
+    it.declare_stable("web", "1.0.0")
+    expect it.set_share("early", "99.99").status() == 200
+    expect it.exposure() == "1.01"
   })
 }
 

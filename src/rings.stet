@@ -4,6 +4,7 @@ import json { Json }
 import server/http { Created, Reply, Request, Response, SignedIn }
 import server/verbs { Verbs }
 import ./access
+import ./exposure
 import ./history { RingSettings }
 import ./names { Name }
 import ./room
@@ -37,7 +38,7 @@ pub fn add_routes(edit router: http.Router<Text>) {
   router.read("GET /rings", list)
   router.read("GET /rings/:ring", show)
   router.write("POST /rings", add)
-  router.write("PATCH /rings/:ring", set_approvals)
+  router.write("PATCH /rings/:ring", change)
   router.write("DELETE /rings/:ring", remove)
 }
 
@@ -86,29 +87,45 @@ fn add(caller: SignedIn<Text>, request: Request, new: NewRing) -> Response {
   })
 }
 
-// A ring's share can't change, since that would expose more users without a promotion.
-data RingChange is Json { approvals: ApprovalCount }
+// A field that's left out stays as it is.
+data RingChange { share: Share? = none, approvals: ApprovalCount? = none }
+  where share is not none or approvals is not none, "must have a share, approvals or both"
 
-fn set_approvals(
-  caller: SignedIn<Text>,
-  request: Request,
-  ring: Name,
-  change: RingChange,
-) -> Response {
+RingChange is Json { null_is_none = false }
+
+fn change(caller: SignedIn<Text>, request: Request, ring: Name, new: RingChange) -> Response {
   space = room.measure()
   database.write(request, caller, (state, tx) => {
     access.require_role(state, tx, :release_manager)
-    changed = Ring { ..error.found(state.rings.get(ring)), approvals: change.approvals }
-    space.require_some()
+    was = error.found(state.rings.get(ring))
+    (share, approvals) = (new.share else was.share, new.approvals else was.approvals)
+    if share != was.share { require_same_place(state, was.share, share) }
+
+    changed = Ring { ..was, share, approvals }
     state.rings.put(ring, changed)
-    settings = RingSettings { ring, share: changed.share, approvals: changed.approvals }
-    history.record(edit state, tx, :ring_changed(settings))
+    history.record(edit state, tx, :ring_changed(RingSettings { ring, share, approvals }))
+
+    // The new share counts for what already runs there. A refusal undoes the edits above.
+    if share > was.share { exposure.require_within_cap(state) }
+    space.require_some()
     http.json_of(200, view(ring, changed))
   })
 }
 
+// For a ring whose share goes from `was` to `share`, which mustn't reach or pass another's.
+fn require_same_place(state: State, was: Share, share: Share) {
+  shares = state.rings.all().values().map(ring => ring.share)
+  if shares.filter(it => it < was).max() is some(before) and share <= before {
+    fail error.conflict("the ring before has a share of {before}%", code: "out_of_order")
+  }
+
+  if shares.filter(it => it > was).min() is some(after) and share >= after {
+    fail error.conflict("the ring after has a share of {after}%", code: "out_of_order")
+  }
+}
+
 // This is for a ring that was added by mistake. One that has been used stays, so that its name
-// can't be given another share under the approvals and the past builds that name it.
+// can't be given another place in the order, under the approvals and the past builds that name it.
 fn remove(caller: SignedIn<Text>, request: Request, ring: Name) -> Response {
   database.write(request, caller, (state, tx) => {
     access.require_role(state, tx, :release_manager)

@@ -50,6 +50,14 @@ test "when memory is full, a rollout goes on only if it promotes nothing" {
   })
 }
 
+test "when memory is full, a ring's share can't change" {
+  with_api_released(it => {
+    Memory.full = true
+    expect refusal(it.set_share("canary", each("0.5", "5"))) == "507 memory"
+    expect it.manager.get("/rings/canary").json_at("share") == "1.00"
+  })
+}
+
 test "an allowance counts its owner's writes for rollbacks that succeed, full or not" {
   with_api_released(it => {
     expect outcome(it.roll_out("prod", `{"api":{"roll_back":"1.0.0"}}`)) == "applied"    // two

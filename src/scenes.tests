@@ -137,6 +137,56 @@ pub fn with_stack_released(scene: fn(Company)) {
   })
 }
 
+// Where a change of share starts. The rings are canary, early and prod, with the shares 1, 10 and
+// 100. api 1.0.0 is stable, and has gone through all three. Then api 1.1.0 has reached canary, and
+// web 1.0.0 early, so exposure is 11.
+pub fn with_builds_under_way(scene: fn(Company)) {
+  with_server(() => {
+    company = Company {
+      manager: add_person("mo", ["release_manager"]),
+      developer: add_person("ann", ["developer"], ["shop"]),
+      shop_approver: add_person("bo", ["approver"], ["shop"]),
+      bank_developer: add_person("bank-dev", ["developer"], ["bank"]),
+      bank_approver: add_person("bank-approver", ["approver"], ["bank"]),
+    }
+
+    for (client, path, body) in [
+      (company.manager, "/rings", `{"name":"canary","share":1,"approvals":0}`),
+      (company.manager, "/rings", `{"name":"early","share":10,"approvals":1}`),
+      (company.manager, "/rings", `{"name":"prod","share":100,"approvals":1}`),
+      (company.developer, "/services", `{"name":"api","team":"shop"}`),
+      (company.developer, "/services", `{"name":"web","team":"shop"}`),
+      (company.developer, "/services/api/builds", `{"version":"1.0.0"}`),
+      (company.developer, "/services/api/builds", `{"version":"1.1.0"}`),
+      (company.developer, "/services/web/builds", `{"version":"1.0.0"}`),
+    ] {
+      expect client.post(path, body).status() == 201
+    }
+
+    company.declare_stable("api", "1.0.0")
+    for (ring, builds) in [
+      ("canary", `{"api":"1.0.0"}`),
+      ("early", `{"api":"1.0.0"}`),
+      ("prod", `{"api":"1.0.0"}`),
+      ("canary", `{"api":"1.1.0","web":"1.0.0"}`),
+      ("early", `{"web":"1.0.0"}`),
+    ] {
+      id = company.request_promotion(ring, builds)
+      _ = sign_off(company.shop_approver, id)
+      expect outcome(company.apply(id)) == "applied"
+    }
+
+    expect company.exposure() == "11.00"
+    scene(company)
+  })
+}
+
+pub fn Company.set_share(self, ring: Str, share: Str) -> Reply {
+  @manager.patch("/rings/{ring}", "\{\"share\":{share}}")
+}
+
+pub fn Company.exposure(self) -> Text { @manager.get("/exposure").json_at("total") }
+
 // Promotes the shop's builds through canary and prod.
 pub fn Company.release(self, builds: Str) {
   expect outcome(@promote("canary", builds)) == "applied"
