@@ -1,15 +1,16 @@
 // Compares the server with a plain model of README.md's rules, which calls none of its code.
 // Versions are single numbers here, and 2 stands for 2.0.0.
 import server/scenarios { kill, move_clock, start }
-import ./scenes { Company, lift_recall, outcome, recall, sign_off, with_company }
+import ./scenes { Company, lift_recall, outcome, recall, refusal, sign_off, with_company }
 
 type App = api | web | db
 type Major = Int where 1 <= it <= 3
+type WholeShare = Int where 0 <= it <= 30
 
-table Stage | share: Int | needs_approval: Bool {
-  staging   | 0          | false
-  canary    | 5          | false
-  wide      | 15         | true
+table Stage | first_share: Int | needs_approval: Bool {
+  staging   | 0                | false
+  canary    | 5                | false
+  wide      | 15               | true
 }
 
 // A build of `app` can use `other` at `more` versions, starting from `lowest`.
@@ -28,6 +29,7 @@ type Step =
   | toggle_freeze(Stage)
   | declare_stable(App, Major)
   | toggle_recall(App, Major)
+  | set_share(Stage, WholeShare)
   | crash
 
 type Steps = List<Step> where it.size <= 16
@@ -37,6 +39,7 @@ data Requested { id: Text, stage: Stage, wishes: Map<App, Wish>, from: Map<(Stag
 
 type Model {
   needs: Map<(App, Int, App), Need> = Map(),
+  shares: Map<Stage, Int> = Map.of(Stage.all, stage => (stage, stage.first_share)),
   running: Map<(Stage, App), Int> = Map(),
   has_run: Set<(Stage, App, Int)> = Set(),
   last_removed: Map<(Stage, App), Int> = Map(),
@@ -51,7 +54,7 @@ fn Model.exposure(self) -> Int {
     var widest = 0
     for stage in Stage.all {
       if @running.get((stage, app)) is some(major) and not @stable.has((app, major)) {
-        widest = stage.share
+        widest = @shares[stage]
       }
     }
 
@@ -109,6 +112,19 @@ fn Model.apply(edit self, requested: Requested, signing: Signing) -> Set<Text> {
   if next.exposure() > 25 { found.add("over_cap") }
   if found.is_empty() { self = next }
   found
+}
+
+// Returns the refusal, or changes the share if there's none.
+fn Model.set_share(edit self, stage: Stage, share: Int) -> Text? {
+  var next = copy self
+  next.shares[stage] = share
+  if not (next.shares[:staging] < next.shares[:canary] < next.shares[:wide]) {
+    return "409 out_of_order"
+  }
+
+  if next.exposure() > 25 { return "409 over_cap" }
+  self = next
+  none
 }
 
 fn add_builds(company: Company, model: Model) {
@@ -198,6 +214,11 @@ fn take_step(company: Company, edit model: Model, step: Step) {
       _ = recall(company.developer, app.name, "{major}.0.0")
       model.recalled.add((app, major))
     }
+    :set_share(stage, share) => {
+      reply = company.set_share(stage.name, "{share}")
+      actual: Text? = if reply.status() == 200 { none } else { refusal(reply) }
+      expect actual == model.set_share(stage, share)
+    }
     :crash => {
       kill()
       start([])
@@ -219,6 +240,7 @@ test "the server agrees with a plain model" (needs: [Need; 4], steps: Steps) wit
 
     expect it.manager.get("/exposure").json_at("total") == "{model.exposure()}.00"
     for stage in Stage.all {
+      expect it.manager.get("/rings/{stage.name}").json_at("share") == "{model.shares[stage]}.00"
       running =
         json.try_decode<Map<Text, Text>>(it.running(stage.name)) else panic("it's an object")
       for app in App.all {

@@ -118,6 +118,28 @@ test "of two rings that are added at once with the same share, one is" {
   })
 }
 
+test "of two shares that would cross or tie, exactly one is changed" {
+  changes = [("canary", each("5", "6")), ("early", "5")]
+  scenes.with_builds_under_way(it => {
+    statuses = simulate(only: [], () => tasks.map_index(2, at => {
+      it.set_share(changes[at].0, changes[at].1).status()
+    }))
+
+    expect statuses.sorted() == [200, 409]
+  })
+}
+
+test "of a wider ring and a promotion that only fit the cap apart, exactly one goes through" {
+  scenes.with_builds_under_way(it => {
+    id = it.request_promotion("early", `{"api":"1.1.0"}`)
+    _ = sign_off(it.shop_approver, id)
+    (widened, applied) =
+      simulate(only: [], () => tasks.all(() => it.set_share("early", "13"), () => it.apply(id)))
+    expect (widened.status(), outcome(applied), it.exposure()) is (200, "over_cap", "14.00")
+      | (409, "applied", "20.00")
+  })
+}
+
 test "of a ring's removal and a request that names it, exactly one goes through" {
   with_company(it => {
     body = scenes.rollout_body("wide", `{"api":"remove"}`)
@@ -206,6 +228,7 @@ fn set_up_team(name: Str) -> Customer {
 
   share = 20 + manager.get("/rings").int_at("items.size")
   _ = manager.post("/rings", "\{\"name\":\"{name}-unused\",\"share\":{share},\"approvals\":1}")
+  _ = manager.patch("/rings/staging", `{"share":2,"approvals":0}`)
   _ = manager.patch("/exposure", `{"cap":80}`)
   _ = manager.post(
     "/freezes",

@@ -74,6 +74,7 @@ fn check_others_are_refused(manager: web.Client, team: Team, promotion: Str, rol
   _ = send(manager, "/rings", `{"name":"extra","share":100,"approvals":0}`, 507)
   _ = expect_status(team.approve(promotion), 507)
   _ = expect_status(call(manager, "PATCH", "/rings/prod", `{"approvals":2}`), 507)
+  _ = expect_status(call(manager, "PATCH", "/rings/prod", `{"share":21}`), 507)
   _ = expect_status(call(manager, "PATCH", "/exposure", `{"cap":50}`), 507)
   _ = expect_status(call(manager, "PUT", "/services/api/builds/1.0.0/stable"), 507)
   for id in [promotion, rollback] {

@@ -3,7 +3,9 @@
 import exec
 import json { Json }
 import web
-import ./driver { add_person, Problem, recall, Requested, send, service, start, way_out }
+import ./driver {
+  add_person, call, expect_status, Problem, recall, Requested, send, service, start, way_out,
+}
 
 const service_count = 2_000
 const ring_count = 20
@@ -63,6 +65,13 @@ fn check_recalls(api: web.Client) {
   if unneeded.moves?.size != 1 { panic("no other service has to move") }
 }
 
+// All 2,000 services are unstable in r0, so a hundredth of a percent there exposes 20%.
+fn check_shares(api: web.Client) {
+  _ = expect_status(call(api, "PATCH", "/rings/r0", `{"share":0.01}`), 200)
+  refused = expect_status(call(api, "PATCH", "/rings/r0", `{"share":0.02}`), 409)
+  if json.decode<Problem>(refused).error != "over_cap" { panic("it wasn't refused for the cap") }
+}
+
 fn main() {
   var server = start()
   api = add_person("ann", ["developer", "release_manager"], ["all"])
@@ -81,6 +90,7 @@ fn main() {
   if refusal.count != (service_count - batch_size) * batch_size { panic("conflicts were missed") }
 
   check_recalls(api)
+  check_shares(api)
 
   // It's all really on the disk.
   _ = exec.stop(server, :kill, 0s)
