@@ -70,6 +70,21 @@ pub spec fn has_no_ties(state: State) -> Bool {
   }
 }
 
+// A ring that came before another still does. This is stated without the rows that changed.
+pub spec fn keeps_order(before: State, after: State) -> Bool {
+  every a: Text {
+    every b: Text {
+      if before.rings.row(a) is some(low)
+          and before.rings.row(b) is some(high)
+          and low.share < high.share
+          and after.rings.row(a) is some(first)
+          and after.rings.row(b) is some(second) {
+        first.share < second.share
+      }
+    }
+  }
+}
+
 // The harm itself, stated without rollouts: whenever a change gives a ring a new service or a newer
 // build, that build was running in every ring that comes just before. The one exception is that a
 // ring which lacks a service may get back the stable build that was last removed from it.

@@ -114,6 +114,10 @@ fn change(caller: SignedIn<Text>, request: Request, ring: Name, new: RingChange)
 
 // For a ring whose share goes from `was` to `share`, which mustn't reach or pass another's.
 fn require_same_place(state: State, was: Share, share: Share) {
+  claim fails == any (_, other) in state.rings.entries() {
+    share <= other.share < was or was < other.share <= share
+  }
+
   shares = state.rings.all().values().map(ring => ring.share)
   if shares.filter(it => it < was).max() is some(before) and share <= before {
     fail error.conflict("the ring before has a share of {before}%", code: "out_of_order")

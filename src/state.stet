@@ -181,7 +181,8 @@ pub State is saved_state.Stored {
         .to_list()
         .all(((name, old_other)) => {
           other = rings.get(name) else return true
-          (other.share < ring.share) == (old_other.share < old_ring.share)
+          is_itself = old_other.share == old_ring.share
+          is_itself or (other.share < ring.share) == (old_other.share < old_ring.share)
         })
       else => true
     })
@@ -420,8 +421,9 @@ pub State is saved_state.Stored {
       proved require if ladder.notes_what_runs(before) { ladder.notes_what_runs(after) }
       proved require if ladder.has_no_ties(before) { ladder.has_no_ties(after) }
       proved require if ladder.has_no_ties(before) { ladder.skips_no_ring(before, after) }
+      proved require ladder.keeps_order(before, after)
 
-      proof exposure.only_new_builds_raise_it(before, after)
+      proof exposure.only_new_exposure_raises_it(before, after)
       proved require if exposure.is_capped(before) { exposure.is_capped(after) }
     }
   }

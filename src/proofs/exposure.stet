@@ -1,4 +1,5 @@
-// Why exposure stays within the cap: only a rollout can raise it, and then to what the gate saw.
+// Why exposure stays within the cap: a rollout raises it only to what the gate saw, a change that
+// widens a ring adds it up afterward, and nothing else can raise it.
 part of exposure
 
 spec fn all_services(state: State) -> [Text] {
@@ -86,14 +87,14 @@ spec fn exposes_nothing_new(before: State, after: State) -> Bool {
     every service: Text {
       if after.rings.row(name) is some(ring) and is_unstable_in(after, ring, service) {
         before.rings.row(name) is some(was)
-          and was.share == ring.share
+          and was.share >= ring.share
           and is_unstable_in(before, was, service)
       }
     }
   }
 }
 
-pub proof fn only_new_builds_raise_it(before: State, after: State) {
+pub proof fn only_new_exposure_raises_it(before: State, after: State) {
   claim if runs_only_listed_services(before) and exposes_nothing_new(before, after) {
     exposed(after, all_rings(after)) <= exposed(before, all_rings(before))
   }
