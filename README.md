@@ -62,7 +62,9 @@ each service that it rolls back or removes ran at when it was requested, or null
   in `{"db":{"at_least":"1.2.0","below":"2.0.0","except":["1.5.0"]}}`, where `below` and `except`
   are optional. A build never changes.
 - **Rings** are ordered by `share`, the percentage of users that a build has reached once it's
-  there, including those of earlier rings.
+  there, including those of earlier rings. A share can be changed, and counts at once for what runs
+  there. It has to stay between those of the rings before and after, or the reply is a 409
+  `out_of_order`. A rise that would put exposure over the cap gets a 409 `over_cap`.
 - **Exposure** counts each service once, for the share of the widest ring where it runs a build that
   isn't stable, and adds the services up, as if they had no users in common. The cap starts at 25%.
 - **A rollout is a team's own** while its requester is a developer on that team, and has the token
@@ -130,7 +132,7 @@ times are RFC 3339. Lists other than the rings come in pages: pass `limit`, and 
 | `DELETE /rollouts/:id/approval` | whoever gave it | None. It withdraws their approval |
 | `POST /rollouts/:id/apply`, `/cancel` | its requester while still a developer, or a release manager | None |
 | `POST /rings` | release manager | `name`, `share`, `approvals` |
-| `PATCH /rings/:ring` | release manager | `approvals` |
+| `PATCH /rings/:ring` | release manager | `share`, `approvals` or both |
 | `DELETE /rings/:ring` | release manager | None |
 | `POST /freezes` | release manager | `ends`, `reason`, `starts?` (now), `ring?` (all) |
 | `DELETE /freezes/:id` | release manager | None |
@@ -160,14 +162,15 @@ times are RFC 3339. Lists other than the rings come in pages: pass `limit`, and 
 - No two rings have the same share. A ring gets a new service or a newer build only if that build is
   running in the ring just before, where there is one, or if the ring lacks the service and gets
   back the stable build that was last removed from it. A rollback adds nothing else to a ring.
+- Changing a share moves no build, and the rings never change their order.
 - A rollback or a removal only takes out the build that was running when it was requested.
 - While a build is recalled, no ring starts running it, and it doesn't become stable. A recall stays
   as it is until a release manager lifts it.
 - A rollout is a team's own only while its requester has the token that they had at the request.
 - Every build that runs in a ring is noted, for good, as one to roll back to there.
 - A ring that a pending or applied rollout names is never removed. A stable build stays stable, and
-  no freeze is edited or backdated. People are never removed. Services, builds, a ring's share, and
-  a rollout's ring, moves, `from` and requester never change.
+  no freeze is edited or backdated. People are never removed. Services, builds, and a rollout's
+  ring, moves, `from` and requester never change.
 - A freeze that began as it was declared stops promotions at any time before its end, even if the
   clock is set back. No freeze is saved that ends in the year 10000 or later.
 - Each kind of change is made only by those whom the table of writes lists for it. Nobody approves
@@ -186,6 +189,10 @@ freeze, and the cap stops it only if it goes back to a build that isn't stable.
 and nothing has changed, they take the build out of that ring, and meet no obstacle but approvals and
 the cap. That they're the very moves that the three steps give, that they're null only past 100
 services, and the order of the items, are only tested.
+
+**Proved,** of the two checks on a new share: one refuses just a share that reaches or passes another
+ring's, and the other just a state whose exposure is over the cap. That the route refuses no other
+valid share is only tested.
 
 **Proved,** of the check for room: it refuses a write for a rollout or a recall just when it's told
 that memory is full, and the write is for a promotion or the caller's daily 100 are used up. That
