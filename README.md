@@ -159,54 +159,64 @@ times are RFC 3339. Lists other than the rings come in pages: pass `limit`, and 
 - Exposure is within the cap after every change.
 - What runs in a ring changes only by all the moves of one pending rollout, which then counts as
   applied, and can't be applied again. At that moment, it meets every rule in the table of obstacles.
-- No two rings have the same share. A ring gets a new service or a newer build only if that build is
-  running in the ring just before, where there is one, or if the ring lacks the service and gets
-  back the stable build that was last removed from it. A rollback adds nothing else to a ring.
-- Changing a share moves no build, and the rings never change their order.
+- A ring gets a new service or a newer build only if that build is running in the ring just before,
+  where there is one. The one exception is that a ring which lacks a service can get back the build
+  that was last removed, if it's stable.
+- No two rings have the same share, and they never change their order. Changing a share moves no
+  build.
 - A rollback or a removal only takes out the build that was running when it was requested.
 - While a build is recalled, no ring starts running it, and it doesn't become stable. A recall stays
   as it is until a release manager lifts it.
 - A rollout is a team's own only while its requester has the token that they had at the request.
-- Every build that runs in a ring is noted, for good, as one to roll back to there.
+- A ring never forgets a build that has run in it, so a rollback to one never gets `never_ran`. The
+  other obstacles can still stop it.
 - A ring that a pending or applied rollout names is never removed. A stable build stays stable, and
   no freeze is edited or backdated. People are never removed. Services, builds, and a rollout's
   ring, moves, `from` and requester never change.
-- A freeze that began as it was declared stops promotions at any time before its end, even if the
+- A freeze that began as it was declared stops promotions until it ends or is lifted, even if the
   clock is set back. No freeze is saved that ends in the year 10000 or later.
 - Each kind of change is made only by those whom the table of writes lists for it. Nobody approves
   their own rollout, or gives, changes or withdraws another's approval. An approval never counts
   for a team that its giver wasn't on when they gave it.
-- Each change adds one event, with the next number, its caller and its time. What the event says is
-  what happened, and no saved row changes that it isn't about. No event is edited or removed.
-- A person's daily 100 are used up one at a time, and only by their own recalls and lifts, and their
-  own requests, approvals and applications of rollouts that promote nothing.
+- Each change adds one event, with the next number, its caller and its time. The event says what
+  happened, and nothing else was changed with it. No event is edited or removed.
+- A person's daily 100 are spent one at a time, and only by their own urgent writes. Those are
+  recalling a build, lifting a recall, and requesting, approving or applying a rollout that promotes
+  nothing.
 
 **Proved,** of the gate: it reports no obstacle for a rollout that meets all of the rules, and asks
-for just the approvals that the table gives. So a team's own rollback waits for no approval or
-freeze, and the cap stops it only if it goes back to a build that isn't stable.
+for just the approvals that the table gives. So a team's own rollback, if it moves no other team's
+service, waits for no approval or freeze. The cap stops it only if it goes back to a build that isn't
+stable.
 
 **Proved,** of a way out: it has items for just the rings where the build runs. If an item has moves,
 and nothing has changed, they take the build out of that ring, and meet no obstacle but approvals and
-the cap. That they're the very moves that the three steps give, that they're null only past 100
-services, and the order of the items, are only tested.
+the cap. It's only tested that the moves follow the three steps, that they're null only past 100
+services, and that the widest ring comes first.
 
-**Proved,** of the two checks on a new share: one refuses just a share that reaches or passes another
-ring's, and the other just a state whose exposure is over the cap. That the route refuses no other
-valid share is only tested.
+**Proved,** of the checks on a new share: it's out of order only if it reaches or passes another
+ring's, and over the cap only if exposure would be. That every other valid share is accepted is only
+tested.
 
-**Proved,** of the check for room: it refuses a write for a rollout or a recall just when it's told
-that memory is full, and the write is for a promotion or the caller's daily 100 are used up. That
-each route makes the right check, and that the room is really there, are only tested.
+**Proved,** of the check for room: when memory is full, it lets an urgent write through until its
+caller's daily 100 are spent, and refuses to request, approve or apply a promotion. While there's
+room, it refuses nothing. Canceling a rollback and withdrawing an approval aren't urgent, so they get
+507 when memory is full. It's only tested that each route makes the right check, that every urgent
+write is counted, and that the room is really there.
 
 **Where the proofs stop:**
 - They take the store's word that changes are made one at a time, and are saved whole or not at all.
-  They take the caller from sign-in, and the time from the machine's clock.
+  They take the time from the machine's clock, and the caller from their token. An admin can issue
+  anyone's token, and so act as them.
 - They're about what's saved, and see neither the request nor the reply. A route that refused
   everything, or saved some other allowed change than the one asked for, would pass.
-- They say nothing of a change that panics, or runs out of time or room, which saves nothing.
-- A fact about all of the rows, such as compatibility, the cap or distinct shares, is proved of a new
+- They say nothing of a request that panics, or runs out of time or room. Such a change saves
+  nothing, and the caller gets an error in place of the obstacles or the way out.
+- A rule about all of the data, such as compatibility, the cap or distinct shares, is proved of a new
   store and kept by each change. Nothing tests it of a data folder that was edited by other means,
-  or of rows that were saved before their rule was added.
+  or of data that was saved before the rule was added.
+- Exposure goes by the saved shares. If traffic has moved and the new share was refused, more users
+  than the cap allows may really be on builds that aren't stable.
 
 **Checked at run time:** that a replaced token differs from the old one. Most of the proved rules,
 including the cap, are also checked at each change, which gets a 500 if it breaks one.
