@@ -12,7 +12,7 @@ pub type Fleet {
   memory: Literal,
   server: exec.Child,
   ring_count: Int,
-  services: List<Text>,
+  pub readonly services: List<Text>,
   owner: web.Client,
   rolled_back: Int = 0,
 }
@@ -45,7 +45,7 @@ pub fn Fleet.new(memory: Literal, service_count: Int, ring_count: Int, name_size
   Fleet { memory, server, ring_count, services, owner }
 }
 
-fn rollout(ring: Int, services: [Text], move: Str, reason: Str = "") -> Text {
+pub fn rollout(ring: Int, services: [Text], move: Str, reason: Str = "") -> Text {
   moves = services.map(name => "\"{name}\":{move}").join(",")
   "\{\"ring\":\"r{ring}\",\"moves\":\{{moves}},\"reason\":\"{reason}\"}"
 }
@@ -78,19 +78,24 @@ pub fn Fleet.fill_memory(self) {
   panic("memory never filled")
 }
 
-// A request to remove this many services from the first ring, with the longest reason.
-pub fn Fleet.removal(self, size: Int) -> Text {
-  rollout(0, @services[..size], `"remove"`, "?".repeat(1_000))
+// The store is stricter with a caller who has used a thousand idempotency keys, as a pipeline has.
+pub fn Fleet.use_keys(self) {
+  body = rollout(0, @services[..1], `{"promote":"2.0.0"}`)
+  for count in 0..1_100 {
+    _ = expect_status(call(@owner, "POST", "/rollouts", body, "early-{count}"), 201)
+  }
 }
 
 // Rolls one more service back in the last ring, and reads what its team and the deployer would.
 pub fn Fleet.check_rollback(edit self) {
   name = @services[@rolled_back]
   @rolled_back += 1
-  id = request(@owner, rollout(@ring_count - 1, [name], `{"roll_back":"1.0.0"}`))
+  body = rollout(@ring_count - 1, [name], `{"roll_back":"1.0.0"}`)
+  requested = expect_status(call(@owner, "POST", "/rollouts", body, "request-{name}"), 201)
+  id = json.decode<Requested>(requested).id
   @check_read("/rollouts/{id}/obstacles")
   @check_read("/services/{name}/builds/2.0.0/way-out")
-  _ = send(@owner, "/rollouts/{id}/apply", "", 200)
+  _ = expect_status(call(@owner, "POST", "/rollouts/{id}/apply", "", "apply-{name}"), 200)
   @check_read("/rings")
   @check_read("/recalls")
   @check_read("/exposure")
@@ -112,8 +117,9 @@ pub fn Fleet.roll_back_among_large_requests(take self, interval: Int) {
   developers = List.filled_by(20, number => add_person("dev-{number}", ["developer"], ["shop"]))
   @fill_memory()
 
+  removal = rollout(0, @services[..batch_size], `"remove"`, "?".repeat(1_000))
   var saved = 0
-  while is_saved(call(developers[saved / 100], "POST", "/rollouts", @removal(batch_size)), 201) {
+  while is_saved(call(developers[saved / 100], "POST", "/rollouts", removal), 201) {
     saved += 1
     if saved % interval == 0 { @check_rollback() }
   }
