@@ -43,7 +43,8 @@ fn Change.make(self, edit state: State) {
     :declared_stable => state.stable.put(("api", v1), Moment.epoch())
     :recalled => state.recalls.put(("api", v1), recall_by("dev"))
     :recall_lifted => state.recalls.remove(("api", v3))
-    :ring_added => state.rings.put("new", Ring { share: 50, approvals: 2, running: Map() })
+    :ring_added =>
+      state.rings.put("new", Ring { share: 50, approvals: 2, running: Frozen.of(Map()) })
     :ring_changed => _ = state.rings.update("canary", it => it.approvals = 2)
     :ring_removed => state.rings.remove("unused")
     :requested => state.rollouts.put("new", promotion("dev"))

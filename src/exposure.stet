@@ -95,18 +95,21 @@ pub fn obstacles(state: State, plan: Plan, ring: Ring) -> List<Obstacle> {
 
 // Returns all the rings, as they'd be after the plan's moves in `ring`.
 fn rings_after(state: State, plan: Plan, ring: Ring) -> List<Ring> {
-  claim result.any(it => it.share == ring.share and it.running == moved(ring.running, plan.moves))
+  claim result.any(
+    it => it.share == ring.share and it.running.value == moved(ring.running, plan.moves)
+  )
   claim every name: Text {
     if name != plan.ring and state.rings.row(name) is some(other) { result.has(other) }
   }
 
   claim every it in result {
-    (it.share == ring.share and it.running == moved(ring.running, plan.moves))
+    (it.share == ring.share and it.running.value == moved(ring.running, plan.moves))
       or any (name, other) in state.rings.entries() { name != plan.ring and other == it }
   }
 
   others = state.rings.all().to_list().filter(((name, _)) => name != plan.ring)
-  others.map(((_, other)) => other) + [Ring { ..ring, running: moved(ring.running, plan.moves) }]
+  running = Frozen.of(moved(ring.running, plan.moves))
+  others.map(((_, other)) => other) + [Ring { ..ring, running }]
 }
 
 // For a change that has widened a ring. `state` has the new share.

@@ -21,11 +21,12 @@ pub type ApprovalCount = Int where 0 <= it <= 10
 pub type Running = Map<Text, Version>
 
 // `approvals` is how many a promotion to this ring needs, from each team whose service it moves.
-// `last_rollout` is the id of the one that last changed what's running.
+// `last_rollout` is the id of the one that last changed what's running. Reading a row copies it,
+// and a full server has no room for a copy of what runs in every ring, so `running` is shared.
 pub data Ring {
   share: Share,
   approvals: ApprovalCount,
-  running: Running,
+  running: Frozen<Running>,
   last_rollout: Text? = none,
 }
 
@@ -42,7 +43,7 @@ pub fn add_routes(edit router: http.Router<Text>) {
   router.write("DELETE /rings/:ring", remove)
 }
 
-data RingView is Json { name: Text, share: Share, approvals: Int, running: Running }
+data RingView is Json { name: Text, share: Share, approvals: Int, running: Frozen<Running> }
 data RingList is Json { items: List<RingView> }
 
 fn view(name: Str, ring: Ring) -> RingView {
@@ -79,7 +80,7 @@ fn add(caller: SignedIn<Text>, request: Request, new: NewRing) -> Response {
       fail error.conflict("there can be at most {max_rings} rings", code: "over_quota")
     }
 
-    ring = Ring { share, approvals, running: Map() }
+    ring = Ring { share, approvals, running: Frozen.of(Map()) }
     space.require_some()
     state.rings.insert(name, ring)
     history.record(edit state, tx, :ring_added(RingSettings { ring: name, share, approvals }))

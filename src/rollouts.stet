@@ -204,7 +204,7 @@ fn carry_out(edit state: State, tx: Tx, id: Str, rollout: Rollout) {
   ring = ring_of(state, rollout.plan)
   state.rings.put(name, Ring {
     ..ring,
-    running: plans.moved(ring.running, moves),
+    running: Frozen.of(plans.moved(ring.running, moves)),
     last_rollout: id,
   })
 

@@ -8,7 +8,7 @@ import ./names { Name }
 import ./people { Person, Role }
 import ./plans { Plan }
 import ./recalls { Recall }
-import ./rings { Percent, Ring, Share }
+import ./rings { Percent, Ring, Running, Share }
 import ./rollouts { Rollout, Status }
 import ./services { Build, Service }
 import ./state { State }
@@ -42,6 +42,8 @@ pub fn freeze_from(delay: Duration) -> Freeze {
 
 pub fn recall_by(name: Str) -> Recall { Recall { by: name, at: Moment.epoch(), reason: "" } }
 
+fn running_api(version: Version) -> Frozen<Running> { Frozen.of(Map.of_pairs([("api", version)])) }
+
 pub fn sample() -> State {
   var state = State {}
   state.people.put("dev", person([:developer]))
@@ -50,16 +52,16 @@ pub fn sample() -> State {
   state.people.put("outsider", Person { ..person([:developer, :approver]), teams: ["bank"] })
   state.services.put("api", Service { team: "shop" })
   state.builds.put(("api", v1), Build { needs: Map() })
-  state.rings.put("canary", Ring { share: 1, approvals: 0, running: Map() })
+  state.rings.put("canary", Ring { share: 1, approvals: 0, running: Frozen.of(Map()) })
   state.stable.put(("api", v2), Moment.epoch())
   state.recalls.put(("api", v3), recall_by("dev"))
   state.freezes.put("later", freeze_from(1h))
   for (ring, share, status) in [("used", 10, Status.applied), ("unused", 20, :canceled)] {
-    state.rings.put(ring, Ring { share: Percent(share), approvals: 0, running: Map() })
+    state.rings.put(ring, Ring { share: Percent(share), approvals: 0, running: Frozen.of(Map()) })
     state.rollouts.put(ring, Rollout { ..promotion("dev", ring), status })
   }
 
-  _ = state.rings.update("used", ring => ring.running["api"] = v1)
+  _ = state.rings.update("used", ring => ring.running = running_api(v1))
   state.has_run.put(("used", "api", v1), "used")
   state.rollouts.put("open", promotion("dev"))
   state.rollouts.put("unapproved", promotion("outsider"))
@@ -101,7 +103,7 @@ pub fn withdraw(edit state: State) {
 pub fn force(edit state: State, id: Text, version: Version) {
   _ = state.rollouts.update(id, rollout => rollout.status = :applied)
   _ = state.rings.update("canary", ring => {
-    ring.running["api"] = version
+    ring.running = running_api(version)
     ring.last_rollout = id
   })
 
@@ -112,7 +114,7 @@ pub fn force(edit state: State, id: Text, version: Version) {
 pub fn force_removal(edit state: State, id: Text) {
   _ = state.rollouts.update(id, rollout => rollout.status = :applied)
   _ = state.rings.update("used", ring => {
-    ring.running = Map()
+    ring.running = Frozen.of(Map())
     ring.last_rollout = id
   })
 

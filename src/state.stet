@@ -328,7 +328,7 @@ pub State is saved_state.Stored {
       Rollout { plan, status, .. } = now else return true
       if status is not :applied { return true }
       was = before.rings.get(plan.ring) else return false
-      rings.get(plan.ring)?.running == plans.moved(was.running, plan.moves)
+      rings.get(plan.ring)?.running.value == plans.moved(was.running, plan.moves)
     })
 
     kept_carried_out = tx.keeps_rule("an applied rollout has made all its moves", is_carried_out)
@@ -461,7 +461,7 @@ fn is_cleared(before: State, after: State, name: Str, was: Ring, ring: Ring, now
   rollout.status is :pending
     and after.rollouts.get(id)?.status == :applied
     and rollout.plan.ring == name
-    and ring.running == plans.moved(was.running, rollout.plan.moves)
+    and ring.running.value == plans.moved(was.running, rollout.plan.moves)
     and gate.obstacles(before, rollout, was, now).is_empty()
 }
 

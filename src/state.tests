@@ -108,7 +108,7 @@ test "a freeze's times can be written in RFC 3339" {
 }
 
 test "no two rings have the same share" {
-  twin = Ring { share: 1, approvals: 0, running: Map() }
+  twin = Ring { share: 1, approvals: 0, running: Frozen.of(Map()) }
   expect broken_rule("manager", state => state.rings.put("new", Ring { ..twin, share: 1.01 })) == ""
   expect broken_rule("manager", state => state.rings.put("new", twin))
     == "no two rings have the same share"
