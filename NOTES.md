@@ -33,7 +33,8 @@
 12. Once the token that requested a rollout is replaced or revoked, the rollout needs at least one
     approval from each of its teams.
 13. A team's own rollback, requested with a token that's still good, waits for no approval or freeze,
-    and isn't refused for lack of room within its daily 100. README.md says how much room is kept.
+    and isn't refused for lack of room within its daily 100. README.md says how much room is kept,
+    which is less for a larger rollback.
 14. While a build is recalled, no ring starts running it, whenever the rollout was requested or
     approved, and even when requests race.
 15. Only a release manager lifts a recall.
@@ -41,6 +42,8 @@
     meet no obstacle but approvals and the cap.
 17. Changing a share moves no build, and never changes the order of the rings.
 18. Only a release manager changes a share, and each change is in the history.
+19. Large requests never use up the room that a team needs to roll one service back, or that the
+    deployer needs to read the rings.
 
 ## Other rules that a user would notice
 - Admins manage people and take no part in releases. They're trusted, since they can issue anyone's

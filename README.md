@@ -101,15 +101,30 @@ it's applied.
 
 ## When memory is full
 
-The server counts as full once its data takes 60% of its memory limit (`STET_MEMORY`), and until
-that's under 59% again. Most writes then get a 507. But requesting, approving and applying a rollout
-that promotes nothing still work, as do recalling a build and lifting a recall, for each person's
-first 100 such writes in a UTC day.
+The server counts as full once its data, plus 8 MB for the program, takes 55% of its memory limit
+(`STET_MEMORY`). Most writes then get a 507. But requesting, approving and applying a rollout that
+promotes nothing still work, as do recalling a build and lifting a recall, for each person's first
+100 such writes in a UTC day. The larger a rollout is, the sooner it gets 507 too:
 
-They have the room up to 75%, which holds about 1,200 of the largest requests in 400 MB, 200 in
-64 MB, and hardly any in 32 MB. Past that, only those of a few moves are saved, up to 77%. A caller
-who has used 1,000 idempotency keys in a day has only up to 70% for writes with a key. The history is
-kept for good, so that room doesn't come back: when the 507s begin, give the server more memory.
+| Writes | Stop at | The room after the row above holds, for each 100 MB of the limit |
+|-|-|-|
+| Most | 55% | |
+| For a rollout of 11 to 100 moves | 65% | About 200 requests of 100 moves |
+| For a rollout of 2 to 10 moves | 67% | About 270 requests of 10 moves |
+| For a rollout of one move, or a recall | About 75% | Over 4,000 requests of one move |
+
+Those counts are for the longest names and reasons. An approval takes less than its request, and
+applying takes about as much. Memory use wavers, so each of the first three stops lasts until it's a
+point lower.
+
+So larger rollouts can't take the room for rolling one service back, or for reading the rings. Only
+small writes can. As they near 75%, a large ring can't be changed, and `GET /rings` may get 503. A
+caller who has used 1,000 idempotency keys in a day may get 507 from 70%, for writes with a key. The
+history is kept for good, so room doesn't come back: when the 507s begin, give the server more memory.
+
+**The largest fleet needs at least 400 MB.** That's 2,000 services with the longest names and
+versions, each released once through 20 rings, with 100 needs of 20 exceptions in a build. With no
+needs, it takes 120 MB. Either is then nearly full, so allow more for later releases.
 
 ## API
 

@@ -1,14 +1,15 @@
 // A scene has no memory limit, so these only say that it's full. test/full.stet really fills it.
+import json
 import tasks
 import server/scenarios { move_clock, Reply, TestClient }
 import ./scenes {
   Company, lift_recall, outcome, recall, refusal, rollout_body, sign_off, with_api_released,
 }
 
-locked type FakeMemory { full: Bool = false }
+locked type FakeMemory { reached: Level = :roomy }
 
 FakeMemory is Memory {
-  fn is_full(self) -> Bool { @full }
+  fn level(self) -> Level { @reached }
 }
 
 with scenarios, Memory = FakeMemory {}
@@ -36,7 +37,7 @@ test "when memory is full, a rollout goes on only if it promotes nothing" {
     mixed = `{"api":{"roll_back":"1.0.0"},"web":{"promote":"1.0.0"}}`
     waiting = it.request("canary", mixed)
 
-    Memory.full = true
+    Memory.reached = :full
     for moves in [`{"api":{"promote":"3.0.0"}}`, mixed] {
       expect refusal(it.developer.post("/rollouts", rollout_body("canary", moves))) == "507 memory"
     }
@@ -50,9 +51,45 @@ test "when memory is full, a rollout goes on only if it promotes nothing" {
   })
 }
 
+test "as memory fills further, larger rollouts stop first, and one move never does" {
+  (level, size, has_room) = each<(Level, Int, Bool)>(
+    (:full, 11, true),
+    (:fuller, 11, false),
+    (:fuller, 10, true),
+    (:fullest, 2, false),
+    (:fullest, 1, true),
+  )
+
+  with_api_released(it => {
+    names = List.filled_by(size, number => "s{number}")
+    for name in names {
+      _ = it.developer.post(
+        "/services",
+        json.object().put("name", name).put("team", "shop").finish(),
+      )
+      it.add_build(name, "1.0.0")
+      it.declare_stable(name, "1.0.0")
+      expect outcome(it.promote("canary", json.object().put(name, "1.0.0").finish())) == "applied"
+    }
+
+    moves = "\{{names.map(name => "\"{name}\":\"remove\"").join(",")}}"
+    id = it.request("canary", moves)
+
+    Memory.reached = level
+    statuses = [
+      it.developer.post("/rollouts", rollout_body("canary", moves)).status(),
+      sign_off(it.shop_approver, id).status(),
+      it.apply(id).status(),
+    ]
+
+    expect statuses == if has_room { [201, 200, 200] } else { [507, 507, 507] }
+    expect recall(it.developer, "api", "2.0.0").status() == 200
+  })
+}
+
 test "when memory is full, a ring's share can't change" {
   with_api_released(it => {
-    Memory.full = true
+    Memory.reached = :full
     expect refusal(it.set_share("canary", each("0.5", "5"))) == "507 memory"
     expect it.manager.get("/rings/canary").json_at("share") == "1.00"
   })
@@ -69,7 +106,7 @@ test "an allowance counts its owner's writes for rollbacks that succeed, full or
     keyed = it.developer.with_header("idempotency-key", "k")
     for _ in 0..3 { expect request_removal(keyed).status() == 201 }  // one
 
-    Memory.full = true
+    Memory.reached = :full
     expect allowance_left(it) == 95
     expect request_removal(keyed).status() == 201
   })
@@ -81,7 +118,7 @@ test "a write that the disk refused isn't counted" {
     expect request_removal(it.developer).status() == 507
     scenarios.set_disk_fault(:ok)
 
-    Memory.full = true
+    Memory.reached = :full
     expect allowance_left(it) == 100
   })
 }
@@ -94,7 +131,7 @@ test "past their allowance, someone's rollbacks are done only if there's room" {
       expect sign_off(it.shop_approver, id).status() == 200
     }
 
-    Memory.full = true
+    Memory.reached = :full
     expect refusal(request_removal(it.developer)) == "507 memory"
     expect refusal(sign_off(it.shop_approver, id)) == "507 memory"
     expect refusal(it.apply(id)) == "507 memory"
@@ -104,7 +141,7 @@ test "past their allowance, someone's rollbacks are done only if there's room" {
 
 test "each UTC day has its own allowance, even if the clock is set back" {
   with_api_released(it => {
-    Memory.full = true
+    Memory.reached = :full
     expect allowance_left(it) == 100
     move_clock(15h - 1m)  // A scene starts just after 09:00.
     expect allowance_left(it) == 0
@@ -120,7 +157,7 @@ test "each UTC day has its own allowance, even if the clock is set back" {
 test "of three writes that race for the last of an allowance, one gets it" {
   with_api_released(it => {
     for _ in 0..99 { _ = request_removal(it.developer) }
-    Memory.full = true
+    Memory.reached = :full
     statuses =
       simulate(only: [], () => tasks.map_index(3, _ => request_removal(it.developer).status()))
     expect statuses.sorted() == [201, 507, 507]
@@ -130,7 +167,7 @@ test "of three writes that race for the last of an allowance, one gets it" {
 test "when memory is full, recalls and their lifting go on within the caller's allowance" {
   with_api_released(it => {
     expect recall(it.developer, "api", "3.0.0").status() == 200  // one
-    Memory.full = true
+    Memory.reached = :full
     for _ in 0..3 { expect recall(it.developer, "api", "2.0.0").status() == 200 }  // one
     expect allowance_left(it) == 98
     expect refusal(recall(it.developer, "api", "1.0.0")) == "507 memory"
@@ -144,7 +181,7 @@ test "when memory is full, recalls and their lifting go on within the caller's a
     }
 
     expect refusal(lift_recall(it.manager, "api", "2.0.0")) == "507 memory"
-    Memory.full = false
+    Memory.reached = :roomy
     expect lift_recall(it.manager, "api", "2.0.0").json_at("recall") == "null"
   })
 }
@@ -152,7 +189,7 @@ test "when memory is full, recalls and their lifting go on within the caller's a
 test "a write that changes nothing saves its idempotency key only while there's room" {
   is_full = each(false, true)
   with_api_released(it => {
-    Memory.full = is_full
+    if is_full { Memory.reached = :full }
     lifter = it.manager.with_header("idempotency-key", "lift")
     expect lift_recall(lifter, "api", "2.0.0").status() == 200
     _ = recall(it.developer, "api", "2.0.0")

@@ -29,7 +29,7 @@ fn use_up_room(name: Str, services: [Text]) {
 
 fn main() {
   service_count = batch_size + caller_count * sizes.sum()
-  var fleet = Fleet("40M", service_count, ring_count: 20, name_size: 64)
+  var fleet = Fleet("40M", service_count, ring_count: 10, name_size: 64)
   fleet.use_keys()
   fleet.fill_memory()
 
