@@ -1,7 +1,8 @@
 import tasks
 import server/scenarios { kill, start }
 import ./scenes {
-  admin, Company, lift_recall, outcome, recall, refusal, sign_off, with_stack_released,
+  admin, Company, lift_recall, outcome, recall, refusal, sign_off, with_ads_joined,
+  with_stack_released,
 }
 
 with scenarios
@@ -148,6 +149,53 @@ test "a recalled build that's running still meets others' needs" {
     _ = recall(it.developer, "api", "2.1.0")
     it.add_build("web", "3.0.0", `{"api":{"at_least":"2.1.0"}}`)
     expect outcome(it.promote("canary", `{"web":"3.0.0"}`)) == "applied"
+  })
+}
+
+test "another team can't tie itself to a recalled build, whenever it asked to" {
+  with_ads_joined(it => {
+    ads = it.other_team()
+    ads.add_build("pixel", "1.0.0", `{"api":{"at_least":"1.2.0"}}`)
+    ads.add_build("pixel", "0.9.0", `{"api":{"at_least":"1.1.0"}}`)
+    expect outcome(it.promote("canary", `{"api":"1.2.0"}`)) == "applied"
+    id = ads.request_promotion("canary", `{"pixel":"1.0.0"}`)
+    _ = recall(it.developer, "api", "1.2.0")
+
+    refused = ads.apply(id)
+    expect refused.status() == 409
+    expect refused.json_at("obstacles")
+      == `[{"type":"needs_recalled","service":"pixel","version":"1.0.0","needs":"api","found":"1.2.0"}]`
+    expect outcome(ads.promote("canary", `{"pixel":"0.9.0"}`)) == "applied"
+    expect outcome(it.roll_out("canary", `{"api":{"roll_back":"1.1.0"}}`)) == "applied"
+  })
+}
+
+test "nothing that needs a recalled build with no fallback is promoted, until the recall is lifted" {
+  with_ads_joined(it => {
+    ads = it.other_team()
+    ads.add_build("pixel", "1.0.0", `{"web":{"at_least":"1.0.0"}}`)
+    _ = recall(it.developer, "web", "1.0.0")
+    id = ads.request_promotion("canary", `{"pixel":"1.0.0"}`)
+    expect outcome(ads.apply(id)) == "needs_recalled"
+
+    _ = lift_recall(it.manager, "web", "1.0.0")
+    expect outcome(ads.apply(id)) == "applied"
+  })
+}
+
+test "a rollback may need a recalled build, and so may a build that doesn't move" {
+  with_ads_joined(it => {
+    ads = it.other_team()
+    ads.add_build("pixel", "1.0.0", `{"api":{"at_least":"1.2.0"}}`)
+    ads.add_build("pixel", "1.1.0")
+    expect outcome(it.promote("canary", `{"api":"1.2.0"}`)) == "applied"
+    for builds in [`{"pixel":"1.0.0"}`, `{"pixel":"1.1.0"}`] {
+      expect outcome(ads.promote("canary", builds)) == "applied"
+    }
+
+    _ = recall(it.developer, "api", "1.2.0")
+    expect outcome(ads.roll_out("canary", `{"pixel":{"roll_back":"1.0.0"}}`)) == "applied"
+    expect outcome(it.promote("canary", `{"web":"1.1.0"}`)) == "applied"
   })
 }
 

@@ -181,6 +181,26 @@ pub fn with_builds_under_way(scene: fn(Company)) {
   })
 }
 
+// The same, with the builds api 1.2.0 and web 1.1.0 too. The team "ads" has the service pixel, with
+// no builds yet, and its people stand in for the bank's.
+pub fn with_ads_joined(scene: fn(Company)) {
+  with_builds_under_way(shop => {
+    company = Company {
+      ..shop,
+      bank_developer: add_person("cy", ["developer"], ["ads"]),
+      bank_approver: add_person("di", ["approver"], ["ads"]),
+    }
+
+    expect company.bank_developer.post("/services", `{"name":"pixel","team":"ads"}`).status() == 201
+    company.add_build("api", "1.2.0")
+    company.add_build("web", "1.1.0")
+    scene(company)
+  })
+}
+
+// Returns the company with the other team's developer making its builds and requests.
+pub fn Company.other_team(self) -> Company { Company { ..self, developer: @bank_developer } }
+
 pub fn Company.set_share(self, ring: Str, share: Str) -> Reply {
   @manager.patch("/rings/{ring}", "\{\"share\":{share}}")
 }
