@@ -26,6 +26,7 @@ type Step =
   | apply_earlier
   | climb(App, Major)
   | remove_and_undo(Stage, App)
+  | lean_on_recalled(u8, Major, Major)
   | toggle_freeze(Stage)
   | declare_stable(App, Major)
   | toggle_recall(App, Major)
@@ -64,6 +65,15 @@ fn Model.exposure(self) -> Int {
 
 fn Model.before(self, stage: Stage, app: App) -> Int? {
   if stage is :staging { none } else { @running.get((Stage.all[Int(stage) - 1], app)) }
+}
+
+// Returns 0 if there's none.
+fn Model.newest_fallback(self, stage: Stage, app: App, from: Int) -> Int {
+  for major in reverse 1..from {
+    if @has_run.has((stage, app, major)) and not @recalled.has((app, major)) { return major }
+  }
+
+  0
 }
 
 // Returns the types of the obstacles, and makes the moves if there are none.
@@ -106,6 +116,11 @@ fn Model.apply(edit self, requested: Requested, signing: Signing) -> Set<Text> {
     is_usable = need.lowest <= other < need.lowest + need.more
     if next.running.get((stage, need.app)) == need.major and not is_usable {
       found.add("incompatible")
+    }
+
+    is_promoted = wishes.get(need.app) == some(:promote(need.major))
+    if is_promoted and is_usable and @recalled.has((need.other, other)) {
+      if @newest_fallback(stage, need.other, other) < need.lowest { found.add("needs_recalled") }
     }
   }
 
@@ -196,6 +211,13 @@ fn take_step(company: Company, edit model: Model, step: Step) {
         requested = request(company, model, stage, [(app, wish)])
         compare(company, edit model, requested, :none_given)
       }
+    }
+    // This takes one of the needs, recalls what would meet it, and promotes the build that has it.
+    :lean_on_recalled(choice, first, second) => if not model.needs.is_empty() {
+      need = model.needs.values()[Int(choice) % model.needs.size]
+      for major in [first, second] { take_step(company, edit model, :climb(need.other, major)) }
+      take_step(company, edit model, :toggle_recall(need.other, max(first, second)))
+      take_step(company, edit model, :climb(need.app, need.major))
     }
     :toggle_freeze(stage) => if model.freezes.swap_remove(stage) is some(id) {
       _ = company.manager.delete("/freezes/{id}")

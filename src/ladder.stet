@@ -91,12 +91,19 @@ pub spec fn keeps_order(before: State, after: State) -> Bool {
 pub spec fn skips_no_ring(before: State, after: State) -> Bool {
   every name: Text {
     every service: Text {
-      if runs(after, name, service) is some(version) {
-        (runs(before, name, service) is some(was) and not is_older(was, version))
-          or has_reached(before, name, service, version)
-          or (runs(before, name, service) is none and may_put_back(before, name, service, version))
+      if runs(after, name, service) is some(version) and is_ahead(before, name, service, version) {
+        has_reached(before, name, service, version)
       }
     }
+  }
+}
+
+// Whether running this build would take the ring forward, which only a promotion can.
+pub spec fn is_ahead(state: State, ring: Text, service: Text, version: Version) -> Bool {
+  if runs(state, ring, service) is some(was) {
+    is_older(was, version)
+  } else {
+    not may_put_back(state, ring, service, version)
   }
 }
 
@@ -112,7 +119,7 @@ spec fn has_reached(state: State, ring: Text, service: Text, version: Version) -
   }
 }
 
-spec fn runs(state: State, ring: Text, service: Text) -> Version? {
+pub spec fn runs(state: State, ring: Text, service: Text) -> Version? {
   state.rings.row(ring)?.running.get(service)
 }
 

@@ -5,8 +5,10 @@ import json { Json }
 import server/http { Request, Response, SignedIn }
 import server/verbs { Verbs }
 import ./access
+import ./fallbacks
 import ./gate { Obstacle }
 import ./history { OfBuild, Recalled }
+import ./ladder { is_ahead, runs }
 import ./names { Name, Reason }
 import ./paging { Page, Wanted }
 import ./plans { Plan }
@@ -22,6 +24,25 @@ pub spec fn brings_nothing_recalled(state: State, plan: Plan) -> Bool {
   every service, move in plan.moves {
     if move is :promote(version) | :roll_back(version) {
       state.recalls.row((service, version)) is none
+    }
+  }
+}
+
+// The harm itself, stated without rollouts: when a change takes a ring forward to a build, that
+// build never stops a recalled one from going back to its newest fallback.
+pub spec fn blocks_no_way_back(before: State, after: State) -> Bool {
+  every ring: Text {
+    every service: Text {
+      if runs(after, ring, service) is some(version)
+          and is_ahead(before, ring, service, version)
+          and before.builds.row((service, version)) is some(build) {
+        every needed, range in build.needs {
+          if runs(after, ring, needed) is some(found)
+              and before.recalls.row((needed, found)) is not none {
+            fallbacks.takes_newest(range, before, ring, needed, found)
+          }
+        }
+      }
     }
   }
 }

@@ -13,7 +13,7 @@ import ./ladder
 import ./names { Name }
 import ./people { Person, PersonIndexes, Role }
 import ./plans { Plan }
-import ./recalls { Recall }
+import ./recalls { blocks_no_way_back, Recall }
 import ./rings { Ring, Share }
 import ./rollouts { Rollout, RolloutIndexes }
 import ./room { Allowances }
@@ -422,6 +422,7 @@ pub State is saved_state.Stored {
       proved require if ladder.has_no_ties(before) { ladder.has_no_ties(after) }
       proved require if ladder.has_no_ties(before) { ladder.skips_no_ring(before, after) }
       proved require ladder.keeps_order(before, after)
+      proved require blocks_no_way_back(before, after)
 
       proof exposure.only_new_exposure_raises_it(before, after)
       proved require if exposure.is_capped(before) { exposure.is_capped(after) }

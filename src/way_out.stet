@@ -8,6 +8,7 @@ import server/verbs { Verbs }
 import ./approvals
 import ./compatibility { is_compatible }
 import ./exposure
+import ./fallbacks { is_fallback }
 import ./freezes
 import ./gate
 import ./ladder

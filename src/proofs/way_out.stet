@@ -120,18 +120,6 @@ spec fn Paper.is_affected(self, user: Text, needed: Text, target: Version?) -> B
   users.get(user) is some(edge) and if target is some(version) { not is_older(edge, version) }
 }
 
-spec fn is_fallback(
-  state: State,
-  ring: Text,
-  service: Text,
-  version: Version,
-  from: Version,
-) -> Bool {
-  is_older(version, from)
-    and state.has_run.row((ring, service, version)) is not none
-    and state.recalls.row((service, version)) is none
-}
-
 spec fn Paper.only_went_back(self, state: State, start: Running) -> Bool {
   every service: Text {
     if @users.has(service) {
