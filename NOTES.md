@@ -44,6 +44,7 @@
 18. Only a release manager changes a share, and each change is in the history.
 19. Large requests never use up the room that a team needs to roll one service back, or that the
     deployer needs to read the rings.
+20. No promotion ties a build to a recalled one by leaving out its newest fallback.
 
 ## Other rules that a user would notice
 - Admins manage people and take no part in releases. They're trusted, since they can issue anyone's
@@ -59,6 +60,10 @@
 - Any build can be recalled, even one that's stable or has never run, and the reason may be empty.
   On the paths for recalls, an unknown build gets 404 before the caller's role is looked at.
 - A way out never adds a service to a ring or moves one forward, even where that would change fewer.
+- `needs_recalled` is judged for every `promote` move, even of a build that's already running, or
+  beside the recalled build's own promotion. A need that the recalled build doesn't meet gets only
+  `incompatible`. A rollback can still tie a build to a recalled one, and so can recalling its
+  fallback later.
 - The cap can't be set below the present exposure. To stop promotions, declare a freeze.
 - A ring can be added between others, and promotions then have to go through it.
 - A change to a ring gets 400 if its `share` or `approvals` is null. A share that's both out of order

@@ -54,6 +54,7 @@ each service that it rolls back or removes ran at when it was requested, or null
 | `moved_on` | A service that's rolled back or removed is still at the version in `from`. If it isn't, this takes the place of the next three |
 | `not_running`, `not_older`, `never_ran` | A rollback is of a running service, to an older build that has run in this ring. Where the service isn't running, it can only put back the build that its latest removal took out of this ring, if that's stable |
 | `recalled` | No move promotes, rolls back to or puts back a build that's recalled |
+| `needs_recalled` | If a recalled build would meet a promoted build's need, the need's range also takes that recalled build's newest fallback in the ring (see the way out, below). There has to be one |
 | `frozen` | No promotion happens during a freeze on its ring. Rollbacks do |
 | `needs_approval` | A promotion has the ring's number of approvals from each team whose service moves. Any rollout has at least one from each such team whose own it isn't |
 | `over_cap` | Afterward, exposure is within the cap |
@@ -78,8 +79,9 @@ each service that it rolls back or removes ran at when it was requested, or null
 
 **Recall it,** and no ring starts running it, nor can it be declared stable, until a release manager
 lifts the recall. A build shows its `recall`, as null or `{"by","at","reason"}`. A recall moves
-nothing: a stable build stays stable, and one that's running still meets others' needs. Recalling it
-again, or lifting where there's no recall, changes nothing.
+nothing: a stable build stays stable, and one that's running still meets others' needs. But nothing is
+promoted that would stop it from going back. Recalling it again, or lifting where there's no recall,
+changes nothing.
 
 **Ask for its way out,** which any build has, recalled or not. There's an item for each ring where it
 runs, widest first, to post to `/rollouts` as it stands:
@@ -182,6 +184,7 @@ times are RFC 3339. Lists other than the rings come in pages: pass `limit`, and 
 - A rollback or a removal only takes out the build that was running when it was requested.
 - While a build is recalled, no ring starts running it, and it doesn't become stable. A recall stays
   as it is until a release manager lifts it.
+- No promoted build relies on a recalled one, unless it can also use that one's newest fallback.
 - A rollout is a team's own only while its requester has the token that they had at the request.
 - A ring never forgets a build that has run in it, so a rollback to one never gets `never_ran`. The
   other obstacles can still stop it.

@@ -22,6 +22,7 @@ pub type Obstacle =
   | not_running(ladder.Absent)
   | never_ran(ladder.Untried)
   | recalled(OfBuild)
+  | needs_recalled(recalls.Tie)
   | frozen(freezes.FreezeView)
   | needs_approval(approvals.Shortfall)
   | over_cap(exposure.Excess)
@@ -35,6 +36,7 @@ pub spec fn may_take_effect(state: State, rollout: Rollout, ring: Ring, now: Mom
   plan = rollout.plan
   ladder.is_in_order(state, plan, ring)
     and recalls.brings_nothing_recalled(state, plan)
+    and recalls.ties_nothing(state, plan, ring)
     and freezes.breaks_no_freeze(state, plan, now)
     and approvals.is_approved(state, rollout, ring, now)
     and exposure.is_within_cap(state, plan, ring)
@@ -53,6 +55,7 @@ pub fn obstacles(state: State, rollout: Rollout, ring: Ring, now: Moment) -> Lis
   plan = rollout.plan
   ladder.obstacles(state, plan, ring)
     + recalls.obstacles(state, plan)
+    + recalls.ties(state, plan, ring)
     + freezes.obstacles(state, plan, now)
     + approvals.obstacles(state, rollout, ring, now)
     + exposure.obstacles(state, plan, ring)

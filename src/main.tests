@@ -34,6 +34,20 @@ test "of a rollback and a promotion that clash, exactly one takes effect" {
   })
 }
 
+test "a promotion that races the recall of what it needs takes effect before it, or not at all" {
+  scenes.with_ads_joined(it => {
+    ads = it.other_team()
+    ads.add_build("pixel", "1.0.0", `{"api":{"at_least":"1.1.0"}}`)
+    id = ads.request_promotion("canary", `{"pixel":"1.0.0"}`)
+    (applied, _) = simulate(
+      only: [],
+      () => tasks.all(() => ads.apply(id), () => recall(it.developer, "api", "1.1.0")),
+    )
+    newest = it.manager.get("/history").text_at("items.0.action.type")
+    expect outcome(applied) is "applied" | "needs_recalled" and newest == "recalled"
+  })
+}
+
 test "a rollback that races a fix never takes the fix out" {
   scenes.with_api_released(it => {
     rollback = it.request("canary", `{"api":{"roll_back":"1.0.0"}}`)

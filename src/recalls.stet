@@ -1,29 +1,49 @@
 // Builds that have been marked as bad. A recall moves nothing, but no ring starts running its
-// build.
+// build, and no promotion keeps it from going back.
+part proofs/recalls
+
 import error
 import json { Json }
 import server/http { Request, Response, SignedIn }
 import server/verbs { Verbs }
 import ./access
+import ./compatibility { is_compatible }
 import ./fallbacks
 import ./gate { Obstacle }
 import ./history { OfBuild, Recalled }
 import ./ladder { is_ahead, runs }
 import ./names { Name, Reason }
 import ./paging { Page, Wanted }
-import ./plans { Plan }
-import ./rings
+import ./plans { Plan, version_after }
+import ./rings { Ring }
 import ./room
 import ./services { view_build }
 import ./state { database, State }
-import ./versions { Version }
+import ./versions { is_in_range, Version }
 
 pub data Recall is Json { by: Text, at: Moment, reason: Text }
+
+// This version of `service` would find the service that it `needs` at `found`, which is recalled.
+pub data Tie { service: Text, version: Version, needs: Text, found: Version }
 
 pub spec fn brings_nothing_recalled(state: State, plan: Plan) -> Bool {
   every service, move in plan.moves {
     if move is :promote(version) | :roll_back(version) {
       state.recalls.row((service, version)) is none
+    }
+  }
+}
+
+pub spec fn ties_nothing(state: State, plan: Plan, ring: Ring) -> Bool {
+  every service, move in plan.moves {
+    if move is :promote(version) and state.builds.row((service, version)) is some(build) {
+      every needed, range in build.needs {
+        if version_after(ring.running, plan.moves, needed) is some(found)
+            and is_in_range(found, range)
+            and state.recalls.row((needed, found)) is not none {
+          fallbacks.takes_newest(range, state, plan.ring, needed, found)
+        }
+      }
     }
   }
 }
@@ -58,6 +78,28 @@ pub fn obstacles(state: State, plan: Plan) -> List<Obstacle> {
   }
 
   found
+}
+
+// Returns the needs of promoted builds that would keep a recalled build in the ring.
+pub fn ties(state: State, plan: Plan, ring: Ring) -> List<Obstacle> {
+  claim result.is_empty() == ties_nothing(state, plan, ring)
+
+  running = plans.moved(ring.running, plan.moves)
+  var tied = List<Obstacle>()
+  for service, move in plan.moves {
+    :promote(version) = move else continue
+    build =
+      state.builds.get((service, version)) else panic("a rollout only names builds that exist")
+    for needs, range in build.needs {
+      found = running.get(needs) else continue
+      if not range.allows(found) or not state.recalls.has((needs, found)) { continue }
+      if not fallbacks.has_newest_in(range, state, plan.ring, needs, found) {
+        tied.push(:needs_recalled(Tie { service, version, needs, found }))
+      }
+    }
+  }
+
+  tied
 }
 
 pub fn add_routes(edit router: http.Router<Text>) {

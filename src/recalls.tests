@@ -148,7 +148,9 @@ test "a recalled build that's running still meets others' needs" {
   with_stack_released(it => {
     _ = recall(it.developer, "api", "2.1.0")
     it.add_build("web", "3.0.0", `{"api":{"at_least":"2.1.0"}}`)
-    expect outcome(it.promote("canary", `{"web":"3.0.0"}`)) == "applied"
+    expect outcome(it.promote("canary", `{"web":"3.0.0"}`)) == "needs_recalled"
+    it.add_build("web", "3.1.0", `{"api":{"at_least":"2.0.0"}}`)
+    expect outcome(it.promote("canary", `{"web":"3.1.0"}`)) == "applied"
   })
 }
 
@@ -180,6 +182,41 @@ test "nothing that needs a recalled build with no fallback is promoted, until th
 
     _ = lift_recall(it.manager, "web", "1.0.0")
     expect outcome(ads.apply(id)) == "applied"
+  })
+}
+
+test "a need has to take the newest fallback that isn't recalled, in that ring" {
+  (range, also_recalled, expected) = each(
+    (`"at_least":"1.0.0","except":["1.1.0"]`, "", "needs_recalled"),
+    (`"at_least":"1.0.0","except":["1.1.0"]`, "1.1.0", "applied"),
+    (`"at_least":"1.1.0"`, "1.1.0", "needs_recalled"),
+    (`"at_least":"1.1.0","except":["1.1.5"]`, "", "applied"),  // It never ran.
+    (`"at_least":"1.3.0"`, "", "incompatible"),  // The recalled build doesn't meet this one.
+  )
+
+  with_ads_joined(it => {
+    it.add_build("api", "1.1.5")
+    expect outcome(it.promote("canary", `{"api":"1.2.0"}`)) == "applied"
+    _ = recall(it.developer, "api", "1.2.0")
+    if also_recalled != "" { _ = recall(it.developer, "api", also_recalled) }
+
+    ads = it.other_team()
+    ads.add_build("pixel", "1.0.0", "\{\"api\":\{{range}}}")
+    expect outcome(ads.promote("canary", `{"pixel":"1.0.0"}`)) == expected
+  })
+}
+
+test "each need is judged by what would run after the rollout's own moves" {
+  with_ads_joined(it => {
+    it.add_build("web", "2.0.0", `{"api":{"at_least":"1.1.0"}}`)
+    _ = recall(it.developer, "api", "1.1.0")
+    expect outcome(it.promote("canary", `{"web":"2.0.0"}`)) == "needs_recalled"
+
+    _ = recall(it.developer, "api", "1.2.0")
+    id = it.request_promotion("canary", `{"api":"1.2.0","web":"2.0.0"}`)
+    expect outcome(it.apply(id)) == "recalled needs_recalled"
+    _ = lift_recall(it.manager, "api", "1.2.0")
+    expect outcome(it.apply(id)) == "applied"
   })
 }
 

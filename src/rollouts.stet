@@ -16,6 +16,7 @@ import ./names { Name, Reason }
 import ./paging { Page, PageSize }
 import ./people { Person }
 import ./plans { Moves, Plan }
+import ./recalls
 import ./rings { Ring, Running }
 import ./room
 import ./state { database, State }
@@ -190,6 +191,7 @@ fn apply(caller: SignedIn<Text>, request: Request, id: Str) -> Response {
     spec before = state
     carry_out(edit state, tx, id, rollout)
     proof exposure.gate_foresees_it(before, state, rollout.plan, ring_of(before, rollout.plan))
+    proof recalls.gate_leaves_a_way_back(before, state, rollout.plan, ring_of(before, rollout.plan))
     http.json_of(200, view(id, Rollout { ..rollout, status: :applied }))
   })
 }

@@ -35,6 +35,7 @@ pub proof fn works_if_nothing_changes(
 
   prove ladder.is_in_order(state, rollout.plan, ring)
   prove recalls.brings_nothing_recalled(state, rollout.plan)
+  prove recalls.ties_nothing(state, rollout.plan, ring)
   prove freezes.breaks_no_freeze(state, rollout.plan, now)
   prove is_compatible(state.builds, moved(ring.running, rollout.plan.moves))
 }
