@@ -1,5 +1,5 @@
 import server/scenarios { kill, start }
-import ./scenes { outcome, with_api_released, with_company }
+import ./scenes { outcome, sign_off, with_api_released, with_company }
 
 with scenarios
 
@@ -179,5 +179,43 @@ test "what's put back has to be compatible" {
     expect outcome(it.roll_out("prod", `{"web":{"roll_back":"1.0.0"}}`)) == "incompatible"
     both = `{"web":{"roll_back":"1.0.0"},"api":{"roll_back":"2.0.0"}}`
     expect outcome(it.roll_out("prod", both)) == "applied"
+  })
+}
+
+test "a promotion that was requested before its build was rolled back never brings it back" {
+  scenes.with_ads_joined(it => {
+    first = it.request_promotion("early", `{"api":"1.1.0"}`)
+    second = it.request_promotion("early", `{"api":"1.1.0"}`)
+    for id in [first, second] { _ = sign_off(it.shop_approver, id) }
+    expect outcome(it.apply(first)) == "applied"
+    expect outcome(it.roll_out("early", `{"api":{"roll_back":"1.0.0"}}`)) == "applied"
+
+    for _ in 0..2 {
+      refused = it.apply(second)
+      expect refused.status() == 409
+      expect refused.json_at("obstacles")
+        == `[{"type":"taken_back","service":"api","version":"1.1.0"}]`
+      kill()
+      start([])
+    }
+
+    third = it.request_promotion("early", `{"api":"1.1.0"}`)
+    _ = sign_off(it.shop_approver, third)
+    expect outcome(it.apply(third)) == "applied"
+    expect outcome(it.apply(second)) == "not_newer taken_back"
+  })
+}
+
+test "a removal takes a build back too, but only from its own ring" {
+  scenes.with_ads_joined(it => {
+    to_early = it.request_promotion("early", `{"api":"1.1.0"}`)
+    _ = sign_off(it.shop_approver, to_early)
+    expect outcome(it.roll_out("canary", `{"api":{"roll_back":"1.0.0"}}`)) == "applied"
+    expect outcome(it.promote("canary", `{"api":"1.1.0"}`)) == "applied"
+    expect outcome(it.apply(to_early)) == "applied"
+
+    repeat = it.request_promotion("canary", `{"web":"1.0.0"}`)
+    expect outcome(it.roll_out("canary", `{"web":"remove"}`)) == "applied"
+    expect outcome(it.apply(repeat)) == "taken_back"
   })
 }
