@@ -26,6 +26,7 @@ type Step =
   | apply_earlier
   | climb(App, Major)
   | remove_and_undo(Stage, App)
+  | promote_twice(Stage, App, Major, Wish)
   | lean_on_recalled(u8, Major, Major)
   | toggle_freeze(Stage)
   | declare_stable(App, Major)
@@ -35,8 +36,15 @@ type Step =
 
 type Steps = List<Step> where it.size <= 16
 
-// `from` is all that ran when it was requested.
-data Requested { id: Text, stage: Stage, wishes: Map<App, Wish>, from: Map<(Stage, App), Int> }
+// `from` is all that ran when it was requested, and `taken_out` is what has been rolled back or
+// removed since.
+data Requested {
+  id: Text,
+  stage: Stage,
+  wishes: Map<App, Wish>,
+  from: Map<(Stage, App), Int>,
+  taken_out: Set<(Stage, App, Int)> = Set(),
+}
 
 type Model {
   needs: Map<(App, Int, App), Need> = Map(),
@@ -78,7 +86,7 @@ fn Model.newest_fallback(self, stage: Stage, app: App, from: Int) -> Int {
 
 // Returns the types of the obstacles, and makes the moves if there are none.
 fn Model.apply(edit self, requested: Requested, signing: Signing) -> Set<Text> {
-  Requested { stage, wishes, from, .. } = requested
+  Requested { stage, wishes, from, taken_out, .. } = requested
   var found = Set<Text>(), next = copy self
   promotes = wishes.any((_, wish) => wish is :promote(_))
   if promotes and @freezes.has(stage) { found.add("frozen") }
@@ -97,6 +105,12 @@ fn Model.apply(edit self, requested: Requested, signing: Signing) -> Set<Text> {
       :roll_back(major) if major >= current => found.add("not_older")
       :roll_back(major) if not @has_run.has((stage, app, major)) => found.add("never_ran")
       else => {}
+    }
+
+    if wish is :promote(major) {
+      if taken_out.has((stage, app, major)) { found.add("taken_back") }
+    } else {
+      for edit other in next.waiting { other.taken_out.add((stage, app, current)) }
     }
 
     is_signed = signing is :both or (signing is :shop_only and app is not :db)
@@ -211,6 +225,12 @@ fn take_step(company: Company, edit model: Model, step: Step) {
         requested = request(company, model, stage, [(app, wish)])
         compare(company, edit model, requested, :none_given)
       }
+    }
+    // The second request waits while anything else is done to the service.
+    :promote_twice(stage, app, major, between) => {
+      take_step(company, edit model, :request_for_later(stage, (app, :promote(major)), none))
+      take_step(company, edit model, :climb(app, major))
+      take_step(company, edit model, :roll_out(stage, (app, between), none, :both))
     }
     // This takes one of the needs, recalls what would meet it, and promotes the build that has it.
     :lean_on_recalled(choice, first, second) => if not model.needs.is_empty() {
