@@ -45,6 +45,7 @@
 19. Large requests never use up the room that a team needs to roll one service back, or that the
     deployer needs to read the rings.
 20. No promotion ties a build to a recalled one by leaving out its newest fallback.
+21. A promotion never brings back a build that was taken out of its ring after it was requested.
 
 ## Other rules that a user would notice
 - Admins manage people and take no part in releases. They're trusted, since they can issue anyone's
@@ -71,6 +72,10 @@
 - A rollback affects one ring. The build stays in any wider ring that it has reached, and can go on
   from there unless it's recalled, since a promotion looks only at the ring just before.
 - A removal that was applied before removals were recorded can't be undone.
+- Only the build that was running is taken back, and not those that its rollback passes over. It
+  can still be rolled back to or put back, and be a way out's target, unless it's recalled.
+- A rollback or a removal that was applied before `taken_back` was added never causes it. A later one
+  does, even for a promotion that was already pending.
 - Several rollouts may be pending for one service, and none expires, though its approvals do. One
   that got `moved_on` can be applied once the version in its `from` runs again.
 - A rollout that was saved before `from` was recorded has null for each version in it, and counts as

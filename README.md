@@ -53,6 +53,7 @@ each service that it rolls back or removes ran at when it was requested, or null
 | `not_newer`, `skips_ring` | A promoted build is newer than the one that it replaces, and is running in the ring before |
 | `moved_on` | A service that's rolled back or removed is still at the version in `from`. If it isn't, this takes the place of the next three |
 | `not_running`, `not_older`, `never_ran` | A rollback is of a running service, to an older build that has run in this ring. Where the service isn't running, it can only put back the build that its latest removal took out of this ring, if that's stable |
+| `taken_back` | No build is promoted that a rollback or a removal took out of this ring after the promotion was requested, by the order of the history. It never clears, so make a new request |
 | `recalled` | No move promotes, rolls back to or puts back a build that's recalled |
 | `needs_recalled` | If a recalled build would meet a promoted build's need, the need's range also takes that recalled build's newest fallback in the ring (see the way out, below). There has to be one |
 | `frozen` | No promotion happens during a freeze on its ring. Rollbacks do |
@@ -182,6 +183,8 @@ times are RFC 3339. Lists other than the rings come in pages: pass `limit`, and 
 - No two rings have the same share, and they never change their order. Changing a share moves no
   build.
 - A rollback or a removal only takes out the build that was running when it was requested.
+- A promotion never brings back a build that was rolled back or removed in its ring after the request.
+  That leaves out rollbacks and removals that were applied before `taken_back` was added.
 - While a build is recalled, no ring starts running it, and it doesn't become stable. A recall stays
   as it is until a release manager lifts it.
 - No promoted build relies on a recalled one, unless it can also use that one's newest fallback.

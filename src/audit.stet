@@ -126,6 +126,7 @@ pub fn covers(action: Action?, before: State, after: State) -> Bool {
     rings,
     has_run,
     last_removed,
+    taken_out,
     rollouts,
     freezes,
     cap,
@@ -153,6 +154,9 @@ pub fn covers(action: Action?, before: State, after: State) -> Bool {
     })
     and last_removed.all_changes(before.last_removed, ((ring, service), _, _) => {
       action is some(:applied(it)) and ring == it.ring and it.moves.get(service) == some(:remove)
+    })
+    and taken_out.all_changes(before.taken_out, ((ring, service, _), _, _) => {
+      action is some(:applied(it)) and ring == it.ring and it.moves.has(service)
     })
     and rollouts.all_changes(before.rollouts, (id, _, _) => changed_rollout(action) == id)
     and freezes.all_changes(before.freezes, (id, _, _) => {

@@ -3,6 +3,7 @@
 import json { Json }
 import ./access
 import ./approvals
+import ./comebacks
 import ./compatibility
 import ./exposure
 import ./freezes
@@ -21,6 +22,7 @@ pub type Obstacle =
   | not_older(ladder.WrongWay)
   | not_running(ladder.Absent)
   | never_ran(ladder.Untried)
+  | taken_back(OfBuild)
   | recalled(OfBuild)
   | needs_recalled(recalls.Tie)
   | frozen(freezes.FreezeView)
@@ -35,6 +37,7 @@ pub Obstacle is Json { tag = :member("type") }
 pub spec fn may_take_effect(state: State, rollout: Rollout, ring: Ring, now: Moment) -> Bool {
   plan = rollout.plan
   ladder.is_in_order(state, plan, ring)
+    and comebacks.brings_nothing_back(state, plan)
     and recalls.brings_nothing_recalled(state, plan)
     and recalls.ties_nothing(state, plan, ring)
     and freezes.breaks_no_freeze(state, plan, now)
@@ -54,6 +57,7 @@ pub fn obstacles(state: State, rollout: Rollout, ring: Ring, now: Moment) -> Lis
 
   plan = rollout.plan
   ladder.obstacles(state, plan, ring)
+    + comebacks.obstacles(state, plan)
     + recalls.obstacles(state, plan)
     + recalls.ties(state, plan, ring)
     + freezes.obstacles(state, plan, now)

@@ -85,8 +85,10 @@ pub EventIndexes is store.Indexes<Int, Event> {
 }
 
 // Events are numbered from 1, with no gaps.
+pub fn next_number(state: State) -> Int { state.history.size() + 1 }
+
 pub fn record(edit state: State, tx: Tx, take action: Action) {
-  state.history.insert(state.history.size() + 1, Event { at: tx.now, by: tx.user_id, action })
+  state.history.insert(next_number(state), Event { at: tx.now, by: tx.user_id, action })
 }
 
 pub fn add_routes(edit router: http.Router<Text>) { router.read("GET /history", list) }

@@ -1,4 +1,4 @@
-import server/scenarios { kill, start }
+import server/scenarios { kill, move_clock, start }
 import ./scenes { outcome, sign_off, with_api_released, with_company }
 
 with scenarios
@@ -217,5 +217,32 @@ test "a removal takes a build back too, but only from its own ring" {
     repeat = it.request_promotion("canary", `{"web":"1.0.0"}`)
     expect outcome(it.roll_out("canary", `{"web":"remove"}`)) == "applied"
     expect outcome(it.apply(repeat)) == "taken_back"
+  })
+}
+
+test "which came first goes by the history, even if the clock is set back" {
+  scenes.with_ads_joined(it => {
+    earlier = it.request_promotion("canary", `{"api":"1.1.0"}`)
+    move_clock(-1h)
+    expect outcome(it.roll_out("canary", `{"api":{"roll_back":"1.0.0"}}`)) == "applied"
+    move_clock(-1h)
+    later = it.request_promotion("canary", `{"api":"1.1.0"}`)
+    expect outcome(it.apply(earlier)) == "taken_back"
+    expect outcome(it.apply(later)) == "applied"
+  })
+}
+
+test "only the build that ran is taken back, and by any rollout that rolls it back" {
+  scenes.with_ads_joined(it => {
+    both = it.request_promotion("canary", `{"api":"1.2.0","web":"1.1.0"}`)
+    passed_over = it.request_promotion("canary", `{"api":"1.1.0"}`)
+    expect outcome(it.promote("canary", `{"api":"1.2.0"}`)) == "applied"
+    mixed = `{"api":{"roll_back":"1.0.0"},"web":{"promote":"1.1.0"}}`
+    expect outcome(it.roll_out("canary", mixed)) == "applied"
+    expect outcome(it.apply(both)) == "not_newer taken_back"
+
+    expect outcome(it.roll_out("canary", `{"web":"remove"}`)) == "applied"
+    expect outcome(it.apply(both)) == "taken_back taken_back"
+    expect outcome(it.apply(passed_over)) == "applied"
   })
 }

@@ -48,6 +48,16 @@ test "a promotion that races the recall of what it needs takes effect before it,
   })
 }
 
+test "a repeated promotion that races a rollback never undoes it" {
+  scenes.with_api_released(it => {
+    repeat = it.request_promotion("canary", `{"api":"2.0.0"}`)
+    ids = [repeat, it.request("canary", `{"api":{"roll_back":"1.0.0"}}`)]
+    outcomes = simulate(only: [], () => tasks.map_index(2, at => outcome(it.apply(ids[at]))))
+    expect outcomes[0] is "not_newer" | "taken_back" and outcomes[1] == "applied"
+    expect it.running("canary") == `{"api":"1.0.0"}`
+  })
+}
+
 test "a rollback that races a fix never takes the fix out" {
   scenes.with_api_released(it => {
     rollback = it.request("canary", `{"api":{"roll_back":"1.0.0"}}`)

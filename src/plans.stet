@@ -13,7 +13,8 @@ pub type Moves = Map<Name, Move> where 1 <= it.size <= 100
 
 // `from` is what ran in the ring when it was requested, of the services that it rolls back or
 // removes. One that wasn't running is left out. `token_hash` is of the token that requested it, or
-// none if that wasn't recorded.
+// none if that wasn't recorded. `event` is the number of its request in the history, or 0 if that
+// wasn't recorded, in which case it came before every rollback that was.
 pub data Plan {
   ring: Text,
   moves: Moves,
@@ -21,6 +22,7 @@ pub data Plan {
   reason: Text,
   from: Running = Map(),
   token_hash: Text? = none,
+  event: Int = 0,
 }
 
 // A rollout that promotes anything is held to all the rules for a promotion.

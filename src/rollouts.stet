@@ -9,6 +9,7 @@ import server/store
 import server/verbs { Verbs }
 import ./access
 import ./approvals { Approval }
+import ./comebacks
 import ./exposure
 import ./gate { Obstacle }
 import ./history { Applied, OfRollout }
@@ -107,7 +108,8 @@ fn make_plan(state: State, tx: Tx, new: NewRollout) -> Plan {
   check_moves(state, moves)
   from = plans.taken_out(ring.running, moves)
   Person { token_hash, .. } = state.people.get(tx.user_id) else panic("a developer is a person")
-  Plan { ring: name, moves, requester: tx.user_id, reason, from, token_hash }
+  event = history.next_number(state)
+  Plan { ring: name, moves, requester: tx.user_id, reason, from, token_hash, event }
 }
 
 fn check_moves(state: State, moves: Moves) {
@@ -189,6 +191,10 @@ fn apply(caller: SignedIn<Text>, request: Request, id: Str) -> Response {
 
     space.require_for(rollout.plan, edit state.allowances, edit tx)
     spec before = state
+    prove every service, version in ring_of(before, rollout.plan).running {
+      if rollout.plan.moves.get(service) is some(:promote(newer)) { newer >= version }
+    }
+
     carry_out(edit state, tx, id, rollout)
     proof exposure.gate_foresees_it(before, state, rollout.plan, ring_of(before, rollout.plan))
     proof recalls.gate_leaves_a_way_back(before, state, rollout.plan, ring_of(before, rollout.plan))
@@ -213,6 +219,8 @@ fn carry_out(edit state: State, tx: Tx, id: Str, rollout: Rollout) {
   state.rollouts.put(id, Rollout { ..rollout, status: :applied })
   note_promotions(edit state.has_run, id, rollout.plan)
   note_removals(edit state.last_removed, rollout.plan, ring.running)
+  event = history.next_number(state)
+  comebacks.note(edit state.taken_out, rollout.plan, ring.running, event)
 
   replaced = Map.of(moves.keys(), service => (service, ring.running.get(service)))
   applied = Applied { rollout: id, ring: name, moves, replaced }

@@ -18,13 +18,17 @@ pub const v1 = Version { major: 1, minor: 0, patch: 0 }
 pub const v2 = Version { major: 2, minor: 0, patch: 0 }
 pub const v3 = Version { major: 3, minor: 0, patch: 0 }
 
+// The sample has one event, so this is the number of the next.
+pub const next_event = 2
+
 pub fn person(roles: List<Role>) -> Person {
   Person { roles, teams: ["shop"], token_hash: "{roles}" }
 }
 
 pub fn promotion(requester: Str, ring: Str = "canary") -> Rollout {
   moves = Map<Name, plans.Move>.of_pairs([("api", :promote(v1))])
-  plan = Plan { ring, moves, requester, reason: "", token_hash: person([:developer]).token_hash }
+  token_hash = person([:developer]).token_hash
+  plan = Plan { ring, moves, requester, reason: "", token_hash, event: next_event }
   Rollout { plan, requested_at: Moment.epoch() }
 }
 
@@ -119,6 +123,7 @@ pub fn force_removal(edit state: State, id: Text) {
   })
 
   state.last_removed.put(("used", "api"), v1)
+  state.taken_out.put(("used", "api", v1), next_event)
 }
 
 // Edits the sample, or `start`, and records the actions. Returns the name of the first rule that

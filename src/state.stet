@@ -4,6 +4,7 @@ import server/saved_state { Tx }
 import server/store
 import ./access { admin_role }
 import ./audit
+import ./comebacks { TakenOut }
 import ./compatibility
 import ./exposure
 import ./freezes { Freeze, FreezeIndexes, year_10000 }
@@ -33,6 +34,7 @@ pub type State {
   pub has_run: store.Table<(Text, Text, Version), Text> = store.Table(),
   // The build that a service's latest removal took out of a ring, by ring and service.
   pub last_removed: store.Table<(Text, Text), Version> = store.Table(),
+  pub taken_out: TakenOut = store.Table(),
   pub rollouts: store.Table<Text, Rollout, store.InMemory, RolloutIndexes> = store.Table(),
   pub freezes: store.Table<Text, Freeze, store.InMemory, FreezeIndexes> = store.Table(),
   pub cap: Share = 25,
@@ -64,6 +66,7 @@ pub State is saved_state.Stored {
       rings,
       has_run,
       last_removed,
+      taken_out,
       rollouts,
       freezes,
       cap,
@@ -243,6 +246,14 @@ pub State is saved_state.Stored {
     kept_from = tx.keeps_rule("a rollback records what ran when it was requested", knows_from)
     proved require kept_from
 
+    next_number = before.history.size() + 1
+    knows_event = rollouts.all_changes(before.rollouts, (_, was, now) => {
+      was is not none or now?.plan.event == next_number
+    })
+
+    kept_event = tx.keeps_rule("a rollout records its request's place in the history", knows_event)
+    proved require kept_event
+
     is_controlled = rollouts.all_changes(before.rollouts, (_, was, now) => {
       rollout = was else return true
       now?.status == rollout.status
@@ -369,6 +380,26 @@ pub State is saved_state.Stored {
     kept_removals = tx.keeps_rule("a ring notes the build that it last lost", notes_removals)
     proved require kept_removals
 
+    notes_taken_out = rings.all_changes(before.rings, (name, was, now) => {
+      earlier = was else return true
+      earlier.running.all((service, version) => {
+        (now?.running.get(service) is some(current) and current >= version)
+          or taken_out.get((name, service, version)) == next_number
+      })
+    })
+
+    kept_taken_out = tx.keeps_rule("a ring notes when it goes back from a build", notes_taken_out)
+    proved require kept_taken_out
+
+    really_left = taken_out.all_changes(before.taken_out, ((name, service, version), _, now) => {
+      now == next_number
+        and before.rings.get(name)?.running.get(service) == version
+        and not (rings.get(name)?.running.get(service) is some(current) and current >= version)
+    })
+
+    kept_really_left = tx.keeps_rule("a build is only noted as taken out when it is", really_left)
+    proved require kept_really_left
+
     // Adding up the exposure takes a while, so it's left out when nothing could have raised it.
     // This one's proof is at the end, since it needs to know that the cap held before.
     cannot_be_over = cap >= before.cap
@@ -384,7 +415,6 @@ pub State is saved_state.Stored {
       tx.keeps_rule("the history is only added to, in the caller's name", only_added_to)
     proved require kept_only_added_to
 
-    next_number = before.history.size() + 1
     is_next = events.all_changes(before.history, (number, _, _) => number == next_number)
     kept_next = tx.keeps_rule("a change's event has the next number", is_next)
     proved require kept_next

@@ -178,6 +178,13 @@ test "a rollback records what ran when it was requested" {
   expect broken_rule("dev", state => state.rollouts.put("new", removal("canary", v1))) == rule
 }
 
+test "a rollout records its request's place in the history" {
+  var rollout = promotion("dev")
+  rollout.plan.event = each(0, samples.next_event - 1, samples.next_event + 1)
+  expect broken_rule("dev", state => state.rollouts.put("new", rollout))
+    == "a rollout records its request's place in the history"
+}
+
 test "only its requester or a release manager ends a rollout" {
   rule = "only its requester or a release manager ends a rollout"
   for (user, id, expected) in [
@@ -304,6 +311,36 @@ test "a ring notes the build that it last lost" {
 
     expect broken == rule
   }
+}
+
+test "a ring notes when it goes back from a build" {
+  key = ("used", "api", v1)
+  noted = each<Int?>(samples.next_event - 1, samples.next_event + 1, none)
+  broken = broken_rule("dev", state => {
+    force_removal(edit state, "fresh")
+    if noted is some(event) { state.taken_out.put(key, event) } else { state.taken_out.remove(key) }
+  })
+
+  expect broken == "a ring notes when it goes back from a build"
+}
+
+test "a build is only noted as taken out when it is" {
+  rule = "a build is only noted as taken out when it is"
+  key = ("used", "api", each(v1, v2))
+  expect broken_rule("dev", state => state.taken_out.put(key, samples.next_event)) == rule
+
+  // A note is never dropped.
+  var before = samples.sample()
+  before.taken_out.put(key, 1)
+  expect samples.first_broken_rule("dev", state => state.taken_out.remove(key), [], before) == rule
+}
+
+test "a promotion that was saved with no place in the history is older than any noted rollback" {
+  var state = samples.sample()
+  plan = Plan { ..promotion("dev").plan, event: 0 }
+  expect comebacks.obstacles(state, plan).is_empty()
+  state.taken_out.put(("canary", "api", v1), 1)
+  expect comebacks.obstacles(state, plan) is [:taken_back(_)]
 }
 
 test "exposure is within the cap" {

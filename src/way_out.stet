@@ -6,6 +6,7 @@ import json { Json }
 import server/http { Request, SignedIn }
 import server/verbs { Verbs }
 import ./approvals
+import ./comebacks
 import ./compatibility { is_compatible }
 import ./exposure
 import ./fallbacks { is_fallback }

@@ -34,6 +34,7 @@ pub proof fn works_if_nothing_changes(
       and exposure.is_within_cap(state, rollout.plan, ring))
 
   prove ladder.is_in_order(state, rollout.plan, ring)
+  prove comebacks.brings_nothing_back(state, rollout.plan)
   prove recalls.brings_nothing_recalled(state, rollout.plan)
   prove recalls.ties_nothing(state, rollout.plan, ring)
   prove freezes.breaks_no_freeze(state, rollout.plan, now)
