@@ -30,6 +30,16 @@ fn allowance_left(company: Company) -> Int {
   panic("the allowance never ran out")
 }
 
+// Memory has to be full.
+fn spend_allowance(manager: TestClient) {
+  for _ in 0..50 {
+    expect recall(manager, "api", "1.0.0").status() == 200
+    expect lift_recall(manager, "api", "1.0.0").status() == 200
+  }
+
+  expect refusal(recall(manager, "api", "1.0.0")) == "507 memory"
+}
+
 test "when memory is full, a rollout goes on only if it promotes nothing" {
   with_api_released(it => {
     _ = it.developer.post("/services", `{"name":"web","team":"shop"}`)
@@ -92,6 +102,33 @@ test "when memory is full, a ring's share can't change" {
     Memory.reached = :full
     expect refusal(it.set_share("canary", each("0.5", "5"))) == "507 memory"
     expect it.manager.get("/rings/canary").json_at("share") == "1.00"
+  })
+}
+
+test "when memory is full, a release manager can clear the cap from a way out" {
+  (path, body) = each(("/exposure", `{"cap":50}`), ("/services/web/builds/1.0.0/stable", ""))
+  is_spent = each(false, true)
+  scenes.with_ads_joined(it => {
+    it.declare_stable("web", "1.1.0")
+    for ring in ["canary", "early"] {
+      id = it.request_promotion(ring, `{"web":"1.1.0"}`)
+      _ = sign_off(it.shop_approver, id)
+      expect outcome(it.apply(id)) == "applied"
+    }
+
+    expect it.set_share("early", "30").status() == 200
+    _ = recall(it.developer, "web", "1.1.0")
+    Memory.reached = :full
+    if is_spent { spend_allowance(it.manager) }
+
+    id = it.request("early", `{"web":{"roll_back":"1.0.0"}}`)
+    expect it.apply(id).json_at("obstacles")
+      == `[{"type":"over_cap","cap":25.00,"exposure":1.00,"would_be":31.00}]`
+    expect refusal(it.set_share("early", "10")) == "507 memory"
+    expect it.developer.patch("/exposure", `{"cap":50}`).status() == 403
+
+    expect it.manager.call(if body == "" { "PUT" } else { "PATCH" }, path, body).status() == 200
+    expect outcome(it.apply(id)) == "applied"
   })
 }
 
