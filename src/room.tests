@@ -132,6 +132,57 @@ test "when memory is full, a release manager can clear the cap from a way out" {
   })
 }
 
+type Remedy = raise_cap | declare_stable
+
+fn Company.set_cap(self, cap: Str) {
+  expect @manager.patch("/exposure", "\{\"cap\":{cap}}").status() == 200
+}
+
+// Does whatever the rollout's first obstacle calls for. Returns false if it has none.
+fn Company.clear_obstacle(self, id: Str, remedy: Remedy) -> Bool {
+  reply = @developer.get("/rollouts/{id}/obstacles")
+  if reply.int_at("count") == 0 { return false }
+
+  match (reply.text_at("obstacles.0.type"), remedy) {
+    ("needs_approval", _) => expect sign_off(@bank_approver, id).status() == 200
+    ("over_cap", :raise_cap) => @set_cap(reply.json_at("obstacles.0.would_be"))
+    ("over_cap", :declare_stable) => for service in ["api", "db", "web"] {
+      @declare_stable(service, "1.0.0")
+    }
+    (other, _) => panic("a way out met {other}")
+  }
+
+  true
+}
+
+test "on a full server, whatever stands in a way out can be cleared" {
+  remedy = each(Remedy.all)
+  (service, level) = each<(Str, Level)>(
+    ("web", :fullest),  // Its way out is one move, and the others' are three.
+    ("api", :fuller),
+    ("db", :fuller),
+    ("db", :full),
+  )
+
+  scenes.with_stack_released(it => {
+    for name in ["api", "db", "web"] { it.declare_stable(name, "2.0.0") }
+    it.set_cap(it.exposure())
+    expect it.manager.post("/freezes", `{"ends":"2030-01-01T00:00:00Z","reason":""}`).status()
+      == 201
+
+    Memory.reached = level
+    expect recall(it.manager, service, "2.0.0").status() == 200
+    way_out = it.developer.get("/services/{service}/builds/2.0.0/way-out")
+    for at in 0..way_out.int_at("items.size") {
+      id = it.developer.post("/rollouts", way_out.json_at("items.{at}")).text_at("id")
+      while it.clear_obstacle(id, remedy) {}
+      expect outcome(it.apply(id)) == "applied"
+    }
+
+    expect it.developer.get("/recalls").json_at("items") == "[]"
+  })
+}
+
 test "an allowance counts its owner's writes for rollbacks that succeed, full or not" {
   with_api_released(it => {
     expect outcome(it.roll_out("prod", `{"api":{"roll_back":"1.0.0"}}`)) == "applied"    // two
