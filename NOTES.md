@@ -91,9 +91,10 @@
   a repeat under an `Idempotency-Key` isn't counted, and a restart resets the count. A recall or a
   lift that changes nothing isn't counted either, and gets 200 even once they're used up. When
   memory is full, its `Idempotency-Key` isn't kept, so a repeat is judged afresh.
-- When memory is full, no rollout can be canceled, nor an approval withdrawn, nor a build declared
-  stable. Freezes can still be declared and lifted, unused rings removed, and people managed. Those
-  use the room that's kept for rollbacks, so release managers and admins are trusted with it.
+- When memory is full, no rollout can be canceled, nor an approval withdrawn, nor a ring changed.
+  Freezes can still be lifted, unused rings removed, and people managed. Those use the room that's
+  kept for rollbacks, as do freezes, the cap and stable builds, so release managers and admins are
+  trusted with it.
 - There can be 2,000 services, 20 rings and 1,000 freezes that haven't ended. A build can have 100
   needs with 20 exceptions each, a person 100 teams, a ring 10 approvals, and a reason 1,000 bytes.
   Builds, rollouts and the history are kept for good, with no quota.

@@ -107,14 +107,15 @@ it's applied.
 The server counts as full once its data, plus 8 MB for the program, takes 55% of its memory limit
 (`STET_MEMORY`). Most writes then get a 507. But requesting, approving and applying a rollout that
 promotes nothing still work, as do recalling a build and lifting a recall, for each person's first
-100 such writes in a UTC day. The larger a rollout is, the sooner it gets 507 too:
+100 such writes in a UTC day. A release manager can also change the cap, declare a build stable and
+declare a freeze, outside their 100. The larger a rollout is, the sooner it gets 507 too:
 
 | Writes | Stop at | The room after the row above holds, for each 100 MB of the limit |
 |-|-|-|
 | Most | 55% | |
 | For a rollout of 11 to 100 moves | 65% | About 200 requests of 100 moves |
 | For a rollout of 2 to 10 moves | 67% | About 270 requests of 10 moves |
-| For a rollout of one move, or a recall | About 75% | Over 4,000 requests of one move |
+| For a rollout of one move, and those other writes | About 75% | Over 4,000 requests of one move |
 
 Those counts are for the longest names and reasons. An approval takes less than its request, and
 applying takes about as much. Memory use wavers, so each of the first three stops lasts until it's a

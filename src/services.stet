@@ -150,14 +150,14 @@ fn check_needs(state: State, service: Str, needs: Needs) {
   }
 }
 
-// This is final. A build that turns out to be bad is recalled and rolled back.
+// This is final. A build that turns out to be bad is recalled and rolled back. It works when memory
+// is full, since the cap may stop a rollback to a build that isn't stable.
 fn declare_stable(
   caller: SignedIn<Text>,
   request: Request,
   service: Name,
   version: Version,
 ) -> Response {
-  space = room.measure()
   database.write(request, caller, (state, tx) => {
     access.require_role(state, tx, :release_manager)
     build = error.found(state.builds.get((service, version)))
@@ -166,7 +166,7 @@ fn declare_stable(
         fail error.conflict("it has been recalled", code: "recalled")
       }
 
-      space.require_some()
+      tx.allow_when_full()
       state.stable.insert((service, version), tx.now)
       history.record(edit state, tx, :declared_stable(OfBuild { service, version }))
     }

@@ -75,8 +75,6 @@ fn check_others_are_refused(manager: web.Client, team: Team, promotion: Str, rol
   _ = expect_status(team.approve(promotion), 507)
   _ = expect_status(call(manager, "PATCH", "/rings/prod", `{"approvals":2}`), 507)
   _ = expect_status(call(manager, "PATCH", "/rings/prod", `{"share":21}`), 507)
-  _ = expect_status(call(manager, "PATCH", "/exposure", `{"cap":50}`), 507)
-  _ = expect_status(call(manager, "PUT", "/services/api/builds/1.0.0/stable"), 507)
   for id in [promotion, rollback] {
     _ = send(developer, "/rollouts/{id}/cancel", "", 507)
     _ = expect_status(call(approver, "DELETE", "/rollouts/{id}/approval"), 507)
@@ -87,6 +85,11 @@ fn check_freezes_and_revocations_work(manager: web.Client) {
   freeze = send(manager, "/freezes", `{"ends":"2999-01-01T00:00:00Z","reason":""}`, 201)
   _ = expect_status(call(manager, "DELETE", "/freezes/{json.decode<Requested>(freeze).id}"), 204)
   _ = expect_status(call(driver.admin(), "DELETE", "/people/leaver/token"), 204)
+}
+
+fn check_cap_can_be_cleared(manager: web.Client) {
+  _ = expect_status(call(manager, "PATCH", "/exposure", `{"cap":50}`), 200)
+  _ = expect_status(call(manager, "PUT", "/services/api/builds/1.0.0/stable"), 200)
 }
 
 fn check_recalls_work(manager: web.Client, team: Team) {
@@ -146,6 +149,7 @@ fn main() {
   bank.fill_memory(bank.request(rollout("lab", banks, `{"promote":"3.0.0"}`)))
   check_others_are_refused(manager, shop, promotion, rollback)
   check_freezes_and_revocations_work(manager)
+  check_cap_can_be_cleared(manager)
   check_recalls_work(manager, shop)
   shop.apply(shop.request(rollout("prod", ["api"], `{"roll_back":"1.0.0"}`)))
 
