@@ -171,3 +171,18 @@ test "the history's pages have each event once, in order" {
     }
   })
 }
+
+test "a mistyped search is refused, with the forms that it can have" {
+  with_company(it => {
+    for about in ["api", "servce:api", "service:"] {
+      reply = it.manager.get("/history?about={about}")
+      expect reply.status() == 400
+      for form in ["service:NAME", "ring:NAME", "rollout:ID", "person:NAME", "freezes", "cap"] {
+        expect reply.text_at("message").contains(form)
+      }
+    }
+
+    expect it.manager.get("/history?about=service:nope").body == `{"items":[],"next":null}`
+    expect it.manager.get("/history?about=").body == it.manager.get("/history").body
+  })
+}
