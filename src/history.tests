@@ -186,3 +186,24 @@ test "a mistyped search is refused, with the forms that it can have" {
     expect it.manager.get("/history?about=").body == it.manager.get("/history").body
   })
 }
+
+test "a search is accepted only in a form that some event could have" (name: Text) {
+  with_server(() => {
+    for kind in [
+      "service", "ring", "rollout", "person", "freezes", "cap", "freeze", "Ring", " ring", "team",
+      "",
+    ] {
+      takes_name = kind is "service" | "ring" | "rollout" | "person"
+      for (about, is_valid) in [
+        ("{kind}", kind is "freezes" | "cap" | ""),
+        ("{kind}:", false),
+        ("{kind}:{name}", takes_name and name != ""),
+        ("{kind}s:{name}", false),
+        ("{kind}/{name}", false),
+      ] {
+        status = admin().get("/history?about={about.percent_encode()}").status()
+        expect status == if is_valid { 200 } else { 400 }
+      }
+    }
+  })
+}
