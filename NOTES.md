@@ -85,8 +85,9 @@
   no exceptions: a release manager has to lift it. It has to end before the year 10000 in UTC.
 - A freeze outlasts the removal of its ring, and covers a new ring of that name.
 - A refused request changes nothing, so it isn't in the history.
-- `?about=` finds nothing for a subject that's misspelled. `ring:NAME` leaves out the freezes on all
-  rings, and `person:NAME` finds changes to that person, and not those that they made.
+- `?about=` finds nothing for a name that's misspelled, and everything if it's empty. `ring:NAME`
+  leaves out the freezes on all rings, and `person:NAME` finds changes to that person, and not those
+  that they made.
 - The daily 100 are counted against whoever makes the write, even while there's room. A refusal or
   a repeat under an `Idempotency-Key` isn't counted, and a restart resets the count. A recall or a
   lift that changes nothing isn't counted either, and gets 200 even once they're used up. When

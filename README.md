@@ -168,7 +168,7 @@ times are RFC 3339. Lists other than the rings come in pages: pass `limit`, and 
 | `GET /services/:service/builds/:version/way-out` | The moves that take it out of each ring |
 | `GET /freezes` | The freezes that haven't ended |
 | `GET /exposure` | The cap, the total and each service's part |
-| `GET /history?about=service:api` | Events, newest first. `about` is optional, and may also be `ring:NAME`, `rollout:ID`, `person:NAME`, `freezes` or `cap` |
+| `GET /history?about=service:api` | Events, newest first. `about` is optional, and may also be `ring:NAME`, `rollout:ID`, `person:NAME`, `freezes` or `cap`. Any other form gets 400 |
 | `GET /healthz` | That it's up, with no token |
 
 ## What's proved, and what's tested

@@ -93,7 +93,18 @@ pub fn record(edit state: State, tx: Tx, take action: Action) {
 
 pub fn add_routes(edit router: http.Router<Text>) { router.read("GET /history", list) }
 
-data Search is http.Query { about: Text? = none, from: Text = "", limit: PageSize = 50 }
+// A search in any other form would find nothing, and so seem to say that nothing had happened.
+type Subject = Text
+  where is_subject(it), "must be service:NAME, ring:NAME, rollout:ID, person:NAME, freezes or cap"
+
+fn is_subject(text: Str) -> Bool {
+  match text.cut(':') {
+    (kind, none) => kind is "freezes" | "cap"
+    (kind, some(name)) => kind is "service" | "ring" | "rollout" | "person" and not name.is_empty()
+  }
+}
+
+data Search is http.Query { about: Subject? = none, from: Text = "", limit: PageSize = 50 }
 data EventView is Json { number: Int, at: Moment, by: Text, action: Action }
 
 fn view(number: Int, event: Event) -> EventView {
