@@ -65,6 +65,12 @@ fn check_recalls(api: web.Client) {
   if unneeded.moves?.size != 1 { panic("no other service has to move") }
 }
 
+// Every build is recalled, and none has a fallback. These hundred are running already.
+fn check_ties(api: web.Client) {
+  refusal = json.decode<Refusal>(roll_out(api, 0, batch_size, `{"promote":"1.0.0"}`, 409))
+  if refusal.count != 2 * batch_size + batch_size * batch_size { panic("ties were missed") }
+}
+
 // All 2,000 services are unstable in r0, so a hundredth of a percent there exposes 20%.
 fn check_shares(api: web.Client) {
   _ = expect_status(call(api, "PATCH", "/rings/r0", `{"share":0.01}`), 200)
@@ -90,6 +96,7 @@ fn main() {
   if refusal.count != (service_count - batch_size) * batch_size { panic("conflicts were missed") }
 
   check_recalls(api)
+  check_ties(api)
   check_shares(api)
 
   // It's all really on the disk.
