@@ -1,11 +1,7 @@
 # Notes
 
 ## Open questions about the spec
-- Should a ring's share be allowed to rise when that would put exposure over the cap? The ticket
-  says that a share may go up and counts at once, and doesn't mention the cap. Rule 5 is kept, so
-  such a request gets a 409 `over_cap`. If the traffic has already moved, exposure reads too low
-  until a release manager raises the cap, or builds are declared stable or rolled back, and the
-  share is sent again. The cap can't pass 100, so raising it isn't always enough.
+None.
 
 ## Rules that must always hold
 1. No ring ever runs a service without the services that it needs, at versions that it can use,

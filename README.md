@@ -119,7 +119,7 @@ declare a freeze, outside their 100. The larger a rollout is, the sooner it gets
 
 Those counts are for the longest names and reasons. An approval takes less than its request, and
 applying takes about as much. Memory use wavers, so each of the first three stops lasts until it's a
-point lower.
+point lower. Requests that arrive together can pass a stop by a few points.
 
 So larger rollouts can't take the room for rolling one service back, or for reading the rings. Only
 small writes can. As they near 75%, a large ring can't be changed, and `GET /rings` may get 503. A
@@ -188,7 +188,8 @@ times are RFC 3339. Lists other than the rings come in pages: pass `limit`, and 
   That leaves out rollbacks and removals that were applied before `taken_back` was added.
 - While a build is recalled, no ring starts running it, and it doesn't become stable. A recall stays
   as it is until a release manager lifts it.
-- No promoted build relies on a recalled one, unless it can also use that one's newest fallback.
+- When a build is promoted, it relies on no recalled one, unless it can also use that one's newest
+  fallback.
 - A rollout is a team's own only while its requester has the token that they had at the request.
 - A ring never forgets a build that has run in it, so a rollback to one never gets `never_ran`. The
   other obstacles can still stop it.
@@ -221,10 +222,12 @@ ring's, and over the cap only if exposure would be. That every other valid share
 tested.
 
 **Proved,** of the check for room: when memory is full, it lets an urgent write through until its
-caller's daily 100 are spent, and refuses to request, approve or apply a promotion. While there's
+caller's daily 100 are spent, unless that's for a rollout with too many moves for how full memory is.
+One move is never too many. It refuses to request, approve or apply a promotion, and while there's
 room, it refuses nothing. Canceling a rollback and withdrawing an approval aren't urgent, so they get
 507 when memory is full. It's only tested that each route makes the right check, that every urgent
-write is counted, and that the room is really there.
+write is counted, that memory is measured rightly, and that the room is really there, for rollbacks
+and for reads.
 
 **Where the proofs stop:**
 - They take the store's word that changes are made one at a time, and are saved whole or not at all.
@@ -245,7 +248,8 @@ including the cap, are also checked at each change, which gets a 500 if it break
 
 **Only tested:** signing in, even as a token is revoked; reading requests and versions; that a valid
 request is accepted, and saves what it asked for; the limits on services, rings and freezes; what
-replies and obstacles say; which builds `GET /recalls` lists; and which events `?about=` finds. The
-tests include races, crashes and disk faults, comparisons with plain models of the gate and of the
-way out, a ring of the largest size, and a server whose memory is full. They also try each route with
-each role, and search with generated requests, which have to get rollouts applied.
+replies and obstacles say; which builds `GET /recalls` lists; and which forms `?about=` takes, and
+which events it finds. The tests include races, crashes and disk faults, comparisons with plain models
+of the gate and of the way out, a ring of the largest size, and full servers with large rings. They
+also try each route with each role, and search with generated requests, which have to get rollouts
+applied. The counts and sizes under "When memory is full" were measured by hand.
