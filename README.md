@@ -80,9 +80,9 @@ each service that it rolls back or removes ran at when it was requested, or null
 
 **Recall it,** and no ring starts running it, nor can it be declared stable, until a release manager
 lifts the recall. A build shows its `recall`, as null or `{"by","at","reason"}`. A recall moves
-nothing: a stable build stays stable, and one that's running still meets others' needs. But nothing is
-promoted that would stop it from going back. Recalling it again, or lifting where there's no recall,
-changes nothing.
+nothing: a stable build stays stable, and one that's running still meets others' needs. But a build
+that needs it is only promoted if it can also use its newest fallback. Recalling it again, or lifting
+where there's no recall, changes nothing.
 
 **Ask for its way out,** which any build has, recalled or not. There's an item for each ring where it
 runs, widest first, to post to `/rollouts` as it stands:

@@ -1,5 +1,5 @@
 // Builds that have been marked as bad. A recall moves nothing, but no ring starts running its
-// build, and no promotion keeps it from going back.
+// build, and no promotion ties another build to it.
 part proofs/recalls
 
 import error
@@ -49,7 +49,7 @@ pub spec fn ties_nothing(state: State, plan: Plan, ring: Ring) -> Bool {
 }
 
 // The harm itself, stated without rollouts: when a change takes a ring forward to a build, that
-// build never stops a recalled one from going back to its newest fallback.
+// build's needs never stop a recalled one from going back to its newest fallback.
 pub spec fn blocks_no_way_back(before: State, after: State) -> Bool {
   every ring: Text {
     every service: Text {

@@ -191,6 +191,8 @@ fn apply(caller: SignedIn<Text>, request: Request, id: Str) -> Response {
 
     space.require_for(rollout.plan, edit state.allowances, edit tx)
     spec before = state
+
+    // So only a rollback or a removal goes back from a build, and has to note it.
     prove every service, version in ring_of(before, rollout.plan).running {
       if rollout.plan.moves.get(service) is some(:promote(newer)) { newer >= version }
     }
