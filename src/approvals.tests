@@ -20,12 +20,12 @@ test "a promotion needs an approver from the service's team, who isn't its reque
   with_company(it => {
     id = request_wide(it)
     expect refusal(sign_off(it.developer, id)) == "403 own_request"
-    expect refusal(sign_off(it.bank_approver, id)) == "403 wrong_team"
+    expect refusal(sign_off(it.other_approver, id)) == "403 wrong_team"
     expect refusal(sign_off(it.manager, id)) == "403 wrong_role"
     expect it.apply(id).json_at("obstacles")
       == `[{"type":"needs_approval","team":"shop","needed":1,"valid":0}]`
 
-    expect sign_off(it.shop_approver, id).text_at("approvals.0.by") == "shop-approver"
+    expect sign_off(it.shop_approver, id).text_at("approvals.0.by") == "bo"
     expect outcome(it.apply(id)) == "applied"
     expect refusal(it.shop_approver.delete("/rollouts/{id}/approval")) == "409 already_applied"
   })
@@ -38,7 +38,7 @@ test "each team approves its own part, and approving twice counts once" {
     for _ in 0..2 { _ = sign_off(it.shop_approver, id) }
     expect it.apply(id).text_at("obstacles.0.team") == "bank"
 
-    _ = sign_off(it.bank_approver, id)
+    _ = sign_off(it.other_approver, id)
     _ = it.manager.patch("/rings/wide", `{"approvals":2}`)
     expect outcome(it.apply(id)) == "needs_approval needs_approval"
 
@@ -51,11 +51,11 @@ test "another team's service needs that team's approval, even in a ring that nee
   with_company(it => {
     for service in ["api", "db"] { it.add_build(service, "1.0.0") }
     body = scenes.promotion_body("staging", `{"api":"1.0.0","db":"1.0.0"}`)
-    id = it.bank_developer.post("/rollouts", body).text_at("id")
-    expect it.bank_developer.post("/rollouts/{id}/apply", "").text_at("obstacles.0.team") == "shop"
+    id = it.other_developer.post("/rollouts", body).text_at("id")
+    expect it.other_developer.post("/rollouts/{id}/apply", "").text_at("obstacles.0.team") == "shop"
 
     _ = sign_off(it.shop_approver, id)
-    expect outcome(it.bank_developer.post("/rollouts/{id}/apply", "")) == "applied"
+    expect outcome(it.other_developer.post("/rollouts/{id}/apply", "")) == "applied"
   })
 }
 
@@ -82,7 +82,7 @@ test "an approval counts from the moment that it's given, up to its last millise
 test "an approver renews or withdraws their own approval, and nobody else's" {
   with_company(it => {
     id = request_wide(it, `{"api":"1.0.0","db":"1.0.0"}`)
-    for approver in [it.shop_approver, it.bank_approver, it.shop_approver] {
+    for approver in [it.shop_approver, it.other_approver, it.shop_approver] {
       _ = sign_off(approver, id)
     }
 
@@ -92,8 +92,7 @@ test "an approver renews or withdraws their own approval, and nobody else's" {
     expect it.shop_approver.delete(path).status() == 404
 
     shown = it.manager.get("/rollouts/{id}")
-    expect shown.int_at("approvals.size") == 1
-      and shown.text_at("approvals.0.by") == "bank-approver"
+    expect shown.int_at("approvals.size") == 1 and shown.text_at("approvals.0.by") == "di"
   })
 }
 
@@ -106,10 +105,10 @@ test "an approval stops counting when it's withdrawn, or its approver loses thei
     _ = sign_off(it.shop_approver, id)
     _ = match loss {
       :withdrawn => it.shop_approver.delete("/rollouts/{id}/approval")
-      :role => admin().put("/people/shop-approver", `{"roles":["developer"],"teams":["shop"]}`)
-      :team => admin().put("/people/shop-approver", `{"roles":["approver"],"teams":["bank"]}`)
-      :token_revoked => admin().delete("/people/shop-approver/token")
-      :token_replaced => admin().post("/people/shop-approver/token", "")
+      :role => admin().put("/people/bo", `{"roles":["developer"],"teams":["shop"]}`)
+      :team => admin().put("/people/bo", `{"roles":["approver"],"teams":["bank"]}`)
+      :token_revoked => admin().delete("/people/bo/token")
+      :token_replaced => admin().post("/people/bo/token", "")
     }
 
     expect outcome(it.apply(id)) == "needs_approval"
@@ -153,11 +152,11 @@ test "an approval counts for the teams that its giver was on when they last sign
 test "a rollback needs no approval, except from another team whose service it moves" {
   with_company(it => {
     id = request_wide(it, `{"api":"1.0.0","db":"1.0.0"}`)
-    for approver in [it.shop_approver, it.bank_approver] { _ = sign_off(approver, id) }
+    for approver in [it.shop_approver, it.other_approver] { _ = sign_off(approver, id) }
     expect outcome(it.apply(id)) == "applied"
 
     body = scenes.rollout_body("wide", `{"api":"remove","db":"remove"}`)
-    back = it.bank_developer.post("/rollouts", body).text_at("id")
+    back = it.other_developer.post("/rollouts", body).text_at("id")
     expect it.manager.get("/rollouts/{back}/obstacles").json_at("obstacles")
       == `[{"type":"needs_approval","team":"shop","needed":1,"valid":0}]`
     expect outcome(it.roll_out("wide", `{"api":"remove","db":"remove"}`)) == "applied"
@@ -221,10 +220,10 @@ test "a rollout is its teams' own just while its requester has the token that re
       :removal => `"remove"`
     }
 
-    token = change_tokens("dev", earlier + [:replace]) else panic("one was issued")
-    company = Company { ..it, developer: scenes.with_token("dev", token) }
+    token = change_tokens("ann", earlier + [:replace]) else panic("one was issued")
+    company = Company { ..it, developer: scenes.with_token("ann", token) }
     id = company.request("staging", "\{\"api\":{move},\"db\":{move}}")
-    _ = change_tokens("dev", later)
+    _ = change_tokens("ann", later)
     expect outcome(it.manager.post("/rollouts/{id}/apply", ""))
       == if later.is_empty() { "applied" } else { "needs_approval needs_approval" }
   })

@@ -10,10 +10,6 @@ fn stage_all(company: Company) {
   _ = company.promote("staging", `{"api":"1.0.0","web":"1.0.0","db":"1.0.0"}`)
 }
 
-fn give_cap(company: Company, cap: Str) {
-  expect company.manager.patch("/exposure", "\{\"cap\":{cap}}").status() == 200
-}
-
 test "a service counts for its widest unstable ring, and services add up" {
   with_company(it => {
     stage_all(it)
@@ -29,7 +25,7 @@ test "a service counts for its widest unstable ring, and services add up" {
 test "the cap can be reached but not passed, and a stable build makes room" {
   with_company(it => {
     stage_all(it)
-    give_cap(it, "10")
+    it.set_cap("10")
     expect outcome(it.promote("canary", `{"api":"1.0.0","web":"1.0.0"}`)) == "applied"
     id = it.request_promotion("canary", `{"db":"1.0.0"}`)
     expect it.apply(id).json_at("obstacles")
@@ -52,7 +48,7 @@ test "a release manager sets the cap, but not below what's exposed" {
     _ = it.promote("canary", `{"api":"1.0.0"}`)
     expect refusal(it.developer.patch("/exposure", `{"cap":100}`)) == "403 wrong_role"
     expect refusal(it.manager.patch("/exposure", `{"cap":4.99}`)) == "409 below_exposure"
-    give_cap(it, "5")
+    it.set_cap("5")
   })
 }
 
@@ -63,7 +59,7 @@ test "a rollback to an unstable build isn't a way around the cap" {
     _ = it.promote("canary", `{"api":"1.0.0"}`)
     for ring in ["staging", "canary"] { _ = it.promote(ring, `{"api":"2.0.0"}`) }
     _ = it.manager.put("/services/api/builds/2.0.0/stable", "")
-    give_cap(it, "0")
+    it.set_cap("0")
     expect outcome(it.roll_out("canary", `{"api":{"roll_back":"1.0.0"}}`)) == "over_cap"
 
     _ = it.manager.put("/services/api/builds/1.0.0/stable", "")
@@ -81,7 +77,7 @@ test "a wider ring isn't a way around the cap" {
 
     expect it.set_share("early", "24").status() == 200
     expect refusal(it.set_share("canary", "1.01")) == "409 over_cap"
-    give_cap(it, "25.01")
+    it.set_cap("25.01")
     expect it.set_share("canary", "1.01").status() == 200
 
     // A ring whose builds are all stable exposes nobody, however wide it is.
@@ -94,7 +90,7 @@ test "a wider ring isn't a way around the cap" {
 test "when three promotions race for room for two, two get it" {
   with_company(it => {
     stage_all(it)
-    give_cap(it, "10")
+    it.set_cap("10")
     ids = ["api", "web", "db"].map(
       name => it.request_promotion("canary", "\{\"{name}\":\"1.0.0\"}")
     )

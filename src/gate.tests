@@ -194,7 +194,7 @@ fn request(company: Company, model: Model, stage: Stage, wanted: [(App, Wish)]) 
 fn compare(company: Company, edit model: Model, requested: Requested, signing: Signing) {
   id = requested.id
   if signing is not :none_given { _ = sign_off(company.shop_approver, id) }
-  if signing is :both | :both_long_ago { _ = sign_off(company.bank_approver, id) }
+  if signing is :both | :both_long_ago { _ = sign_off(company.other_approver, id) }
   if signing is :both_long_ago { move_clock(25h) }
 
   expected = model.apply(requested, signing)

@@ -24,7 +24,7 @@ test "the history says who did what, newest first, and leaves out what was refus
 }
 
 const known_subjects: List<Text> = [
-  "person:bo", "person:dev", "person:manager", "person:shop-approver",
+  "person:ann", "person:bo", "person:cy", "person:mo",
   "service:api", "service:db", "service:web", "service:mail",
   "ring:staging", "ring:canary", "ring:staff",
   "freezes", "cap",
@@ -64,22 +64,22 @@ test "what the events about services say" {
   with_company(it => {
     about: List<Text> = ["service:mail"]
     _ = it.developer.post("/services", `{"name":"mail","team":"shop"}`)
-    expect_event("dev", `{"type":"service_added","service":"mail","team":"shop"}`, about)
+    expect_event("ann", `{"type":"service_added","service":"mail","team":"shop"}`, about)
 
     it.add_build("mail", "1.2.3", `{"db":{"at_least":"1.0.0"}}`)
-    expect_event("dev", `{"type":"build_added","service":"mail","version":"1.2.3"}`, about)
+    expect_event("ann", `{"type":"build_added","service":"mail","version":"1.2.3"}`, about)
 
     // The second time changes nothing.
     for _ in 0..2 { _ = it.manager.put("/services/mail/builds/1.2.3/stable", "") }
-    expect_event("manager", `{"type":"declared_stable","service":"mail","version":"1.2.3"}`, about)
+    expect_event("mo", `{"type":"declared_stable","service":"mail","version":"1.2.3"}`, about)
     expect it.manager.get("/history?about=service:mail").int_at("items.size") == 3
 
     _ = recall(it.developer, "mail", "1.2.3")
     recalled = `{"type":"recalled","service":"mail","version":"1.2.3","reason":"leaks"}`
-    expect_event("dev", recalled, about)
+    expect_event("ann", recalled, about)
 
     _ = lift_recall(it.manager, "mail", "1.2.3")
-    expect_event("manager", `{"type":"recall_lifted","service":"mail","version":"1.2.3"}`, about)
+    expect_event("mo", `{"type":"recall_lifted","service":"mail","version":"1.2.3"}`, about)
   })
 }
 
@@ -87,21 +87,17 @@ test "what the events about rings and the cap say" {
   with_company(it => {
     about: List<Text> = ["ring:staff"]
     _ = it.manager.post("/rings", `{"name":"staff","share":0.5,"approvals":1}`)
-    expect_event(
-      "manager",
-      `{"type":"ring_added","ring":"staff","share":0.50,"approvals":1}`,
-      about,
-    )
+    expect_event("mo", `{"type":"ring_added","ring":"staff","share":0.50,"approvals":1}`, about)
 
     _ = it.manager.patch("/rings/staff", `{"approvals":2}`)
     changed = `{"type":"ring_changed","ring":"staff","share":0.50,"approvals":2}`
-    expect_event("manager", changed, about)
+    expect_event("mo", changed, about)
 
     _ = it.manager.delete("/rings/staff")
-    expect_event("manager", changed.replace("ring_changed", "ring_removed"), about)
+    expect_event("mo", changed.replace("ring_changed", "ring_removed"), about)
 
     _ = it.manager.patch("/exposure", `{"cap":40}`)
-    expect_event("manager", `{"type":"cap_set","cap":40.00,"was":25.00}`, ["cap"])
+    expect_event("mo", `{"type":"cap_set","cap":40.00,"was":25.00}`, ["cap"])
   })
 }
 
@@ -112,10 +108,10 @@ test "what the events about freezes say" {
   terms = "\"ring\":{ring},{period},\"reason\":\"sale\""
   with_company(it => {
     id = it.manager.post("/freezes", "\{{terms}}").text_at("id")
-    expect_event("manager", `{"type":"freeze_declared","id":"ID",` + "{terms}}", about, id)
+    expect_event("mo", `{"type":"freeze_declared","id":"ID",` + "{terms}}", about, id)
 
     _ = it.manager.delete("/freezes/{id}")
-    expect_event("manager", `{"type":"freeze_lifted","id":"ID",` + "{terms}}", about, id)
+    expect_event("mo", `{"type":"freeze_lifted","id":"ID",` + "{terms}}", about, id)
   })
 }
 
@@ -137,21 +133,21 @@ test "what the events about rollouts say, even after a restart" {
     body = scenes.rollout_body("staging", two_moves)
     spare = it.developer.post("/rollouts", body).text_at("id")
     id = it.developer.post("/rollouts", body).text_at("id")
-    expect_rollout_event("dev", "requested", id)
+    expect_rollout_event("ann", "requested", id)
 
     _ = sign_off(it.shop_approver, id)
-    expect_rollout_event("shop-approver", "approved", id)
+    expect_rollout_event("bo", "approved", id)
 
     _ = it.shop_approver.delete("/rollouts/{id}/approval")
-    expect_rollout_event("shop-approver", "approval_withdrawn", id)
+    expect_rollout_event("bo", "approval_withdrawn", id)
 
     _ = it.manager.post("/rollouts/{spare}/cancel", "")
-    expect_rollout_event("manager", "canceled", spare)
+    expect_rollout_event("mo", "canceled", spare)
 
     _ = it.apply(id)
     kill()
     start([])
-    expect_rollout_event("dev", "applied", id, `,"replaced":{"api":"1.0.0","db":null}`)
+    expect_rollout_event("ann", "applied", id, `,"replaced":{"api":"1.0.0","db":null}`)
     expect it.manager.get("/history?about=rollout:{spare}").int_at("items.size") == 2
   })
 }

@@ -183,7 +183,7 @@ test "what's put back has to be compatible" {
 }
 
 test "a promotion that was requested before its build was rolled back never brings it back" {
-  scenes.with_ads_joined(it => {
+  scenes.with_builds_under_way(it => {
     first = it.request_promotion("early", `{"api":"1.1.0"}`)
     second = it.request_promotion("early", `{"api":"1.1.0"}`)
     for id in [first, second] { _ = sign_off(it.shop_approver, id) }
@@ -207,7 +207,7 @@ test "a promotion that was requested before its build was rolled back never brin
 }
 
 test "a removal takes a build back too, but only from its own ring" {
-  scenes.with_ads_joined(it => {
+  scenes.with_builds_under_way(it => {
     to_early = it.request_promotion("early", `{"api":"1.1.0"}`)
     _ = sign_off(it.shop_approver, to_early)
     expect outcome(it.roll_out("canary", `{"api":{"roll_back":"1.0.0"}}`)) == "applied"
@@ -221,7 +221,7 @@ test "a removal takes a build back too, but only from its own ring" {
 }
 
 test "which came first goes by the history, even if the clock is set back" {
-  scenes.with_ads_joined(it => {
+  scenes.with_builds_under_way(it => {
     earlier = it.request_promotion("canary", `{"api":"1.1.0"}`)
     move_clock(-1h)
     expect outcome(it.roll_out("canary", `{"api":{"roll_back":"1.0.0"}}`)) == "applied"
@@ -233,7 +233,7 @@ test "which came first goes by the history, even if the clock is set back" {
 }
 
 test "only the build that ran is taken back, and by any rollout that rolls it back" {
-  scenes.with_ads_joined(it => {
+  scenes.with_builds_under_way(it => {
     both = it.request_promotion("canary", `{"api":"1.2.0","web":"1.1.0"}`)
     passed_over = it.request_promotion("canary", `{"api":"1.1.0"}`)
     expect outcome(it.promote("canary", `{"api":"1.2.0"}`)) == "applied"

@@ -35,7 +35,7 @@ test "of a rollback and a promotion that clash, exactly one takes effect" {
 }
 
 test "a promotion that races the recall of what it needs takes effect before it, or not at all" {
-  scenes.with_ads_joined(it => {
+  scenes.with_builds_under_way(it => {
     ads = it.other_team()
     ads.add_build("pixel", "1.0.0", `{"api":{"at_least":"1.1.0"}}`)
     id = ads.request_promotion("canary", `{"pixel":"1.0.0"}`)
@@ -110,9 +110,9 @@ test "a promotion that races an obstacle takes effect before it, or not at all" 
 // The disk is slow, so the second request signs in before the first has been saved.
 test "a request that was waiting can't use a token or a role that has just been taken away" {
   (method, path, body, expected) = each(
-    ("DELETE", "/people/dev/token", "", "401 token_revoked"),
-    ("POST", "/people/dev/token", "", "401 token_revoked"),
-    ("PUT", "/people/dev", `{"roles":[],"teams":["shop"]}`, "403 wrong_role"),
+    ("DELETE", "/people/ann/token", "", "401 token_revoked"),
+    ("POST", "/people/ann/token", "", "401 token_revoked"),
+    ("PUT", "/people/ann", `{"roles":[],"teams":["shop"]}`, "403 wrong_role"),
   )
 
   with_company(it => {

@@ -1,7 +1,7 @@
 import tasks
 import server/scenarios { kill, start }
 import ./scenes {
-  admin, Company, lift_recall, outcome, recall, refusal, sign_off, with_ads_joined,
+  admin, Company, lift_recall, outcome, recall, refusal, sign_off, with_builds_under_way,
   with_stack_released,
 }
 
@@ -47,7 +47,7 @@ test "who may recall and lift, whether or not it would change anything" {
   is_recalled = each(false, true)
   with_stack_released(it => {
     if is_recalled { _ = recall(it.developer, "api", "2.0.0") }
-    expect refusal(recall(it.bank_developer, "api", "2.0.0")) == "403 wrong_team"
+    expect refusal(recall(it.other_developer, "api", "2.0.0")) == "403 wrong_team"
     for client in [it.shop_approver, admin()] {
       expect refusal(recall(client, "api", "2.0.0")) == "403 wrong_role"
     }
@@ -155,7 +155,7 @@ test "a recalled build that's running still meets others' needs" {
 }
 
 test "another team can't tie itself to a recalled build, whenever it asked to" {
-  with_ads_joined(it => {
+  with_builds_under_way(it => {
     ads = it.other_team()
     ads.add_build("pixel", "1.0.0", `{"api":{"at_least":"1.2.0"}}`)
     ads.add_build("pixel", "0.9.0", `{"api":{"at_least":"1.1.0"}}`)
@@ -173,7 +173,7 @@ test "another team can't tie itself to a recalled build, whenever it asked to" {
 }
 
 test "nothing that needs a recalled build with no fallback is promoted, until the recall is lifted" {
-  with_ads_joined(it => {
+  with_builds_under_way(it => {
     ads = it.other_team()
     ads.add_build("pixel", "1.0.0", `{"web":{"at_least":"1.0.0"}}`)
     _ = recall(it.developer, "web", "1.0.0")
@@ -194,7 +194,7 @@ test "a need has to take the newest fallback that isn't recalled, in that ring" 
     (`"at_least":"1.3.0"`, "", "incompatible"),  // The recalled build doesn't meet this one.
   )
 
-  with_ads_joined(it => {
+  with_builds_under_way(it => {
     it.add_build("api", "1.1.5")
     expect outcome(it.promote("canary", `{"api":"1.2.0"}`)) == "applied"
     _ = recall(it.developer, "api", "1.2.0")
@@ -207,7 +207,7 @@ test "a need has to take the newest fallback that isn't recalled, in that ring" 
 }
 
 test "each need is judged by what would run after the rollout's own moves" {
-  with_ads_joined(it => {
+  with_builds_under_way(it => {
     it.add_build("web", "2.0.0", `{"api":{"at_least":"1.1.0"}}`)
     _ = recall(it.developer, "api", "1.1.0")
     expect outcome(it.promote("canary", `{"web":"2.0.0"}`)) == "needs_recalled"
@@ -221,7 +221,7 @@ test "each need is judged by what would run after the rollout's own moves" {
 }
 
 test "a rollback may need a recalled build, and so may a build that doesn't move" {
-  with_ads_joined(it => {
+  with_builds_under_way(it => {
     ads = it.other_team()
     ads.add_build("pixel", "1.0.0", `{"api":{"at_least":"1.2.0"}}`)
     ads.add_build("pixel", "1.1.0")

@@ -9,7 +9,7 @@ test "a developer requests a promotion of builds that exist, with one of their t
     it.add_build("db", "1.0.0")
     for (client, ring, builds, expected) in [
       (it.shop_approver, "staging", `{"api":"1.0.0"}`, "403 wrong_role"),
-      (it.bank_developer, "staging", `{"api":"1.0.0"}`, "403 wrong_team"),
+      (it.other_developer, "staging", `{"api":"1.0.0"}`, "403 wrong_team"),
       (it.developer, "moon", `{"api":"1.0.0"}`, "400 unknown_ring"),
       (it.developer, "staging", `{"api":"2.0.0"}`, "400 unknown_build"),
       (it.developer, "staging", `{"ipa":"1.0.0"}`, "400 unknown_service"),
@@ -20,7 +20,7 @@ test "a developer requests a promotion of builds that exist, with one of their t
 
     id = it.request_promotion("staging", `{"api":"1.0.0","db":"1.0.0"}`)
     shown = it.manager.get("/rollouts/{id}")
-    expect shown.text_at("status") == "pending" and shown.text_at("requester") == "dev"
+    expect shown.text_at("status") == "pending" and shown.text_at("requester") == "ann"
     expect shown.text_at("moves.db.promote") == "1.0.0"
   })
 }
@@ -31,7 +31,7 @@ test "its requester or a release manager cancels a rollout, once" {
     for client in [it.developer, it.manager] {
       id = it.request_promotion("staging", `{"api":"1.0.0"}`)
       expect it.manager.get("/rollouts?status=pending").int_at("items.size") == 1
-      expect refusal(it.bank_developer.post("/rollouts/{id}/cancel", "")) == "403 not_yours"
+      expect refusal(it.other_developer.post("/rollouts/{id}/cancel", "")) == "403 not_yours"
       expect client.post("/rollouts/{id}/cancel", "").text_at("status") == "canceled"
       expect refusal(client.post("/rollouts/{id}/cancel", "")) == "409 already_canceled"
       expect client.get("/history?about=rollout:{id}").int_at("items.size") == 2
@@ -47,13 +47,13 @@ test "its requester or a release manager applies a rollout, once" {
     for (client, version) in [(it.developer, "1.0.0"), (it.manager, "2.0.0")] {
       it.add_build("api", version)
       id = it.request_promotion("staging", "\{\"api\":\"{version}\"}")
-      expect refusal(it.bank_developer.post("/rollouts/{id}/apply", "")) == "403 not_yours"
+      expect refusal(it.other_developer.post("/rollouts/{id}/apply", "")) == "403 not_yours"
       expect client.post("/rollouts/{id}/apply", "").text_at("status") == "applied"
       expect refusal(it.apply(id)) == "409 already_applied"
     }
 
     event = it.manager.get("/history?about=ring:staging")
-    expect event.text_at("items.0.by") == "manager"
+    expect event.text_at("items.0.by") == "mo"
     expect event.json_at("items.0.action.replaced") == `{"api":"1.0.0"}`
   })
 }
@@ -62,7 +62,7 @@ test "a requester who's no longer a developer can't apply or cancel their rollou
   with_company(it => {
     it.add_build("api", "1.0.0")
     id = it.request_promotion("staging", `{"api":"1.0.0"}`)
-    _ = admin().put("/people/dev", `{"roles":["approver"],"teams":["shop"]}`)
+    _ = admin().put("/people/ann", `{"roles":["approver"],"teams":["shop"]}`)
     for verb in ["apply", "cancel"] {
       expect refusal(it.developer.post("/rollouts/{id}/{verb}", "")) == "403 wrong_role"
     }

@@ -108,7 +108,7 @@ test "when memory is full, a ring's share can't change" {
 test "when memory is full, a release manager can clear the cap from a way out" {
   (path, body) = each(("/exposure", `{"cap":50}`), ("/services/web/builds/1.0.0/stable", ""))
   is_spent = each(false, true)
-  scenes.with_ads_joined(it => {
+  scenes.with_builds_under_way(it => {
     it.declare_stable("web", "1.1.0")
     for ring in ["canary", "early"] {
       id = it.request_promotion(ring, `{"web":"1.1.0"}`)
@@ -134,17 +134,13 @@ test "when memory is full, a release manager can clear the cap from a way out" {
 
 type Remedy = raise_cap | declare_stable
 
-fn Company.set_cap(self, cap: Str) {
-  expect @manager.patch("/exposure", "\{\"cap\":{cap}}").status() == 200
-}
-
 // Does whatever the rollout's first obstacle calls for. Returns false if it has none.
 fn Company.clear_obstacle(self, id: Str, remedy: Remedy) -> Bool {
   reply = @developer.get("/rollouts/{id}/obstacles")
   if reply.int_at("count") == 0 { return false }
 
   match (reply.text_at("obstacles.0.type"), remedy) {
-    ("needs_approval", _) => expect sign_off(@bank_approver, id).status() == 200
+    ("needs_approval", _) => expect sign_off(@other_approver, id).status() == 200
     ("over_cap", :raise_cap) => @set_cap(reply.json_at("obstacles.0.would_be"))
     ("over_cap", :declare_stable) => for service in ["api", "db", "web"] {
       @declare_stable(service, "1.0.0")

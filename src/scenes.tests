@@ -23,183 +23,120 @@ pub fn add_person(name: Str, roles: List<Text>, teams: List<Text> = []) -> TestC
 // The status and the code of a refusal, as in "409 name_taken".
 pub fn refusal(reply: Reply) -> Text { "{reply.status()} {reply.text_at("error")}" }
 
-// The team "shop" owns the services api and web, and "bank" owns db. The rings are staging, canary
-// and wide, and only wide needs an approval.
+// Every starting state below has these people. Beside the team "shop" there's one other, which each
+// state names.
 pub data Company {
-  manager: TestClient,
-  developer: TestClient,
-  shop_approver: TestClient,
-  bank_developer: TestClient,
-  bank_approver: TestClient,
+  manager: TestClient,          // mo
+  developer: TestClient,        // ann, of the shop
+  shop_approver: TestClient,    // bo
+  other_developer: TestClient,  // cy
+  other_approver: TestClient,   // di
 }
 
+// Starts a server with the people and the rings, each of which is a name, a share and its
+// approvals.
+fn with_rings(rings: List<(Str, Str, Int)>, other_team: Text, scene: fn(Company)) {
+  with_server(() => {
+    company = Company {
+      manager: add_person("mo", ["release_manager"]),
+      developer: add_person("ann", ["developer"], ["shop"]),
+      shop_approver: add_person("bo", ["approver"], ["shop"]),
+      other_developer: add_person("cy", ["developer"], [other_team]),
+      other_approver: add_person("di", ["approver"], [other_team]),
+    }
+
+    for (name, share, approvals) in rings { company.add_ring(name, share, approvals) }
+    scene(company)
+  })
+}
+
+// Where nothing has been built yet. The shop owns the services api and web, and "bank" owns db. ann
+// is a developer and an approver on both teams.
 pub fn with_company(scene: fn(Company)) {
-  with_server(() => {
-    company = Company {
-      manager: add_person("manager", ["release_manager"]),
-      developer: add_person("dev", ["developer", "approver"], ["shop", "bank"]),
-      shop_approver: add_person("shop-approver", ["approver"], ["shop"]),
-      bank_developer: add_person("bank-dev", ["developer"], ["bank"]),
-      bank_approver: add_person("bank-approver", ["approver"], ["bank"]),
-    }
-
-    for ring in [
-      `{"name":"staging","share":0,"approvals":0}`,
-      `{"name":"canary","share":5,"approvals":0}`,
-      `{"name":"wide","share":15,"approvals":1}`,
-    ] {
-      expect company.manager.post("/rings", ring).status() == 201
-    }
-
-    for (name, team) in [("api", "shop"), ("web", "shop"), ("db", "bank")] {
-      body = json.object().put("name", name).put("team", team).finish()
-      expect company.developer.post("/services", body).status() == 201
-    }
-
-    scene(company)
-  })
+  with_rings(
+    [("staging", "0", 0), ("canary", "5", 0), ("wide", "15", 1)],
+    other_team: "bank",
+    it => {
+      access = `{"roles":["developer","approver"],"teams":["shop","bank"]}`
+      expect admin().put("/people/ann", access).status() == 200
+      for service in ["api", "web"] { it.add_service(service) }
+      it.add_service("db", "bank")
+      scene(it)
+    },
+  )
 }
 
-// Where an incident starts. The rings are canary and prod, and only prod needs an approval. The
-// shop's api has the builds 1.0.0, 2.0.0 and 3.0.0, and the first two have gone through both rings.
+// Where an incident starts. The shop's api has the builds 1.0.0, 2.0.0 and 3.0.0, and the first two
+// have gone through both rings.
 pub fn with_api_released(scene: fn(Company)) {
-  with_server(() => {
-    company = Company {
-      manager: add_person("mo", ["release_manager"]),
-      developer: add_person("ann", ["developer"], ["shop"]),
-      shop_approver: add_person("bo", ["approver"], ["shop"]),
-      bank_developer: add_person("bank-dev", ["developer"], ["bank"]),
-      bank_approver: add_person("bank-approver", ["approver"], ["bank"]),
-    }
-
-    for (client, path, body) in [
-      (company.manager, "/rings", `{"name":"canary","share":1,"approvals":0}`),
-      (company.manager, "/rings", `{"name":"prod","share":20,"approvals":1}`),
-      (company.developer, "/services", `{"name":"api","team":"shop"}`),
-    ] {
-      expect client.post(path, body).status() == 201
-    }
-
-    for version in ["1.0.0", "2.0.0", "3.0.0"] { company.add_build("api", version) }
-    for builds in [`{"api":"1.0.0"}`, `{"api":"2.0.0"}`] { company.release(builds) }
-
-    scene(company)
+  with_rings([("canary", "1", 0), ("prod", "20", 1)], other_team: "bank", it => {
+    it.add_service("api")
+    for version in ["1.0.0", "2.0.0", "3.0.0"] { it.add_build("api", version) }
+    for builds in [`{"api":"1.0.0"}`, `{"api":"2.0.0"}`] { it.release(builds) }
+    scene(it)
   })
 }
 
-// Where a recall starts. The shop also has web, which needs api, and the team "data" has db, which
+// Where a recall starts. The shop has api, and web, which needs api. The team "data" has db, which
 // api needs. Their 1.0.0 builds and then their 2.0.0 builds have gone through both rings together,
-// and api 2.1.0 has reached canary. The cap is 100, and data's people stand in for the bank's.
+// and api 2.1.0 has reached canary. The cap is 100.
 pub fn with_stack_released(scene: fn(Company)) {
-  with_server(() => {
-    company = Company {
-      manager: add_person("mo", ["release_manager"]),
-      developer: add_person("ann", ["developer"], ["shop"]),
-      shop_approver: add_person("bo", ["approver"], ["shop"]),
-      bank_developer: add_person("cy", ["developer"], ["data"]),
-      bank_approver: add_person("di", ["approver"], ["data"]),
-    }
-
-    expect company.manager.patch("/exposure", `{"cap":100}`).status() == 200
-    for (client, path, body) in [
-      (company.manager, "/rings", `{"name":"canary","share":1,"approvals":0}`),
-      (company.manager, "/rings", `{"name":"prod","share":20,"approvals":1}`),
-      (company.developer, "/services", `{"name":"api","team":"shop"}`),
-      (company.developer, "/services", `{"name":"web","team":"shop"}`),
-      (company.bank_developer, "/services", `{"name":"db","team":"data"}`),
-      (company.bank_developer, "/services/db/builds", `{"version":"1.0.0"}`),
-      (company.bank_developer, "/services/db/builds", `{"version":"2.0.0"}`),
-    ] {
-      expect client.post(path, body).status() == 201
-    }
-
-    company.add_build("api", "1.0.0", `{"db":{"at_least":"1.0.0","below":"2.0.0"}}`)
-    company.add_build("api", "2.0.0", `{"db":{"at_least":"2.0.0"}}`)
-    company.add_build("api", "2.1.0", `{"db":{"at_least":"2.0.0"}}`)
-    company.add_build("web", "1.0.0", `{"api":{"at_least":"1.0.0"}}`)
-    company.add_build("web", "2.0.0", `{"api":{"at_least":"2.0.0"}}`)
+  with_rings([("canary", "1", 0), ("prod", "20", 1)], other_team: "data", it => {
+    it.set_cap("100")
+    for service in ["api", "web"] { it.add_service(service) }
+    it.other_team().add_service("db", "data")
+    for version in ["1.0.0", "2.0.0"] { it.other_team().add_build("db", version) }
+    it.add_build("api", "1.0.0", `{"db":{"at_least":"1.0.0","below":"2.0.0"}}`)
+    it.add_build("api", "2.0.0", `{"db":{"at_least":"2.0.0"}}`)
+    it.add_build("api", "2.1.0", `{"db":{"at_least":"2.0.0"}}`)
+    it.add_build("web", "1.0.0", `{"api":{"at_least":"1.0.0"}}`)
+    it.add_build("web", "2.0.0", `{"api":{"at_least":"2.0.0"}}`)
     for builds in [
       `{"api":"1.0.0","db":"1.0.0","web":"1.0.0"}`,
       `{"api":"2.0.0","db":"2.0.0","web":"2.0.0"}`,
     ] {
       for ring in ["canary", "prod"] {
-        id = company.request_promotion(ring, builds)
-        for approver in [company.shop_approver, company.bank_approver] {
-          _ = sign_off(approver, id)
-        }
-
-        expect outcome(company.apply(id)) == "applied"
+        id = it.request_approved(ring, builds)
+        expect sign_off(it.other_approver, id).status() == 200
+        expect outcome(it.apply(id)) == "applied"
       }
     }
 
-    expect outcome(company.promote("canary", `{"api":"2.1.0"}`)) == "applied"
-    scene(company)
+    expect outcome(it.promote("canary", `{"api":"2.1.0"}`)) == "applied"
+    scene(it)
   })
 }
 
-// Where a change of share starts. The rings are canary, early and prod, with the shares 1, 10 and
-// 100. api 1.0.0 is stable, and has gone through all three. Then api 1.1.0 has reached canary, and
-// web 1.0.0 early, so exposure is 11.
+// Where releases are under way. api 1.0.0 is stable, and has gone through all three rings. Then api
+// 1.1.0 has reached canary, and web 1.0.0 early, so exposure is 11. api 1.2.0 and web 1.1.0 haven't
+// run, and no build needs anything. The team "ads" has the service pixel, with no builds yet.
 pub fn with_builds_under_way(scene: fn(Company)) {
-  with_server(() => {
-    company = Company {
-      manager: add_person("mo", ["release_manager"]),
-      developer: add_person("ann", ["developer"], ["shop"]),
-      shop_approver: add_person("bo", ["approver"], ["shop"]),
-      bank_developer: add_person("bank-dev", ["developer"], ["bank"]),
-      bank_approver: add_person("bank-approver", ["approver"], ["bank"]),
-    }
+  with_rings(
+    [("canary", "1", 0), ("early", "10", 1), ("prod", "100", 1)],
+    other_team: "ads",
+    it => {
+      for service in ["api", "web"] { it.add_service(service) }
+      it.other_team().add_service("pixel", "ads")
+      for version in ["1.0.0", "1.1.0", "1.2.0"] { it.add_build("api", version) }
+      for version in ["1.0.0", "1.1.0"] { it.add_build("web", version) }
 
-    for (client, path, body) in [
-      (company.manager, "/rings", `{"name":"canary","share":1,"approvals":0}`),
-      (company.manager, "/rings", `{"name":"early","share":10,"approvals":1}`),
-      (company.manager, "/rings", `{"name":"prod","share":100,"approvals":1}`),
-      (company.developer, "/services", `{"name":"api","team":"shop"}`),
-      (company.developer, "/services", `{"name":"web","team":"shop"}`),
-      (company.developer, "/services/api/builds", `{"version":"1.0.0"}`),
-      (company.developer, "/services/api/builds", `{"version":"1.1.0"}`),
-      (company.developer, "/services/web/builds", `{"version":"1.0.0"}`),
-    ] {
-      expect client.post(path, body).status() == 201
-    }
-
-    company.declare_stable("api", "1.0.0")
-    for (ring, builds) in [
-      ("canary", `{"api":"1.0.0"}`),
-      ("early", `{"api":"1.0.0"}`),
-      ("prod", `{"api":"1.0.0"}`),
-      ("canary", `{"api":"1.1.0","web":"1.0.0"}`),
-      ("early", `{"web":"1.0.0"}`),
-    ] {
-      id = company.request_promotion(ring, builds)
-      _ = sign_off(company.shop_approver, id)
-      expect outcome(company.apply(id)) == "applied"
-    }
-
-    expect company.exposure() == "11.00"
-    scene(company)
-  })
+      it.declare_stable("api", "1.0.0")
+      it.release(`{"api":"1.0.0"}`, ["canary", "early", "prod"])
+      it.release(`{"api":"1.1.0","web":"1.0.0"}`, ["canary"])
+      it.release(`{"web":"1.0.0"}`, ["early"])
+      expect it.exposure() == "11.00"
+      scene(it)
+    },
+  )
 }
 
-// The same, with the builds api 1.2.0 and web 1.1.0 too. The team "ads" has the service pixel, with
-// no builds yet, and its people stand in for the bank's.
-pub fn with_ads_joined(scene: fn(Company)) {
-  with_builds_under_way(shop => {
-    company = Company {
-      ..shop,
-      bank_developer: add_person("cy", ["developer"], ["ads"]),
-      bank_approver: add_person("di", ["approver"], ["ads"]),
-    }
+// Returns the company with the other team's developer making its services, builds and requests.
+pub fn Company.other_team(self) -> Company { Company { ..self, developer: @other_developer } }
 
-    expect company.bank_developer.post("/services", `{"name":"pixel","team":"ads"}`).status() == 201
-    company.add_build("api", "1.2.0")
-    company.add_build("web", "1.1.0")
-    scene(company)
-  })
+pub fn Company.add_ring(self, name: Str, share: Str, approvals: Int = 0) {
+  body = "\{\"name\":\"{name}\",\"share\":{share},\"approvals\":{approvals}}"
+  expect @manager.post("/rings", body).status() == 201
 }
-
-// Returns the company with the other team's developer making its builds and requests.
-pub fn Company.other_team(self) -> Company { Company { ..self, developer: @bank_developer } }
 
 pub fn Company.set_share(self, ring: Str, share: Str) -> Reply {
   @manager.patch("/rings/{ring}", "\{\"share\":{share}}")
@@ -207,12 +144,13 @@ pub fn Company.set_share(self, ring: Str, share: Str) -> Reply {
 
 pub fn Company.exposure(self) -> Text { @manager.get("/exposure").json_at("total") }
 
-// Promotes the shop's builds through canary and prod.
-pub fn Company.release(self, builds: Str) {
-  expect outcome(@promote("canary", builds)) == "applied"
-  id = @request_promotion("prod", builds)
-  _ = sign_off(@shop_approver, id)
-  expect outcome(@apply(id)) == "applied"
+pub fn Company.set_cap(self, cap: Str) {
+  expect @manager.patch("/exposure", "\{\"cap\":{cap}}").status() == 200
+}
+
+pub fn Company.add_service(self, name: Str, team: Str = "shop") {
+  body = json.object().put("name", name).put("team", team).finish()
+  expect @developer.post("/services", body).status() == 201
 }
 
 pub fn Company.declare_stable(self, service: Str, version: Str) {
@@ -242,10 +180,24 @@ pub fn Company.request_promotion(self, ring: Str, builds: Str) -> Text {
   @developer.post("/rollouts", promotion_body(ring, builds)).text_at("id")
 }
 
+// The same, and the shop's approver signs it off.
+pub fn Company.request_approved(self, ring: Str, builds: Str) -> Text {
+  id = @request_promotion(ring, builds)
+  expect sign_off(@shop_approver, id).status() == 200
+  id
+}
+
 pub fn Company.apply(self, id: Str) -> Reply { @developer.post("/rollouts/{id}/apply", "") }
 
 pub fn Company.promote(self, ring: Str, builds: Str) -> Reply {
   @apply(@request_promotion(ring, builds))
+}
+
+// Promotes the shop's builds through each of the rings, with an approval.
+pub fn Company.release(self, builds: Str, rings: List<Text> = ["canary", "prod"]) {
+  for ring in rings {
+    expect outcome(@apply(@request_approved(ring, builds))) == "applied"
+  }
 }
 
 pub fn Company.running(self, ring: Str) -> Text { @manager.get("/rings/{ring}").json_at("running") }

@@ -45,7 +45,7 @@ test "a way out takes along what has to go too, and waits for other teams' appro
     id = it.follow(way_out)
     expect it.apply(id).json_at("obstacles")
       == `[{"type":"needs_approval","team":"data","needed":1,"valid":0}]`
-    _ = sign_off(it.bank_approver, id)
+    _ = sign_off(it.other_approver, id)
     expect outcome(it.apply(id)) == "applied"
   })
 }
@@ -55,7 +55,7 @@ test "a way out passes over recalled builds, and removes what has nowhere to go"
     for version in ["2.1.0", "2.0.0"] { _ = recall(it.developer, "api", version) }
     expect it.way_out("api", "2.1.0").json_at("items.0.moves") == all_back
 
-    _ = recall(it.bank_developer, "db", "1.0.0")
+    _ = recall(it.other_developer, "db", "1.0.0")
     way_out = it.way_out("api", "2.1.0")
     expect way_out.json_at("items.0.moves") == `{"api":"remove","web":"remove"}`
     expect outcome(it.apply(it.follow(way_out))) == "applied"
