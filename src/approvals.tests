@@ -10,7 +10,7 @@ with scenarios
 
 // Takes the builds as far as canary, and requests their promotion to wide.
 fn request_wide(company: Company, builds: Str = `{"api":"1.0.0"}`) -> Text {
-  _ = company.manager.patch("/exposure", `{"cap":100}`)
+  company.set_cap("100")
   for service in ["api", "web", "db"] { company.add_build(service, "1.0.0") }
   for ring in ["staging", "canary"] { expect outcome(company.promote(ring, builds)) == "applied" }
   company.request_promotion("wide", builds)

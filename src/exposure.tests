@@ -14,9 +14,7 @@ test "a service counts for its widest unstable ring, and services add up" {
   with_company(it => {
     stage_all(it)
     _ = it.promote("canary", `{"api":"1.0.0","db":"1.0.0"}`)
-    id = it.request_promotion("wide", `{"api":"1.0.0"}`)
-    _ = sign_off(it.shop_approver, id)
-    _ = it.apply(id)
+    it.release(`{"api":"1.0.0"}`, ["wide"])
     expect it.developer.get("/exposure").body
       == `{"cap":25.00,"total":20.00,"services":{"api":15.00,"db":5.00}}`
   })
@@ -58,11 +56,11 @@ test "a rollback to an unstable build isn't a way around the cap" {
     it.add_build("api", "2.0.0")
     _ = it.promote("canary", `{"api":"1.0.0"}`)
     for ring in ["staging", "canary"] { _ = it.promote(ring, `{"api":"2.0.0"}`) }
-    _ = it.manager.put("/services/api/builds/2.0.0/stable", "")
+    it.declare_stable("api", "2.0.0")
     it.set_cap("0")
     expect outcome(it.roll_out("canary", `{"api":{"roll_back":"1.0.0"}}`)) == "over_cap"
 
-    _ = it.manager.put("/services/api/builds/1.0.0/stable", "")
+    it.declare_stable("api", "1.0.0")
     expect outcome(it.roll_out("canary", `{"api":{"roll_back":"1.0.0"}}`)) == "applied"
   })
 }

@@ -46,7 +46,7 @@ test "a freeze covers only its own ring and period" with scenarios {
 test "a freeze that starts at once still holds when the clock is set back" with scenarios {
   with_company(it => {
     it.add_build("api", "1.0.0")
-    expect it.manager.post("/freezes", until_noon).status() == 201
+    _ = it.freeze()
     move_clock(-5m)
     expect outcome(it.promote("staging", `{"api":"1.0.0"}`)) == "frozen"
   })
@@ -86,7 +86,7 @@ test "a rollback goes through a freeze, but can't take a promotion with it" with
   with_company(it => {
     for service in ["api", "web"] { it.add_build(service, "1.0.0") }
     _ = it.promote("staging", `{"api":"1.0.0"}`)
-    _ = it.manager.post("/freezes", until_noon)
+    _ = it.freeze()
     expect outcome(it.roll_out("staging", `{"api":"remove","web":{"promote":"1.0.0"}}`)) == "frozen"
     expect outcome(it.roll_out("staging", `{"api":"remove"}`)) == "applied"
   })

@@ -242,9 +242,7 @@ fn take_step(company: Company, edit model: Model, step: Step) {
     :toggle_freeze(stage) => if model.freezes.swap_remove(stage) is some(id) {
       _ = company.manager.delete("/freezes/{id}")
     } else {
-      body =
-        json.object().put("ring", stage.name).put("ends", "2030-01-01T00:00:00Z").put("reason", "")
-      model.freezes[stage] = company.manager.post("/freezes", body.finish()).text_at("id")
+      model.freezes[stage] = company.freeze(stage.name)
     }
     :declare_stable(app, major) => {
       _ = company.manager.put("/services/{app.name}/builds/{major}.0.0/stable", "")

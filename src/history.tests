@@ -63,7 +63,7 @@ test "what the events about people say" {
 test "what the events about services say" {
   with_company(it => {
     about: List<Text> = ["service:mail"]
-    _ = it.developer.post("/services", `{"name":"mail","team":"shop"}`)
+    it.add_service("mail")
     expect_event("ann", `{"type":"service_added","service":"mail","team":"shop"}`, about)
 
     it.add_build("mail", "1.2.3", `{"db":{"at_least":"1.0.0"}}`)
@@ -86,7 +86,7 @@ test "what the events about services say" {
 test "what the events about rings and the cap say" {
   with_company(it => {
     about: List<Text> = ["ring:staff"]
-    _ = it.manager.post("/rings", `{"name":"staff","share":0.5,"approvals":1}`)
+    it.add_ring("staff", "0.5", approvals: 1)
     expect_event("mo", `{"type":"ring_added","ring":"staff","share":0.50,"approvals":1}`, about)
 
     _ = it.manager.patch("/rings/staff", `{"approvals":2}`)
@@ -96,7 +96,7 @@ test "what the events about rings and the cap say" {
     _ = it.manager.delete("/rings/staff")
     expect_event("mo", changed.replace("ring_changed", "ring_removed"), about)
 
-    _ = it.manager.patch("/exposure", `{"cap":40}`)
+    it.set_cap("40")
     expect_event("mo", `{"type":"cap_set","cap":40.00,"was":25.00}`, ["cap"])
   })
 }

@@ -26,7 +26,7 @@ test "the ring before is judged when a promotion is applied" {
     expect outcome(it.apply(id)) == "skips_ring"
 
     later = it.request_promotion("canary", `{"api":"2.0.0"}`)
-    _ = it.manager.post("/rings", `{"name":"staff","share":1,"approvals":0}`)
+    it.add_ring("staff", "1")
     expect it.apply(later).text_at("obstacles.0.ring") == "staff"
   })
 }
@@ -129,8 +129,7 @@ test "a removal is undone by a rollback, even in a freeze, and after the ring be
   with_api_released(it => {
     for version in ["1.0.0", "2.0.0"] { it.declare_stable("api", version) }
     expect outcome(it.promote("canary", `{"api":"3.0.0"}`)) == "applied"
-    expect it.manager.post("/freezes", `{"ends":"2028-01-01T00:00:00Z","reason":""}`).status()
-      == 201
+    _ = it.freeze()
     expect outcome(it.roll_out("prod", `{"api":"remove"}`)) == "applied"
     expect outcome(it.roll_out("prod", `{"api":{"roll_back":"1.0.0"}}`)) == "not_running"
 
@@ -169,7 +168,7 @@ test "only the latest removal from that very ring can be undone" {
 
 test "what's put back has to be compatible" {
   with_api_released(it => {
-    _ = it.developer.post("/services", `{"name":"web","team":"shop"}`)
+    it.add_service("web")
     it.add_build("web", "1.0.0", `{"api":{"at_least":"2.0.0"}}`)
     it.declare_stable("api", "2.0.0")
     it.declare_stable("web", "1.0.0")
@@ -184,9 +183,8 @@ test "what's put back has to be compatible" {
 
 test "a promotion that was requested before its build was rolled back never brings it back" {
   scenes.with_builds_under_way(it => {
-    first = it.request_promotion("early", `{"api":"1.1.0"}`)
-    second = it.request_promotion("early", `{"api":"1.1.0"}`)
-    for id in [first, second] { _ = sign_off(it.shop_approver, id) }
+    first = it.request_approved("early", `{"api":"1.1.0"}`)
+    second = it.request_approved("early", `{"api":"1.1.0"}`)
     expect outcome(it.apply(first)) == "applied"
     expect outcome(it.roll_out("early", `{"api":{"roll_back":"1.0.0"}}`)) == "applied"
 
@@ -199,8 +197,7 @@ test "a promotion that was requested before its build was rolled back never brin
       start([])
     }
 
-    third = it.request_promotion("early", `{"api":"1.1.0"}`)
-    _ = sign_off(it.shop_approver, third)
+    third = it.request_approved("early", `{"api":"1.1.0"}`)
     expect outcome(it.apply(third)) == "applied"
     expect outcome(it.apply(second)) == "not_newer taken_back"
   })
@@ -208,8 +205,7 @@ test "a promotion that was requested before its build was rolled back never brin
 
 test "a removal takes a build back too, but only from its own ring" {
   scenes.with_builds_under_way(it => {
-    to_early = it.request_promotion("early", `{"api":"1.1.0"}`)
-    _ = sign_off(it.shop_approver, to_early)
+    to_early = it.request_approved("early", `{"api":"1.1.0"}`)
     expect outcome(it.roll_out("canary", `{"api":{"roll_back":"1.0.0"}}`)) == "applied"
     expect outcome(it.promote("canary", `{"api":"1.1.0"}`)) == "applied"
     expect outcome(it.apply(to_early)) == "applied"

@@ -76,8 +76,7 @@ test "a promotion that races an obstacle takes effect before it, or not at all" 
     it.add_build("api", "1.0.0")
     _ = it.promote("staging", `{"api":"1.0.0"}`)
     _ = it.manager.patch("/rings/canary", `{"approvals":1}`)
-    id = it.request_promotion("canary", `{"api":"1.0.0"}`)
-    _ = sign_off(it.shop_approver, id)
+    id = it.request_approved("canary", `{"api":"1.0.0"}`)
 
     (applied, _) = simulate(
       only: [],
@@ -155,8 +154,7 @@ test "of two shares that would cross or tie, exactly one is changed" {
 
 test "of a wider ring and a promotion that only fit the cap apart, exactly one goes through" {
   scenes.with_builds_under_way(it => {
-    id = it.request_promotion("early", `{"api":"1.1.0"}`)
-    _ = sign_off(it.shop_approver, id)
+    id = it.request_approved("early", `{"api":"1.1.0"}`)
     (widened, applied) =
       simulate(only: [], () => tasks.all(() => it.set_share("early", "13"), () => it.apply(id)))
     expect (widened.status(), outcome(applied), it.exposure()) is (200, "over_cap", "14.00")

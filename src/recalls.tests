@@ -88,8 +88,7 @@ test "of two recalls at once, one is kept, and both callers are shown it" {
 
 test "a recall moves nothing, and stops a promotion that was approved before it, until it's lifted" {
   with_stack_released(it => {
-    id = it.request_promotion("prod", `{"api":"2.1.0"}`)
-    _ = sign_off(it.shop_approver, id)
+    id = it.request_approved("prod", `{"api":"2.1.0"}`)
     _ = recall(it.developer, "api", "2.1.0")
 
     obstacles = `[{"type":"recalled","service":"api","version":"2.1.0"}]`
@@ -114,16 +113,14 @@ test "a recall moves nothing, and stops a promotion that was approved before it,
 test "a recalled build stays stable, but isn't put back, and recalls work in a freeze" {
   with_stack_released(it => {
     it.declare_stable("web", "2.0.0")
-    expect it.manager.post("/freezes", `{"ends":"2030-01-01T00:00:00Z","reason":""}`).status()
-      == 201
+    _ = it.freeze()
     expect outcome(it.roll_out("prod", `{"web":"remove"}`)) == "applied"
     expect recall(it.developer, "web", "2.0.0").json_at("is_stable") == "true"
     it.declare_stable("web", "2.0.0")
 
     rollback = it.request("prod", `{"web":{"roll_back":"2.0.0"}}`)
     expect outcome(it.apply(rollback)) == "recalled"
-    promotion = it.request_promotion("prod", `{"web":"2.0.0"}`)
-    expect sign_off(it.shop_approver, promotion).status() == 200
+    promotion = it.request_approved("prod", `{"web":"2.0.0"}`)
     expect outcome(it.apply(promotion)) == "recalled frozen"
 
     _ = lift_recall(it.manager, "web", "2.0.0")

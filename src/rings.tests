@@ -149,8 +149,7 @@ test "a change of share needs a release manager, a ring and a valid body" {
 
 test "a pending rollout keeps its approvals, and is judged by the new share" {
   with_builds_under_way(it => {
-    id = it.request_promotion("early", `{"api":"1.1.0"}`)
-    _ = sign_off(it.shop_approver, id)
+    id = it.request_approved("early", `{"api":"1.1.0"}`)
     expect it.set_share("early", "13").status() == 200
     expect outcome(it.apply(id)) == "over_cap"
 
@@ -163,8 +162,7 @@ test "a pending rollout keeps its approvals, and is judged by the new share" {
 
 test "a frozen ring's share can change, and its old share is then free" {
   with_builds_under_way(it => {
-    freeze = `{"ring":"prod","ends":"2028-01-01T00:00:00Z","reason":""}`
-    id = it.manager.post("/freezes", freeze).text_at("id")
+    id = it.freeze("prod")
     expect it.set_share("prod", "80").status() == 200
     expect it.manager.get("/freezes").text_at("items.0.id") == id
     expect it.exposure() == "11.00"

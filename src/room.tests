@@ -42,7 +42,7 @@ fn spend_allowance(manager: TestClient) {
 
 test "when memory is full, a rollout goes on only if it promotes nothing" {
   with_api_released(it => {
-    _ = it.developer.post("/services", `{"name":"web","team":"shop"}`)
+    it.add_service("web")
     it.add_build("web", "1.0.0")
     mixed = `{"api":{"roll_back":"1.0.0"},"web":{"promote":"1.0.0"}}`
     waiting = it.request("canary", mixed)
@@ -73,10 +73,7 @@ test "as memory fills further, larger rollouts stop first, and one move never do
   with_api_released(it => {
     names = List.filled_by(size, number => "s{number}")
     for name in names {
-      _ = it.developer.post(
-        "/services",
-        json.object().put("name", name).put("team", "shop").finish(),
-      )
+      it.add_service(name)
       it.add_build(name, "1.0.0")
       it.declare_stable(name, "1.0.0")
       expect outcome(it.promote("canary", json.object().put(name, "1.0.0").finish())) == "applied"
@@ -110,12 +107,7 @@ test "when memory is full, a release manager can clear the cap from a way out" {
   is_spent = each(false, true)
   scenes.with_builds_under_way(it => {
     it.declare_stable("web", "1.1.0")
-    for ring in ["canary", "early"] {
-      id = it.request_promotion(ring, `{"web":"1.1.0"}`)
-      _ = sign_off(it.shop_approver, id)
-      expect outcome(it.apply(id)) == "applied"
-    }
-
+    it.release(`{"web":"1.1.0"}`, ["canary", "early"])
     expect it.set_share("early", "30").status() == 200
     _ = recall(it.developer, "web", "1.1.0")
     Memory.reached = :full
@@ -163,8 +155,7 @@ test "on a full server, whatever stands in a way out can be cleared" {
   scenes.with_stack_released(it => {
     for name in ["api", "db", "web"] { it.declare_stable(name, "2.0.0") }
     it.set_cap(it.exposure())
-    expect it.manager.post("/freezes", `{"ends":"2030-01-01T00:00:00Z","reason":""}`).status()
-      == 201
+    _ = it.freeze()
 
     Memory.reached = level
     expect recall(it.manager, service, "2.0.0").status() == 200

@@ -33,8 +33,7 @@ pub data Company {
   other_approver: TestClient,   // di
 }
 
-// Starts a server with the people and the rings, each of which is a name, a share and its
-// approvals.
+// Starts a server with the people and the rings. A ring is its name, share and approvals.
 fn with_rings(rings: List<(Str, Str, Int)>, other_team: Text, scene: fn(Company)) {
   with_server(() => {
     company = Company {
@@ -146,6 +145,15 @@ pub fn Company.exposure(self) -> Text { @manager.get("/exposure").json_at("total
 
 pub fn Company.set_cap(self, cap: Str) {
   expect @manager.patch("/exposure", "\{\"cap\":{cap}}").status() == 200
+}
+
+// Freezes one ring, or all of them, from now until `ends`. Returns the freeze's id.
+pub fn Company.freeze(self, ring: Str? = none, ends: Str = "2030-01-01T00:00:00Z") -> Text {
+  var body = json.object().put("ends", ends).put("reason", "")
+  if ring is some(name) { body = body.put("ring", name) }
+  reply = @manager.post("/freezes", body.finish())
+  expect reply.status() == 201
+  reply.text_at("id")
 }
 
 pub fn Company.add_service(self, name: Str, team: Str = "shop") {

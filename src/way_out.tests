@@ -64,7 +64,7 @@ test "a way out passes over recalled builds, and removes what has nowhere to go"
 
 // Adds a service to canary, with one stable build that needs api 2.1.0.
 fn Company.add_user_of_api(self, name: Str) {
-  _ = @developer.post("/services", json.object().put("name", name).put("team", "shop").finish())
+  @add_service(name)
   @add_build(name, "1.0.0", `{"api":{"at_least":"2.1.0"}}`)
   @declare_stable(name, "1.0.0")
   expect outcome(@promote("canary", json.object().put(name, "1.0.0").finish())) == "applied"
