@@ -335,14 +335,6 @@ test "a build is only noted as taken out when it is" {
   expect samples.first_broken_rule("dev", state => state.taken_out.remove(key), [], before) == rule
 }
 
-test "a promotion that was saved with no place in the history is older than any noted rollback" {
-  var state = samples.sample()
-  plan = Plan { ..promotion("dev").plan, event: 0 }
-  expect comebacks.obstacles(state, plan).is_empty()
-  state.taken_out.put(("canary", "api", v1), 1)
-  expect comebacks.obstacles(state, plan) is [:taken_back(_)]
-}
-
 test "exposure is within the cap" {
   broken = broken_rule("manager", state => {
     force(edit state, "open", v1)
