@@ -1,4 +1,5 @@
 import json
+import time
 import server/scenarios { move_clock }
 import ./people
 import ./samples
@@ -235,4 +236,27 @@ test "a rollout that was saved without its token is never its team's own" {
   state.people.put("dev", people.Person { ..samples.person([:developer]), token_hash })
   plan.token_hash = none
   expect not access.is_teams_own(state, plan, "shop")
+}
+
+test "an approval stays listed while it doesn't count, and counts again once its role is back" {
+  scenes.with_builds_under_way(it => {
+    id = it.request_approved("early", `{"api":"1.1.0"}`)
+    shown = it.manager.get("/rollouts/{id}")
+    given_at = time.parse(shown.text_at("approvals.0.given_at")) else panic("it's a time")
+    expect time.parse(shown.text_at("approvals.0.expires_at")) == given_at + 24h
+
+    expect admin().put("/people/bo", `{"roles":[],"teams":["shop"]}`).status() == 200
+    expect outcome(it.apply(id)) == "needs_approval"
+    expect it.manager.get("/rollouts/{id}").json_at("approvals") == shown.json_at("approvals")
+
+    expect admin().put("/people/bo", `{"roles":["approver"],"teams":["shop"]}`).status() == 200
+    expect outcome(it.apply(id)) == "applied"
+
+    expect admin().delete("/people/bo/token").status() == 204
+    listed = it.manager.get("/people")
+    for at, name in ["ann", "bo", "cy", "di", "mo"] {
+      expect listed.text_at("items.{at}.name") == name
+      expect listed.json_at("items.{at}.has_token") == "{name != "bo"}"
+    }
+  })
 }

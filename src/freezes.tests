@@ -136,3 +136,18 @@ test "a freeze includes its start, but not its end" {
   expect obstacles(state, plan, starts + each(0s, 1h - 1ms)).size == 1
   expect obstacles(state, plan, starts + each(-1ms, 1h)).is_empty()
 }
+
+test "a freeze outlasts its ring, and freezes are listed by their ends" with scenarios {
+  scenes.with_builds_under_way(it => {
+    it.add_ring("staff", "0.5")
+    on_staff = it.freeze("staff", ends: "2027-03-01T11:00:00Z")
+    expect it.manager.delete("/rings/staff").status() == 204
+    expect it.manager.get("/freezes").text_at("items.0.id") == on_staff
+
+    it.add_ring("staff", "0.5")
+    expect outcome(it.promote("staff", `{"api":"1.2.0"}`)) == "frozen"
+
+    on_all = it.freeze(ends: "2027-03-01T10:00:00Z")
+    expect scenes.page_by_page(it.manager, "/freezes?limit=1", "id") == [on_all, on_staff]
+  })
+}

@@ -69,6 +69,14 @@ test "a build that was rolled back goes no further" {
   })
 }
 
+test "a build that was removed from one ring can go on from a wider one" {
+  scenes.with_builds_under_way(it => {
+    expect outcome(it.roll_out("canary", `{"web":"remove"}`)) == "applied"
+    it.declare_stable("web", "1.0.0")
+    expect outcome(it.apply(it.request_approved("prod", `{"web":"1.0.0"}`))) == "applied"
+  })
+}
+
 test "a rollback or a removal leaves alone a build that shipped after it was requested" {
   moves = each(`{"api":{"roll_back":"1.0.0"}}`, `{"api":"remove"}`)
   with_api_released(it => {

@@ -1,5 +1,5 @@
 import server/scenarios
-import ./scenes { admin, refusal, with_company }
+import ./scenes { admin, outcome, page_by_page, refusal, with_builds_under_way, with_company }
 
 with scenarios
 
@@ -105,5 +105,49 @@ test "every reply shows what a rollout's rollbacks and removals were requested f
     expect it.manager.get("/rollouts?status=pending").json_at("items.0.from") == from
     expect scenes.sign_off(it.shop_approver, id).json_at("from") == from
     expect it.developer.post("/rollouts/{id}/cancel", "").json_at("from") == from
+  })
+}
+
+test "rollouts are listed in pages, by status, and the latest request first" {
+  with_builds_under_way(it => {
+    [first, second, third] = List.filled_by(
+      3,
+      _ => it.request_promotion("canary", `{"api":"1.2.0"}`),
+    ) else panic("it has three")
+    for id in [second, first] {
+      expect it.developer.post("/rollouts/{id}/cancel", "").status() == 200
+    }
+
+    expect outcome(it.apply(third)) == "applied"
+    expect page_by_page(it.manager, "/rollouts?status=canceled&limit=1", "id") == [second, first]
+    expect it.manager.get("/rollouts?status=applied&limit=1").text_at("items.0.id") == third
+
+    for query in ["status=done", "limit=0", "limit=201"] {
+      expect it.manager.get("/rollouts?{query}").status() == 400
+    }
+
+    expect it.manager.get("/rollouts?from=zz").body == it.manager.get("/rollouts").body
+  })
+}
+
+test "a refusal counts every obstacle, and lists the first 100" {
+  with_builds_under_way(it => {
+    var builds = Map<Text, Text>()
+    for number in 0..60 {
+      name = "user-{number}"
+      it.add_service(name)
+      it.add_build(name, "1.0.0", `{"api":{"at_least":"1.2.0"},"web":{"at_least":"1.1.0"}}`)
+      builds[name] = "1.0.0"
+    }
+
+    id = it.request_promotion("canary", json.encode(builds))
+    refused = it.apply(id)
+    expect refused.status() == 409 and refused.int_at("count") == 121
+    expect outcome(refused) == "over_cap" + " incompatible".repeat(99)
+    expect refused.json_at("obstacles.0.would_be") == "71.00"
+
+    foreseen = it.manager.get("/rollouts/{id}/obstacles")
+    expect foreseen.int_at("count") == 121
+    expect foreseen.json_at("obstacles") == refused.json_at("obstacles")
   })
 }

@@ -1,9 +1,9 @@
 // A scene has no memory limit, so these only say that it's full. test/full.stet really fills it.
 import json
 import tasks
-import server/scenarios { move_clock, Reply, TestClient }
+import server/scenarios { kill, move_clock, Reply, start, TestClient }
 import ./scenes {
-  Company, lift_recall, outcome, recall, refusal, rollout_body, sign_off, with_api_released,
+  admin, Company, lift_recall, outcome, recall, refusal, rollout_body, sign_off, with_api_released,
 }
 
 locked type FakeMemory { reached: Level = :roomy }
@@ -275,5 +275,29 @@ test "a write that changes nothing saves its idempotency key only while there's 
     expected = if is_full { 200 } else { 409 }
     expect recall(recaller, "api", "1.0.0").status() == expected
     expect lift_recall(lifter, "api", "1.0.0").status() == expected
+  })
+}
+
+test "when memory is full, rings are removed and people managed, and a restart renews allowances" {
+  scenes.with_builds_under_way(it => {
+    it.add_ring("staff", "0.5")
+    Memory.reached = :full
+    expect refusal(it.developer.post("/services", `{"name":"mail","team":"shop"}`)) == "507 memory"
+    expect it.manager.delete("/rings/staff").status() == 204
+
+    expect admin().post("/people", `{"name":"eve","roles":[]}`).status() == 201
+    expect admin().put("/people/eve", `{"roles":["developer"],"teams":["shop"]}`).status() == 200
+    replaced = admin().post("/people/eve/token", "")
+    expect replaced.status() == 201
+
+    eve = scenes.with_token("eve", replaced.text_at("token"))
+    removal = rollout_body("canary", `{"web":"remove"}`)
+    for _ in 0..100 { expect eve.post("/rollouts", removal).status() == 201 }
+    expect refusal(eve.post("/rollouts", removal)) == "507 memory"
+
+    kill()
+    start([])
+    expect refusal(eve.post("/services", `{"name":"mail","team":"shop"}`)) == "507 memory"
+    expect eve.post("/rollouts", removal).status() == 201
   })
 }

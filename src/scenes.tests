@@ -234,3 +234,15 @@ pub fn recall(client: TestClient, service: Str, version: Str, reason: Str = "lea
 pub fn lift_recall(client: TestClient, service: Str, version: Str) -> Reply {
   client.delete("/services/{service}/builds/{version}/recall")
 }
+
+// Follows a list's pages of one item until `next` is null, and returns this field of each item.
+pub fn page_by_page(client: TestClient, path: Str, field: Str) -> List<Text> {
+  var found = List<Text>(), from = ""
+  loop {
+    page = client.get("{path}&from={from}")
+    expect page.int_at("items.size") == 1
+    found.push(page.text_at("items.0.{field}"))
+    if page.json_at("next") == "null" { return found }
+    from = page.text_at("next")
+  }
+}

@@ -54,3 +54,9 @@ test "needs that can only be a slip are refused" {
     }
   })
 }
+
+test "services are listed in pages, by name" {
+  scenes.with_builds_under_way(it => {
+    expect scenes.page_by_page(it.manager, "/services?limit=1", "name") == ["api", "pixel", "web"]
+  })
+}

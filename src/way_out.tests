@@ -62,6 +62,20 @@ test "a way out passes over recalled builds, and removes what has nowhere to go"
   })
 }
 
+test "a way out may lead to a build that was rolled back, unless that's recalled" {
+  (is_recalled, target) = each((false, "1.1.0"), (true, "1.0.0"))
+  scenes.with_builds_under_way(it => {
+    expect outcome(it.roll_out("canary", `{"api":{"roll_back":"1.0.0"}}`)) == "applied"
+    expect outcome(it.promote("canary", `{"api":"1.2.0"}`)) == "applied"
+    if is_recalled { expect recall(it.developer, "api", "1.1.0").status() == 200 }
+
+    way_out = it.way_out("api", "1.2.0")
+    item = rollout_body("canary", "\{\"api\":\{\"roll_back\":\"{target}\"}}")
+    expect way_out.json_at("items") == "[{item}]"
+    expect outcome(it.apply(it.follow(way_out))) == "applied"
+  })
+}
+
 // Adds a service to canary, with one stable build that needs api 2.1.0.
 fn Company.add_user_of_api(self, name: Str) {
   @add_service(name)
