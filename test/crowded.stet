@@ -2,8 +2,10 @@
 // at once, a team can still roll one service back, and the deployer can read the rings.
 import json
 import tasks
-import ./driver { add_person, call, Requested }
-import ./fleet { batch_size, Fleet, is_saved, rollout }
+import ./driver {
+  add_person, apply, approve, batch_size, call, is_saved, Requested, rollout, use_keys,
+}
+import ./fleet { Fleet, promotion }
 
 const sizes: List<Int> = [100, 30, 10, 3, 2]
 const caller_count = 4
@@ -15,12 +17,12 @@ fn use_up_room(name: Str, services: [Text]) {
     approver = add_person("{name}-approver-{shift}", ["approver"], ["shop"])
     for turn in 0..50 {
       move = if turn % 2 == 0 { `"remove"` } else { `{"roll_back":"1.0.0"}` }
-      reply = call(developer, "POST", "/rollouts", rollout(0, services, move, "?".repeat(1_000)))
+      reply = call(developer, "POST", "/rollouts", rollout("r0", services, move))
       if not is_saved(reply, 201) { return }
 
       id = json.decode<Requested>(reply.body).id
-      if not is_saved(call(approver, "PUT", "/rollouts/{id}/approval"), 200) { return }
-      if not is_saved(call(developer, "POST", "/rollouts/{id}/apply"), 200) { return }
+      if not is_saved(approve(approver, id), 200) { return }
+      if not is_saved(apply(developer, id), 200) { return }
     }
   }
 
@@ -30,8 +32,8 @@ fn use_up_room(name: Str, services: [Text]) {
 fn main() {
   service_count = batch_size + caller_count * sizes.sum()
   var fleet = Fleet("40M", service_count, ring_count: 10, name_size: 64)
-  fleet.use_keys()
-  fleet.fill_memory()
+  use_keys(fleet.owner, promotion(0, fleet.services[..1], "2.0.0"))
+  fleet.fill_up()
 
   var unused = copy fleet.services[batch_size..]
   for size in sizes {
@@ -40,7 +42,7 @@ fn main() {
     fleet.check_rollback()
   }
 
-  fleet.restart()
+  fleet.server.restart()
   fleet.check_rollback()
-  fleet.stop()
+  fleet.server.stop()
 }

@@ -1,10 +1,12 @@
-// What the scripts share: starting the built server, and calling it.
+// What the scripts share: running the built server, calling it, and filling its memory.
 import exec
 import json { Json }
 import settings
 import web
 
 const admin_token: Literal = "an-admin-token-for-tests"
+pub const batch_size = 100  // the most moves in a rollout, and the most needs of a build
+pub const longest_reason: Text = "?".repeat(1_000)
 
 data Issued is Json { token: Text }
 pub data Requested is Json { id: Text }
@@ -12,8 +14,22 @@ pub data Problem is Json { error: Text }
 pub data Item is Json { ring: Text, moves: Map<Text, json.RawJson>? }
 pub data WayOut is Json { items: List<Item> }
 
+pub type Server { memory: Literal?, child: exec.Child }
+
+pub fn Server.new(memory: Literal? = none) -> Server { Server { memory, child: start(memory) } }
+
+// Kills the server, and starts it again on the same data.
+pub fn Server.restart(edit self) {
+  _ = exec.stop(@child, :kill, 0s)
+  @child = start(@memory)
+}
+
+pub fn Server.stop(self) {
+  if exec.stop(@child, :term, 10s) is not :exited(0) { panic("the server didn't stop cleanly") }
+}
+
 // Starts the server, and waits until it says that it's ready.
-pub fn start(memory: Literal? = none) -> exec.Child {
+fn start(memory: Literal?) -> exec.Child {
   program = settings.program("PROGRAM") else panic("PROGRAM isn't set")
   var variables: List<exec.EnvVar> = [
     exec.EnvVar { name: "ADMIN_TOKENS", value: "root:{admin_token}" },
@@ -59,8 +75,8 @@ pub fn call(
 ) -> web.Response {
   var headers = List<(Str, Str)>()
   if key is some(text) { headers.push(("idempotency-key", text)) }
-  request = web.Request { method, headers, body: :bytes("application/json", body.into_bytes()) }
-  :response(response) = api.send(path, request) else panic("there was no reply")
+  message = web.Request { method, headers, body: :bytes("application/json", body.into_bytes()) }
+  :response(response) = api.send(path, message) else panic("there was no reply")
   response
 }
 
@@ -75,9 +91,68 @@ pub fn send(api: web.Client, path: Url, body: Text, status: Int) -> List<u8> {
   expect_status(call(api, "POST", path, body), status)
 }
 
+// Returns false if there was no room for the write.
+pub fn is_saved(response: web.Response, status: Int) -> Bool {
+  if response.status == 507 { return false }
+  _ = expect_status(response, status)
+  true
+}
+
+pub fn add_ring(manager: web.Client, name: Str, share: Str, approvals: Int = 0) {
+  body = "\{\"name\":\"{name}\",\"share\":{share},\"approvals\":{approvals}}"
+  _ = send(manager, "/rings", body, 201)
+}
+
+pub fn add_service(developer: web.Client, name: Str, team: Str) {
+  _ = send(developer, "/services", json.object().put("name", name).put("team", team).finish(), 201)
+}
+
+pub fn add_build(developer: web.Client, name: Str, version: Str, needs: Str = `{}`) {
+  body = "\{\"version\":\"{version}\",\"needs\":{needs}}"
+  _ = send(developer, "/services/{name}/builds", body, 201)
+}
+
+// The body of a request for the same move of each of the services.
+pub fn rollout(ring: Str, services: [Text], move: Str, reason: Str = longest_reason) -> Text {
+  moves = services.map(name => "\"{name}\":{move}").join(",")
+  "\{\"ring\":\"{ring}\",\"moves\":\{{moves}},\"reason\":\"{reason}\"}"
+}
+
+// Returns the rollout's id.
+pub fn request(developer: web.Client, body: Text, key: Str? = none) -> Text {
+  json.decode<Requested>(expect_status(call(developer, "POST", "/rollouts", body, key), 201)).id
+}
+
+pub fn approve(approver: web.Client, id: Str) -> web.Response {
+  call(approver, "PUT", "/rollouts/{id}/approval")
+}
+
+pub fn apply(developer: web.Client, id: Str, key: Str? = none) -> web.Response {
+  call(developer, "POST", "/rollouts/{id}/apply", "", key)
+}
+
+// Requests a rollout and applies it. Returns the last reply's body.
+pub fn roll_out(developer: web.Client, body: Text, status: Int = 200) -> List<u8> {
+  expect_status(apply(developer, request(developer, body)), status)
+}
+
+// Renews an approval of a promotion until there's no room for it.
+pub fn fill_memory(approver: web.Client, id: Str) {
+  for _ in 0..20_000 {
+    if not is_saved(approve(approver, id), 200) { return }
+  }
+
+  panic("memory never filled")
+}
+
+// The store is stricter with a caller who has used a thousand idempotency keys, as a pipeline has.
+pub fn use_keys(developer: web.Client, body: Text) {
+  for count in 0..1_100 { _ = request(developer, body, "early-{count}") }
+}
+
 // Recalls a build, with the longest reason.
 pub fn recall(api: web.Client, name: Str, version: Str, status: Int) {
-  body = json.object().put("reason", "?".repeat(1_000)).finish()
+  body = json.object().put("reason", longest_reason).finish()
   _ = expect_status(call(api, "PUT", "/services/{name}/builds/{version}/recall", body), status)
 }
 

@@ -1,16 +1,15 @@
 // Checks the built server for what a simulation can't show: real sockets and files, and the
 // largest ring that the limits allow.
-import exec
 import json { Json }
 import web
 import ./driver {
-  add_person, call, expect_status, Problem, recall, Requested, send, service, start, way_out,
+  add_build, add_person, add_ring, add_service, batch_size, call, expect_status, Problem, recall,
+  roll_out, rollout, send, Server, service, way_out,
 }
 
 const service_count = 2_000
 const ring_count = 20
 const freeze_count = 1_000
-const batch_size = 100  // the most moves in a rollout, and the most needs of a build
 
 data Refusal is Json { count: Int }
 data Recalls is Json { items: List<json.RawJson>, next: Text? }
@@ -24,17 +23,14 @@ fn add_services(api: web.Client) {
   needs = List.filled_by(batch_size, number => "\"{service(number)}\":{range}").join(",")
   for number in 0..service_count {
     name = service(number)
-    _ = send(api, "/services", json.object().put("name", name).put("team", "all").finish(), 201)
-    build = "\{\"version\":\"1.0.0\",\"needs\":\{{if number < batch_size { "" } else { needs }}}}"
-    _ = send(api, "/services/{name}/builds", build, 201)
+    add_service(api, name, "all")
+    add_build(api, name, "1.0.0", if number < batch_size { `{}` } else { "\{{needs}}" })
   }
 }
 
-// Requests the same move for a batch of services, and applies it.
-fn roll_out(api: web.Client, ring: Int, first: Int, move: Str, status: Int) -> List<u8> {
-  moves = List.filled_by(batch_size, at => "\"{service(first + at)}\":{move}").join(",")
-  requested = send(api, "/rollouts", "\{\"ring\":\"r{ring}\",\"moves\":\{{moves}}}", 201)
-  send(api, "/rollouts/{json.decode<Requested>(requested).id}/apply", "", status)
+// The body of a request for the same move of a batch of services in r0.
+fn batch_from(first: Int, move: Str) -> Text {
+  rollout("r0", List.filled_by(batch_size, at => service(first + at)), move)
 }
 
 // The services and the rings are at their limits already.
@@ -67,7 +63,7 @@ fn check_recalls(api: web.Client) {
 
 // Every build is recalled, and none has a fallback. These hundred are running already.
 fn check_ties(api: web.Client) {
-  refusal = json.decode<Refusal>(roll_out(api, 0, batch_size, `{"promote":"1.0.0"}`, 409))
+  refusal = json.decode<Refusal>(roll_out(api, batch_from(batch_size, `{"promote":"1.0.0"}`), 409))
   if refusal.count != 2 * batch_size + batch_size * batch_size { panic("ties were missed") }
 }
 
@@ -79,20 +75,18 @@ fn check_shares(api: web.Client) {
 }
 
 fn main() {
-  var server = start()
+  var server = Server()
   api = add_person("ann", ["developer", "release_manager"], ["all"])
   add_services(api)
-  for ring in 0..ring_count {
-    _ = send(api, "/rings", "\{\"name\":\"r{ring}\",\"share\":{ring},\"approvals\":0}", 201)
-  }
+  for ring in 0..ring_count { add_ring(api, "r{ring}", "{ring}") }
 
   check_quotas(api)
   for first in 0..service_count by batch_size {
-    _ = roll_out(api, 0, first, `{"promote":"1.0.0"}`, 200)
+    _ = roll_out(api, batch_from(first, `{"promote":"1.0.0"}`))
   }
 
   // This upsets every need of every other service.
-  refusal = json.decode<Refusal>(roll_out(api, 0, 0, `"remove"`, 409))
+  refusal = json.decode<Refusal>(roll_out(api, batch_from(0, `"remove"`), 409))
   if refusal.count != (service_count - batch_size) * batch_size { panic("conflicts were missed") }
 
   check_recalls(api)
@@ -100,8 +94,7 @@ fn main() {
   check_shares(api)
 
   // It's all really on the disk.
-  _ = exec.stop(server, :kill, 0s)
-  server = start()
+  server.restart()
   if api.get_json<Ring>("/rings/r0").running.size != service_count { panic("the ring was lost") }
-  if exec.stop(server, :term, 10s) is not :exited(0) { panic("the server didn't stop cleanly") }
+  server.stop()
 }
