@@ -62,6 +62,10 @@ pub fn add_person(name: Str, roles: List<Text>, teams: List<Text>) -> web.Client
   client(json.decode<Issued>(send(admin(), "/people", body, 201)).token)
 }
 
+pub fn replace_token(name: Str) -> web.Client {
+  client(json.decode<Issued>(send(admin(), "/people/{name}/token", "", 201)).token)
+}
+
 // A name of the longest size.
 pub fn service(number: Int) -> Text { "s{number}".pad_end(64, '-') }
 

@@ -62,6 +62,15 @@ fn check_freezes_and_revocations_work(manager: web.Client) {
   _ = expect_status(call(driver.admin(), "DELETE", "/people/leaver/token"), 204)
 }
 
+// Returns the developer whom this adds.
+fn check_rings_and_people_are_managed(manager: web.Client) -> web.Client {
+  _ = expect_status(call(manager, "DELETE", "/rings/staff"), 204)
+  _ = add_person("eve", [], [])
+  access = `{"roles":["developer"],"teams":["shop"]}`
+  _ = expect_status(call(driver.admin(), "PUT", "/people/eve", access), 200)
+  driver.replace_token("eve")
+}
+
 fn check_cap_can_be_cleared(manager: web.Client) {
   _ = expect_status(call(manager, "PATCH", "/exposure", `{"cap":50}`), 200)
   _ = expect_status(call(manager, "PUT", "/services/api/builds/1.0.0/stable"), 200)
@@ -112,9 +121,11 @@ fn main() {
   rollback = request(shop.developer, rollout("lab", ["api"], `{"roll_back":"1.0.0"}`))
   for id in [promotion, rollback] { _ = expect_status(approve(shop.approver, id), 200) }
 
+  add_ring(manager, "staff", "0.5")
   fill_memory(bank.approver, request(bank.developer, rollout("lab", banks, `{"promote":"3.0.0"}`)))
   check_others_are_refused(manager, shop, promotion, rollback)
   check_freezes_and_revocations_work(manager)
+  eve = check_rings_and_people_are_managed(manager)
   check_cap_can_be_cleared(manager)
   check_recalls_work(manager, shop)
   _ = roll_out(shop.developer, rollout("prod", ["api"], `{"roll_back":"1.0.0"}`))
@@ -132,7 +143,16 @@ fn main() {
   _ = roll_out(shop.developer, rollout("canary", ["api"], `{"roll_back":"1.0.0"}`))
   fleet.roll_back_all_day(fleets)
 
+  // A restart renews an allowance, though memory is still full.
+  eves_removal = rollout("canary", ["web"], `"remove"`)
+  for count in 1..=101 {
+    _ = send(eve, "/rollouts", eves_removal, if count <= 100 { 201 } else { 507 })
+  }
+
   server.restart()
+  _ = send(eve, "/services", `{"name":"extra","team":"shop"}`, 507)
+  _ = request(eve, eves_removal)
+
   _ = expect_status(apply(shop.developer, rollback), 200)
   _ = roll_out(fleet.developer, rollout("lab", fleets.last_items(batch_size), `"remove"`))
   server.stop()
