@@ -3,7 +3,6 @@
 import json { Json }
 import ./access
 import ./approvals
-import ./comebacks
 import ./compatibility
 import ./exposure
 import ./freezes
@@ -14,6 +13,7 @@ import ./recalls
 import ./rings { Ring }
 import ./rollouts { Rollout }
 import ./state { State }
+import ./taken_back
 
 pub type Obstacle =
   | not_newer(ladder.WrongWay)
@@ -24,7 +24,7 @@ pub type Obstacle =
   | never_ran(ladder.Untried)
   | taken_back(OfBuild)
   | recalled(OfBuild)
-  | needs_recalled(recalls.Tie)
+  | needs_recalled(recalls.NeedsRecalled)
   | frozen(freezes.FreezeView)
   | needs_approval(approvals.Shortfall)
   | over_cap(exposure.Excess)
@@ -37,9 +37,9 @@ pub Obstacle is Json { tag = :member("type") }
 pub spec fn may_take_effect(state: State, rollout: Rollout, ring: Ring, now: Moment) -> Bool {
   plan = rollout.plan
   ladder.is_in_order(state, plan, ring)
-    and comebacks.brings_nothing_back(state, plan)
+    and taken_back.brings_nothing_back(state, plan)
     and recalls.brings_nothing_recalled(state, plan)
-    and recalls.ties_nothing(state, plan, ring)
+    and recalls.needs_take_fallbacks(state, plan, ring)
     and freezes.breaks_no_freeze(state, plan, now)
     and approvals.is_approved(state, rollout, ring, now)
     and exposure.is_within_cap(state, plan, ring)
@@ -50,16 +50,16 @@ pub spec fn may_take_effect(state: State, rollout: Rollout, ring: Ring, now: Mom
 pub fn obstacles(state: State, rollout: Rollout, ring: Ring, now: Moment) -> List<Obstacle> {
   claim result.is_empty() == may_take_effect(state, rollout, ring, now)
   claim if result.is_empty()
-      and ladder.has_no_ties(state)
+      and ladder.has_distinct_shares(state)
       and state.rings.row(rollout.plan.ring) == ring {
     ladder.promotes_in_turn(state, rollout.plan)
   }
 
   plan = rollout.plan
   ladder.obstacles(state, plan, ring)
-    + comebacks.obstacles(state, plan)
+    + taken_back.obstacles(state, plan)
     + recalls.obstacles(state, plan)
-    + recalls.ties(state, plan, ring)
+    + recalls.need_obstacles(state, plan, ring)
     + freezes.obstacles(state, plan, now)
     + approvals.obstacles(state, rollout, ring, now)
     + exposure.obstacles(state, plan, ring)

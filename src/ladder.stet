@@ -60,7 +60,7 @@ pub spec fn notes_what_runs(state: State) -> Bool {
 }
 
 // If two rings had the same share, a build could go through either one and skip the other.
-pub spec fn has_no_ties(state: State) -> Bool {
+pub spec fn has_distinct_shares(state: State) -> Bool {
   every a: Text {
     every b: Text {
       if a != b and state.rings.row(a) is some(one) and state.rings.row(b) is some(other) {
@@ -91,7 +91,8 @@ pub spec fn keeps_order(before: State, after: State) -> Bool {
 pub spec fn skips_no_ring(before: State, after: State) -> Bool {
   every name: Text {
     every service: Text {
-      if runs(after, name, service) is some(version) and is_ahead(before, name, service, version) {
+      if runs(after, name, service) is some(version)
+          and goes_forward(before, name, service, version) {
         has_reached(before, name, service, version)
       }
     }
@@ -99,7 +100,7 @@ pub spec fn skips_no_ring(before: State, after: State) -> Bool {
 }
 
 // Whether running this build would take the ring forward, which only a promotion can.
-pub spec fn is_ahead(state: State, ring: Text, service: Text, version: Version) -> Bool {
+pub spec fn goes_forward(state: State, ring: Text, service: Text, version: Version) -> Bool {
   if runs(state, ring, service) is some(was) {
     is_older(was, version)
   } else {
@@ -135,7 +136,7 @@ spec fn is_just_before(state: State, previous: Text, next: Text) -> Bool {
 
 pub fn obstacles(state: State, plan: Plan, ring: Ring) -> List<Obstacle> {
   claim result.is_empty() == is_in_order(state, plan, ring)
-  claim if result.is_empty() and has_no_ties(state) and state.rings.row(plan.ring) == ring {
+  claim if result.is_empty() and has_distinct_shares(state) and state.rings.row(plan.ring) == ring {
     promotes_in_turn(state, plan)
   }
 

@@ -141,7 +141,7 @@ test "of two rings that are added at once with the same share, one is" {
   })
 }
 
-test "of two shares that would cross or tie, exactly one is changed" {
+test "of two shares that would cross or meet, exactly one is changed" {
   changes = [("canary", each("5", "6")), ("early", "5")]
   scenes.with_builds_under_way(it => {
     statuses = simulate(only: [], () => tasks.map_index(2, at => {

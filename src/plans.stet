@@ -66,8 +66,8 @@ pub fn moved(running: Running, moves: Moves) -> Running {
   after
 }
 
-// Returns the builds that the rollbacks and removals among the moves would take out.
-pub fn taken_out(running: Running, moves: Moves) -> Running {
+// Returns a plan's `from`: what runs now, of the services that the moves roll back or remove.
+pub fn from_versions(running: Running, moves: Moves) -> Running {
   claim every service: Text {
     result.get(service)
       == if moves.get(service) is some(:roll_back(_)) | some(:remove) {
@@ -77,12 +77,10 @@ pub fn taken_out(running: Running, moves: Moves) -> Running {
       }
   }
 
-  var taken = Running()
+  var from = Running()
   for service, move in moves {
-    if move is not :promote(_) and running.get(service) is some(version) {
-      taken[service] = version
-    }
+    if move is not :promote(_) and running.get(service) is some(version) { from[service] = version }
   }
 
-  taken
+  from
 }

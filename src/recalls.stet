@@ -1,5 +1,5 @@
 // Builds that have been marked as bad. A recall moves nothing, but no ring starts running its
-// build, and no promotion ties another build to it.
+// build, and no promotion makes another build rely on it.
 part proofs/recalls
 
 import error
@@ -11,7 +11,7 @@ import ./compatibility { is_compatible }
 import ./fallbacks
 import ./gate { Obstacle }
 import ./history { OfBuild, Recalled }
-import ./ladder { is_ahead, runs }
+import ./ladder { goes_forward, runs }
 import ./names { Name, Reason }
 import ./paging { Page, Wanted }
 import ./plans { Plan, version_after }
@@ -24,7 +24,7 @@ import ./versions { is_in_range, Version }
 pub data Recall is Json { by: Text, at: Moment, reason: Text }
 
 // This version of `service` would find the service that it `needs` at `found`, which is recalled.
-pub data Tie { service: Text, version: Version, needs: Text, found: Version }
+pub data NeedsRecalled { service: Text, version: Version, needs: Text, found: Version }
 
 pub spec fn brings_nothing_recalled(state: State, plan: Plan) -> Bool {
   every service, move in plan.moves {
@@ -34,7 +34,7 @@ pub spec fn brings_nothing_recalled(state: State, plan: Plan) -> Bool {
   }
 }
 
-pub spec fn ties_nothing(state: State, plan: Plan, ring: Ring) -> Bool {
+pub spec fn needs_take_fallbacks(state: State, plan: Plan, ring: Ring) -> Bool {
   every service, move in plan.moves {
     if move is :promote(version) and state.builds.row((service, version)) is some(build) {
       every needed, range in build.needs {
@@ -54,7 +54,7 @@ pub spec fn blocks_no_way_back(before: State, after: State) -> Bool {
   every ring: Text {
     every service: Text {
       if runs(after, ring, service) is some(version)
-          and is_ahead(before, ring, service, version)
+          and goes_forward(before, ring, service, version)
           and before.builds.row((service, version)) is some(build) {
         every needed, range in build.needs {
           if runs(after, ring, needed) is some(found)
@@ -81,11 +81,11 @@ pub fn obstacles(state: State, plan: Plan) -> List<Obstacle> {
 }
 
 // Returns the needs of promoted builds that would keep a recalled build in the ring.
-pub fn ties(state: State, plan: Plan, ring: Ring) -> List<Obstacle> {
-  claim result.is_empty() == ties_nothing(state, plan, ring)
+pub fn need_obstacles(state: State, plan: Plan, ring: Ring) -> List<Obstacle> {
+  claim result.is_empty() == needs_take_fallbacks(state, plan, ring)
 
   running = plans.moved(ring.running, plan.moves)
-  var tied = List<Obstacle>()
+  var in_the_way = List<Obstacle>()
   for service, move in plan.moves {
     :promote(version) = move else continue
     build =
@@ -94,12 +94,12 @@ pub fn ties(state: State, plan: Plan, ring: Ring) -> List<Obstacle> {
       found = running.get(needs) else continue
       if not range.allows(found) or not state.recalls.has((needs, found)) { continue }
       if not fallbacks.has_newest_in(range, state, plan.ring, needs, found) {
-        tied.push(:needs_recalled(Tie { service, version, needs, found }))
+        in_the_way.push(:needs_recalled(NeedsRecalled { service, version, needs, found }))
       }
     }
   }
 
-  tied
+  in_the_way
 }
 
 pub fn add_routes(edit router: http.Router<Text>) {

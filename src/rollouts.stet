@@ -9,7 +9,6 @@ import server/store
 import server/verbs { Verbs }
 import ./access
 import ./approvals { Approval }
-import ./comebacks
 import ./exposure
 import ./gate { Obstacle }
 import ./history { Applied, OfRollout }
@@ -21,6 +20,7 @@ import ./recalls
 import ./rings { Ring, Running }
 import ./room
 import ./state { database, State }
+import ./taken_back
 import ./versions { Version }
 
 pub type Status = pending | applied | canceled
@@ -67,8 +67,8 @@ pub data RolloutView is Json {
 pub fn view(id: Str, rollout: Rollout) -> RolloutView {
   Rollout { plan, requested_at, status, .. } = rollout
   Plan { ring, moves, requester, reason, .. } = plan
-  taken_back = moves.keys().filter(service => moves[service] is not :promote(_))
-  from = Map.of(taken_back, service => (service, plan.from.get(service)))
+  not_promoted = moves.keys().filter(service => moves[service] is not :promote(_))
+  from = Map.of(not_promoted, service => (service, plan.from.get(service)))
   given = rollout.approvals.map((by, approval) => {
     ApprovalView {
       by,
@@ -106,7 +106,7 @@ fn make_plan(state: State, tx: Tx, new: NewRollout) -> Plan {
   )
 
   check_moves(state, moves)
-  from = plans.taken_out(ring.running, moves)
+  from = plans.from_versions(ring.running, moves)
   Person { token_hash, .. } = state.people.get(tx.user_id) else panic("a developer is a person")
   event = history.next_number(state)
   Plan { ring: name, moves, requester: tx.user_id, reason, from, token_hash, event }
@@ -222,7 +222,7 @@ fn carry_out(edit state: State, tx: Tx, id: Str, rollout: Rollout) {
   note_promotions(edit state.has_run, id, rollout.plan)
   note_removals(edit state.last_removed, rollout.plan, ring.running)
   event = history.next_number(state)
-  comebacks.note(edit state.taken_out, rollout.plan, ring.running, event)
+  taken_back.note(edit state.taken_out, rollout.plan, ring.running, event)
 
   replaced = Map.of(moves.keys(), service => (service, ring.running.get(service)))
   applied = Applied { rollout: id, ring: name, moves, replaced }

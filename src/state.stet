@@ -4,7 +4,7 @@ import server/saved_state { Tx }
 import server/store
 import ./access { admin_role }
 import ./audit
-import ./comebacks { TakenOut }
+import ./taken_back { TakenOut }
 import ./compatibility
 import ./exposure
 import ./freezes { Freeze, FreezeIndexes, year_10000 }
@@ -143,13 +143,13 @@ pub State is saved_state.Stored {
     kept_contained = tx.keeps_rule("no ring starts running a recalled build", is_contained)
     proved require kept_contained
 
-    is_ahead = freezes.all_changes(before.freezes, (_, was, now) => {
+    is_new_and_timely = freezes.all_changes(before.freezes, (_, was, now) => {
       freeze = now else return true
       was is none and tx.now <= freeze.starts < freeze.ends
     })
 
-    kept_ahead = tx.keeps_rule("a freeze is never edited or backdated", is_ahead)
-    proved require kept_ahead
+    kept_timely = tx.keeps_rule("a freeze is never edited or backdated", is_new_and_timely)
+    proved require kept_timely
 
     is_marked = freezes.all_changes(before.freezes, (_, _, now) => {
       freeze = now else return true
@@ -449,8 +449,8 @@ pub State is saved_state.Stored {
       proved require if before.is_compatible() { after.is_compatible() }
       proved require if before.has_rings_in_use() { after.has_rings_in_use() }
       proved require if ladder.notes_what_runs(before) { ladder.notes_what_runs(after) }
-      proved require if ladder.has_no_ties(before) { ladder.has_no_ties(after) }
-      proved require if ladder.has_no_ties(before) { ladder.skips_no_ring(before, after) }
+      proved require if ladder.has_distinct_shares(before) { ladder.has_distinct_shares(after) }
+      proved require if ladder.has_distinct_shares(before) { ladder.skips_no_ring(before, after) }
       proved require ladder.keeps_order(before, after)
       proved require blocks_no_way_back(before, after)
 
@@ -481,7 +481,7 @@ pub proof fn new_state_is_valid() {
   claim State {}.has_rings_in_use()
   claim exposure.is_capped(State {})
   claim ladder.notes_what_runs(State {})
-  claim ladder.has_no_ties(State {})
+  claim ladder.has_distinct_shares(State {})
 }
 
 // Whether a ring's edit is exactly that of a rollout which this change applies, and which the gate

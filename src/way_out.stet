@@ -6,7 +6,6 @@ import json { Json }
 import server/http { Request, SignedIn }
 import server/verbs { Verbs }
 import ./approvals
-import ./comebacks
 import ./compatibility { is_compatible }
 import ./exposure
 import ./fallbacks { is_fallback }
@@ -20,6 +19,7 @@ import ./rings { Ring, Running }
 import ./rollouts { Rollout }
 import ./services { Build, Needs }
 import ./state { database, State }
+import ./taken_back
 import ./versions { is_in_range, is_older, Range, Version }
 
 const max_moves = 100  // the most that a rollout can have

@@ -62,9 +62,11 @@ fn check_recalls(api: web.Client) {
 }
 
 // Every build is recalled, and none has a fallback. These hundred are running already.
-fn check_ties(api: web.Client) {
+fn check_needs_recalled(api: web.Client) {
   refusal = json.decode<Refusal>(roll_out(api, batch_from(batch_size, `{"promote":"1.0.0"}`), 409))
-  if refusal.count != 2 * batch_size + batch_size * batch_size { panic("ties were missed") }
+  if refusal.count != 2 * batch_size + batch_size * batch_size {
+    panic("needs of recalled builds were missed")
+  }
 }
 
 // All 2,000 services are unstable in r0, so a hundredth of a percent there exposes 20%.
@@ -90,7 +92,7 @@ fn main() {
   if refusal.count != (service_count - batch_size) * batch_size { panic("conflicts were missed") }
 
   check_recalls(api)
-  check_ties(api)
+  check_needs_recalled(api)
   check_shares(api)
 
   // It's all really on the disk.

@@ -4,7 +4,7 @@ part of recalls
 // `after` is any state in which the plan's moves, and no others, have been made.
 pub proof fn gate_leaves_a_way_back(before: State, after: State, plan: Plan, ring: Ring) {
   require before.rings.row(plan.ring) == ring
-  require ladder.is_in_order(before, plan, ring) and ties_nothing(before, plan, ring)
+  require ladder.is_in_order(before, plan, ring) and needs_take_fallbacks(before, plan, ring)
   require every name: Text {
     every service: Text {
       runs(after, name, service)
@@ -22,7 +22,8 @@ pub proof fn gate_leaves_a_way_back(before: State, after: State, plan: Plan, rin
 
   prove every name: Text {
     every service: Text {
-      if runs(after, name, service) is some(version) and is_ahead(before, name, service, version) {
+      if runs(after, name, service) is some(version)
+          and goes_forward(before, name, service, version) {
         name == plan.ring and plan.moves.get(service) == some(:promote(version))
       }
     }

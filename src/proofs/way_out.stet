@@ -26,7 +26,7 @@ pub proof fn works_if_nothing_changes(
     moves: rollout.plan.moves,
   })
 
-  require rollout.plan.from == plans.taken_out(ring.running, rollout.plan.moves)
+  require rollout.plan.from == plans.from_versions(ring.running, rollout.plan.moves)
 
   claim version_after(ring.running, rollout.plan.moves, service) != version
   claim gate.may_take_effect(state, rollout, ring, now)
@@ -34,9 +34,9 @@ pub proof fn works_if_nothing_changes(
       and exposure.is_within_cap(state, rollout.plan, ring))
 
   prove ladder.is_in_order(state, rollout.plan, ring)
-  prove comebacks.brings_nothing_back(state, rollout.plan)
+  prove taken_back.brings_nothing_back(state, rollout.plan)
   prove recalls.brings_nothing_recalled(state, rollout.plan)
-  prove recalls.ties_nothing(state, rollout.plan, ring)
+  prove recalls.needs_take_fallbacks(state, rollout.plan, ring)
   prove freezes.breaks_no_freeze(state, rollout.plan, now)
   prove is_compatible(state.builds, moved(ring.running, rollout.plan.moves))
 }
