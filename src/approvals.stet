@@ -119,7 +119,7 @@ fn approve(caller: SignedIn<Text>, request: Request, id: Str) -> Response {
     person = state.people.get(tx.user_id) else panic("an approver is a person")
     token_hash = person.token_hash else panic("the caller has a token")
     rollout.approvals[tx.user_id] = Approval { given_at: tx.now, token_hash, teams: person.teams }
-    space.require_for(rollout.plan, edit state.allowances, edit tx)
+    space.admit_rollout(rollout.plan, edit state.allowances, edit tx)
     state.rollouts.put(id, rollout)
     history.record(edit state, tx, :approved(rollouts.summary(id, rollout.plan)))
     http.json_of(200, rollouts.view(id, rollout))
@@ -131,7 +131,7 @@ fn withdraw(caller: SignedIn<Text>, request: Request, id: Str) -> Response {
   database.write(request, caller, (state, tx) => {
     var rollout = rollouts.find_pending(state, id)
     _ = error.found(rollout.approvals.swap_remove(tx.user_id))
-    space.require_some()
+    space.refuse_if_full()
     state.rollouts.put(id, rollout)
     history.record(edit state, tx, :approval_withdrawn(rollouts.summary(id, rollout.plan)))
     http.empty(204)

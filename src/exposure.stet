@@ -14,6 +14,7 @@ import ./gate { Obstacle }
 import ./history { CapSet }
 import ./plans { moved, Plan, version_after }
 import ./rings { Percent, Ring, Share }
+import ./room
 import ./state { database, State }
 
 pub data Excess { cap: Share, exposure: Percent, would_be: Percent }
@@ -168,7 +169,6 @@ fn show(_: SignedIn<Text>, request: Request) -> ExposureView {
 
 data NewCap is Json { cap: Share }
 
-// This works when memory is full, since the cap may be all that stops a rollback.
 fn set_cap(caller: SignedIn<Text>, request: Request, new: NewCap) -> Response {
   database.write(request, caller, (state, tx) => {
     access.require_role(state, tx, :release_manager)
@@ -177,7 +177,7 @@ fn set_cap(caller: SignedIn<Text>, request: Request, new: NewCap) -> Response {
       fail error.conflict("{exposure}% are exposed already", code: "below_exposure")
     }
 
-    tx.allow_when_full()
+    room.admit_always(edit tx)
     history.record(edit state, tx, :cap_set(CapSet { cap: new.cap, was: state.cap }))
     state.cap = new.cap
     http.json_of(200, view(state))

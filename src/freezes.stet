@@ -10,6 +10,7 @@ import ./history
 import ./names { Name, Reason }
 import ./paging { Page, Wanted }
 import ./plans { Plan }
+import ./room
 import ./state { database, State }
 
 const max_unended = 1_000
@@ -113,7 +114,7 @@ fn declare(caller: SignedIn<Text>, request: Request, new: NewFreeze) -> Response
     NewFreeze { ring, ends, reason, .. } = new
     (id, freeze) =
       (tx.new_id(), Freeze { ring, starts, ends, reason, is_immediate: starts == tx.now })
-    tx.allow_when_full()
+    room.admit_always(edit tx)
     state.freezes.insert(id, freeze)
     history.record(edit state, tx, :freeze_declared(view(id, freeze)))
     Created(view(id, freeze)).respond()
@@ -124,6 +125,7 @@ fn lift(caller: SignedIn<Text>, request: Request, id: Str) -> Response {
   database.write(request, caller, (state, tx) => {
     access.require_role(state, tx, :release_manager)
     freeze = error.found(state.freezes.get(id))
+    room.leave_to_store()
     state.freezes.remove(id)
     history.record(edit state, tx, :freeze_lifted(view(id, freeze)))
     http.empty(204)

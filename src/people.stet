@@ -9,6 +9,7 @@ import server/verbs { Verbs }
 import ./history { AccessGiven, OfPerson }
 import ./names { Name }
 import ./paging { Page, Wanted }
+import ./room
 import ./state { database }
 
 pub type Role = developer | approver | release_manager
@@ -62,6 +63,7 @@ fn add(caller: Staff<Text>, request: Request, new: NewPerson) -> Response {
     }
 
     person = Person { roles: new.roles, teams: new.teams, token_hash: codec.hex(token.hash) }
+    room.leave_to_store()
     state.people.insert(new.name, person)
     given = AccessGiven { person: new.name, roles: new.roles, teams: new.teams }
     history.record(edit state, tx, :person_added(given))
@@ -75,6 +77,7 @@ fn set_access(caller: Staff<Text>, request: Request, name: Name, access: Access)
   database.write(request, caller, (state, tx) => {
     Access { roles, teams } = access
     person = Person { ..error.found(state.people.get(name)), roles, teams }
+    room.leave_to_store()
     state.people.put(name, person)
     history.record(edit state, tx, :access_changed(AccessGiven { person: name, roles, teams }))
     http.json_of(200, view(name, person))
@@ -88,6 +91,7 @@ fn replace_token(caller: Staff<Text>, request: Request, name: Name) -> Response 
     person = Person { ..was, token_hash: codec.hex(token.hash) }
     if person.token_hash == was.token_hash { panic("a random token isn't the old one") }
 
+    room.leave_to_store()
     state.people.put(name, person)
     history.record(edit state, tx, :token_replaced(OfPerson { person: name }))
     Created(view(name, person)).respond().with_token("token", token)
@@ -96,7 +100,7 @@ fn replace_token(caller: Staff<Text>, request: Request, name: Name) -> Response 
 
 fn revoke_token(caller: Staff<Text>, request: Request, name: Name) -> Response {
   database.write(request, caller, (state, tx) => {
-    tx.allow_when_full()
+    room.admit_always(edit tx)
     state.people.put(name, Person { ..error.found(state.people.get(name)), token_hash: none })
     history.record(edit state, tx, :token_revoked(OfPerson { person: name }))
     http.empty(204)

@@ -145,10 +145,10 @@ fn add(
     }
 
     if state.recalls.has((service, version)) {
-      space.use_none(edit tx)
+      space.save_nothing_if_full(edit tx)
     } else {
       NewRecall { reason } = new
-      space.require_for_urgent(edit state.allowances, edit tx)
+      space.admit_urgent(edit state.allowances, edit tx)
       state.recalls.insert((service, version), Recall { by: tx.user_id, at: tx.now, reason })
       history.record(edit state, tx, :recalled(Recalled { service, version, reason }))
     }
@@ -163,11 +163,11 @@ fn lift(caller: SignedIn<Text>, request: Request, service: Name, version: Versio
     build = error.found(state.builds.get((service, version)))
     access.require_role(state, tx, :release_manager)
     if state.recalls.has((service, version)) {
-      space.require_for_urgent(edit state.allowances, edit tx)
+      space.admit_urgent(edit state.allowances, edit tx)
       state.recalls.remove((service, version))
       history.record(edit state, tx, :recall_lifted(OfBuild { service, version }))
     } else {
-      space.use_none(edit tx)
+      space.save_nothing_if_full(edit tx)
     }
 
     http.json_of(200, view_build(state, service, version, build))

@@ -81,7 +81,7 @@ fn add(caller: SignedIn<Text>, request: Request, new: NewRing) -> Response {
     }
 
     ring = Ring { share, approvals, running: Frozen.of(Map()) }
-    space.require_some()
+    space.refuse_if_full()
     state.rings.insert(name, ring)
     history.record(edit state, tx, :ring_added(RingSettings { ring: name, share, approvals }))
     Created(view(name, ring)).respond()
@@ -108,7 +108,7 @@ fn change(caller: SignedIn<Text>, request: Request, ring: Name, new: RingChange)
 
     // The new share counts for what already runs there. A refusal undoes the edits above.
     if share > was.share { exposure.require_within_cap(state) }
-    space.require_some()
+    space.refuse_if_full()
     http.json_of(200, view(ring, changed))
   })
 }
@@ -139,6 +139,7 @@ fn remove(caller: SignedIn<Text>, request: Request, ring: Name) -> Response {
       fail error.conflict("a pending or applied rollout names this ring", code: "ring_in_use")
     }
 
+    room.leave_to_store()
     state.rings.remove(ring)
     history.record(edit state, tx, :ring_removed(RingSettings { ring, share, approvals }))
     http.empty(204)

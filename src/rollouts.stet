@@ -91,7 +91,7 @@ fn add(caller: SignedIn<Text>, request: Request, new: NewRollout) -> Response {
     access.require_owner_of_any(state, tx, plan.moves)
 
     (id, rollout) = (tx.new_id(), Rollout { plan, requested_at: tx.now })
-    space.require_for(plan, edit state.allowances, edit tx)
+    space.admit_rollout(plan, edit state.allowances, edit tx)
     state.rollouts.insert(id, rollout)
     history.record(edit state, tx, :requested(summary(id, plan)))
     Created(view(id, rollout)).respond()
@@ -189,7 +189,7 @@ fn apply(caller: SignedIn<Text>, request: Request, id: Str) -> Response {
     obstacles = gate.obstacles(state, rollout, ring_of(state, rollout.plan), tx.now)
     if not obstacles.is_empty() { return refuse(obstacles) }
 
-    space.require_for(rollout.plan, edit state.allowances, edit tx)
+    space.admit_rollout(rollout.plan, edit state.allowances, edit tx)
     spec before = state
 
     // So only a rollback or a removal goes back from a build, and has to note it.
@@ -285,7 +285,7 @@ fn cancel(caller: SignedIn<Text>, request: Request, id: Str) -> Response {
   database.write(request, caller, (state, tx) => {
     rollout = Rollout { ..find_pending(state, id), status: :canceled }
     access.require_control_of(state, tx, rollout.plan)
-    space.require_some()
+    space.refuse_if_full()
     state.rollouts.put(id, rollout)
     history.record(edit state, tx, :canceled(summary(id, rollout.plan)))
     http.json_of(200, view(id, rollout))

@@ -47,7 +47,7 @@ test "when memory is full, a rollout goes on only if it promotes nothing" {
     mixed = `{"api":{"roll_back":"1.0.0"},"web":{"promote":"1.0.0"}}`
     waiting = it.request("canary", mixed)
 
-    Memory.reached = :full
+    Memory.reached = :fits_100_moves
     for moves in [`{"api":{"promote":"3.0.0"}}`, mixed] {
       expect refusal(it.developer.post("/rollouts", rollout_body("canary", moves))) == "507 memory"
     }
@@ -63,11 +63,11 @@ test "when memory is full, a rollout goes on only if it promotes nothing" {
 
 test "as memory fills further, larger rollouts stop first, and one move never does" {
   (level, size, has_room) = each<(Level, Int, Bool)>(
-    (:full, 11, true),
-    (:fuller, 11, false),
-    (:fuller, 10, true),
-    (:fullest, 2, false),
-    (:fullest, 1, true),
+    (:fits_100_moves, 11, true),
+    (:fits_10_moves, 11, false),
+    (:fits_10_moves, 10, true),
+    (:fits_one_move, 2, false),
+    (:fits_one_move, 1, true),
   )
 
   with_api_released(it => {
@@ -96,7 +96,7 @@ test "as memory fills further, larger rollouts stop first, and one move never do
 
 test "when memory is full, a ring's share can't change" {
   with_api_released(it => {
-    Memory.reached = :full
+    Memory.reached = :fits_100_moves
     expect refusal(it.set_share("canary", each("0.5", "5"))) == "507 memory"
     expect it.manager.get("/rings/canary").json_at("share") == "1.00"
   })
@@ -110,7 +110,7 @@ test "when memory is full, a release manager can clear the cap from a way out" {
     it.release(`{"web":"1.1.0"}`, ["canary", "early"])
     expect it.set_share("early", "30").status() == 200
     _ = recall(it.developer, "web", "1.1.0")
-    Memory.reached = :full
+    Memory.reached = :fits_100_moves
     if is_spent { spend_allowance(it.manager) }
 
     id = it.request("early", `{"web":{"roll_back":"1.0.0"}}`)
@@ -146,10 +146,10 @@ fn Company.clear_obstacle(self, id: Str, remedy: Remedy) -> Bool {
 test "on a full server, whatever stands in a way out can be cleared" {
   remedy = each(Remedy.all)
   (service, level) = each<(Str, Level)>(
-    ("web", :fullest),  // Its way out is one move, and the others' are three.
-    ("api", :fuller),
-    ("db", :fuller),
-    ("db", :full),
+    ("web", :fits_one_move),  // Its way out is one move, and the others' are three.
+    ("api", :fits_10_moves),
+    ("db", :fits_10_moves),
+    ("db", :fits_100_moves),
   )
 
   scenes.with_stack_released(it => {
@@ -181,7 +181,7 @@ test "an allowance counts its owner's writes for rollbacks that succeed, full or
     keyed = it.developer.with_header("idempotency-key", "k")
     for _ in 0..3 { expect request_removal(keyed).status() == 201 }  // one
 
-    Memory.reached = :full
+    Memory.reached = :fits_100_moves
     expect allowance_left(it) == 95
     expect request_removal(keyed).status() == 201
   })
@@ -193,7 +193,7 @@ test "a write that the disk refused isn't counted" {
     expect request_removal(it.developer).status() == 507
     scenarios.set_disk_fault(:ok)
 
-    Memory.reached = :full
+    Memory.reached = :fits_100_moves
     expect allowance_left(it) == 100
   })
 }
@@ -206,7 +206,7 @@ test "past their allowance, someone's rollbacks are done only if there's room" {
       expect sign_off(it.shop_approver, id).status() == 200
     }
 
-    Memory.reached = :full
+    Memory.reached = :fits_100_moves
     expect refusal(request_removal(it.developer)) == "507 memory"
     expect refusal(sign_off(it.shop_approver, id)) == "507 memory"
     expect refusal(it.apply(id)) == "507 memory"
@@ -216,7 +216,7 @@ test "past their allowance, someone's rollbacks are done only if there's room" {
 
 test "each UTC day has its own allowance, even if the clock is set back" {
   with_api_released(it => {
-    Memory.reached = :full
+    Memory.reached = :fits_100_moves
     expect allowance_left(it) == 100
     move_clock(15h - 1m)  // A scene starts just after 09:00.
     expect allowance_left(it) == 0
@@ -232,7 +232,7 @@ test "each UTC day has its own allowance, even if the clock is set back" {
 test "of three writes that race for the last of an allowance, one gets it" {
   with_api_released(it => {
     for _ in 0..99 { _ = request_removal(it.developer) }
-    Memory.reached = :full
+    Memory.reached = :fits_100_moves
     statuses =
       simulate(only: [], () => tasks.map_index(3, _ => request_removal(it.developer).status()))
     expect statuses.sorted() == [201, 507, 507]
@@ -242,7 +242,7 @@ test "of three writes that race for the last of an allowance, one gets it" {
 test "when memory is full, recalls and their lifting go on within the caller's allowance" {
   with_api_released(it => {
     expect recall(it.developer, "api", "3.0.0").status() == 200  // one
-    Memory.reached = :full
+    Memory.reached = :fits_100_moves
     for _ in 0..3 { expect recall(it.developer, "api", "2.0.0").status() == 200 }  // one
     expect allowance_left(it) == 98
     expect refusal(recall(it.developer, "api", "1.0.0")) == "507 memory"
@@ -264,7 +264,7 @@ test "when memory is full, recalls and their lifting go on within the caller's a
 test "a write that changes nothing saves its idempotency key only while there's room" {
   is_full = each(false, true)
   with_api_released(it => {
-    if is_full { Memory.reached = :full }
+    if is_full { Memory.reached = :fits_100_moves }
     lifter = it.manager.with_header("idempotency-key", "lift")
     expect lift_recall(lifter, "api", "2.0.0").status() == 200
     _ = recall(it.developer, "api", "2.0.0")
@@ -281,7 +281,7 @@ test "a write that changes nothing saves its idempotency key only while there's 
 test "when memory is full, rings are removed and people managed, and a restart renews allowances" {
   scenes.with_builds_under_way(it => {
     it.add_ring("staff", "0.5")
-    Memory.reached = :full
+    Memory.reached = :fits_100_moves
     expect refusal(it.developer.post("/services", `{"name":"mail","team":"shop"}`)) == "507 memory"
     expect it.manager.delete("/rings/staff").status() == 204
 

@@ -57,7 +57,7 @@ fn add(caller: SignedIn<Text>, request: Request, new: NamedService) -> Response 
       fail error.conflict("there can be at most {max_services} services", code: "over_quota")
     }
 
-    space.require_some()
+    space.refuse_if_full()
     state.services.insert(new.name, Service { team: new.team })
     history.record(edit state, tx, :service_added(ServiceAdded {
       service: new.name,
@@ -126,7 +126,7 @@ fn add_build(caller: SignedIn<Text>, request: Request, service: Name, new: NewBu
     }
 
     build = Build { needs }
-    space.require_some()
+    space.refuse_if_full()
     state.builds.insert((service, version), build)
     history.record(edit state, tx, :build_added(OfBuild { service, version }))
     Created(view_build(state, service, version, build)).respond()
@@ -150,8 +150,7 @@ fn check_needs(state: State, service: Str, needs: Needs) {
   }
 }
 
-// This is final. A build that turns out to be bad is recalled and rolled back. It works when memory
-// is full, since the cap may stop a rollback to a build that isn't stable.
+// This is final. A build that turns out to be bad is recalled and rolled back.
 fn declare_stable(
   caller: SignedIn<Text>,
   request: Request,
@@ -161,12 +160,12 @@ fn declare_stable(
   database.write(request, caller, (state, tx) => {
     access.require_role(state, tx, :release_manager)
     build = error.found(state.builds.get((service, version)))
-    if not state.stable.has((service, version)) {
-      if state.recalls.has((service, version)) {
-        fail error.conflict("it has been recalled", code: "recalled")
-      }
-
-      tx.allow_when_full()
+    if state.stable.has((service, version)) {
+      room.leave_to_store()
+    } else if state.recalls.has((service, version)) {
+      fail error.conflict("it has been recalled", code: "recalled")
+    } else {
+      room.admit_always(edit tx)
       state.stable.insert((service, version), tx.now)
       history.record(edit state, tx, :declared_stable(OfBuild { service, version }))
     }
