@@ -44,21 +44,6 @@ spec fn may_put_back(state: State, ring: Text, service: Text, version: Version) 
     and state.stable.row((service, version)) is not none
 }
 
-// Notes are never removed, so `never_ran` can't be said of a build that has run in the ring. That
-// goes for one that could be put back, too.
-pub spec fn notes_what_runs(state: State) -> Bool {
-  every ring: Text {
-    every service: Text {
-      (if runs(state, ring, service) is some(version) {
-        state.has_run.row((ring, service, version)) is not none
-      })
-        and if state.last_removed.row((ring, service)) is some(version) {
-          state.has_run.row((ring, service, version)) is not none
-        }
-    }
-  }
-}
-
 // If two rings had the same share, a build could go through either one and skip the other.
 pub spec fn has_distinct_shares(state: State) -> Bool {
   every a: Text {

@@ -17,10 +17,10 @@ import ./paging { Page, PageSize }
 import ./people { Person }
 import ./plans { Moves, Plan }
 import ./recalls
-import ./rings { Ring, Running }
+import ./ring_past
+import ./rings { Ring }
 import ./room
 import ./state { database, State }
-import ./taken_back
 import ./versions { Version }
 
 pub type Status = pending | applied | canceled
@@ -219,65 +219,12 @@ fn carry_out(edit state: State, tx: Tx, id: Str, rollout: Rollout) {
   })
 
   state.rollouts.put(id, Rollout { ..rollout, status: :applied })
-  note_promotions(edit state.has_run, id, rollout.plan)
-  note_removals(edit state.last_removed, rollout.plan, ring.running)
   event = history.next_number(state)
-  taken_back.note(edit state.taken_out, rollout.plan, ring.running, event)
+  ring_past.note(edit state, id, rollout.plan, ring.running, event)
 
   replaced = Map.of(moves.keys(), service => (service, ring.running.get(service)))
   applied = Applied { rollout: id, ring: name, moves, replaced }
   history.record(edit state, tx, :applied(applied))
-}
-
-fn note_promotions(edit has_run: store.Table<(Text, Text, Version), Text>, id: Text, plan: Plan) {
-  claim every key: (Text, Text, Version) {
-    has_run.row(key) == if promotes(plan, key) { some(id) } else { (old has_run).row(key) }
-  }
-
-  for service, move in plan.moves {
-    invariant every key: (Text, Text, Version) {
-      has_run.row(key)
-        == if promotes(plan, key) and not _rest.has(key.1) {
-          some(id)
-        } else {
-          (old has_run).row(key)
-        }
-    }
-
-    if move is :promote(version) { has_run.put((plan.ring, service, version), id) }
-  }
-}
-
-spec fn promotes(plan: Plan, key: (Text, Text, Version)) -> Bool {
-  (ring, service, version) = key
-  ring == plan.ring and plan.moves.get(service) == some(:promote(version))
-}
-
-fn note_removals(edit last_removed: store.Table<(Text, Text), Version>, plan: Plan, ran: Running) {
-  claim every key: (Text, Text) {
-    last_removed.row(key)
-      == if removes(plan, ran, key) { ran.get(key.1) } else { (old last_removed).row(key) }
-  }
-
-  for service, move in plan.moves {
-    invariant every key: (Text, Text) {
-      last_removed.row(key)
-        == if removes(plan, ran, key) and not _rest.has(key.1) {
-          ran.get(key.1)
-        } else {
-          (old last_removed).row(key)
-        }
-    }
-
-    if move is :remove and ran.get(service) is some(version) {
-      last_removed.put((plan.ring, service), version)
-    }
-  }
-}
-
-spec fn removes(plan: Plan, ran: Running, key: (Text, Text)) -> Bool {
-  (ring, service) = key
-  ring == plan.ring and plan.moves.get(service) == some(:remove) and ran.get(service) is not none
 }
 
 fn cancel(caller: SignedIn<Text>, request: Request, id: Str) -> Response {

@@ -4,7 +4,6 @@ import server/saved_state { Tx }
 import server/store
 import ./access { admin_role }
 import ./audit
-import ./taken_back { TakenOut }
 import ./compatibility
 import ./exposure
 import ./freezes { Freeze, FreezeIndexes, year_10000 }
@@ -15,6 +14,7 @@ import ./names { Name }
 import ./people { Person, PersonIndexes, Role }
 import ./plans { Plan }
 import ./recalls { blocks_no_way_back, Recall }
+import ./ring_past { HasRun, LastRemoved, TakenOut }
 import ./rings { Ring, Share }
 import ./rollouts { Rollout, RolloutIndexes }
 import ./room { Allowances }
@@ -30,10 +30,9 @@ pub type State {
   // The recalls that haven't been lifted, by service and version.
   pub recalls: store.Table<(Text, Version), Recall> = store.Table(),
   pub rings: store.Table<Text, Ring> = store.Table(),
-  // The rollout that last promoted a build to a ring, by ring, service and version.
-  pub has_run: store.Table<(Text, Text, Version), Text> = store.Table(),
-  // The build that a service's latest removal took out of a ring, by ring and service.
-  pub last_removed: store.Table<(Text, Text), Version> = store.Table(),
+  // What rollouts have done to each ring (src/ring_past.stet).
+  pub has_run: HasRun = store.Table(),
+  pub last_removed: LastRemoved = store.Table(),
   pub taken_out: TakenOut = store.Table(),
   pub rollouts: store.Table<Text, Rollout, store.InMemory, RolloutIndexes> = store.Table(),
   pub freezes: store.Table<Text, Freeze, store.InMemory, FreezeIndexes> = store.Table(),
@@ -448,7 +447,7 @@ pub State is saved_state.Stored {
     if not tx.skips_proof {
       proved require if before.is_compatible() { after.is_compatible() }
       proved require if before.has_rings_in_use() { after.has_rings_in_use() }
-      proved require if ladder.notes_what_runs(before) { ladder.notes_what_runs(after) }
+      proved require if ring_past.notes_what_runs(before) { ring_past.notes_what_runs(after) }
       proved require if ladder.has_distinct_shares(before) { ladder.has_distinct_shares(after) }
       proved require if ladder.has_distinct_shares(before) { ladder.skips_no_ring(before, after) }
       proved require ladder.keeps_order(before, after)
@@ -480,7 +479,7 @@ pub proof fn new_state_is_valid() {
   claim State {}.is_compatible()
   claim State {}.has_rings_in_use()
   claim exposure.is_capped(State {})
-  claim ladder.notes_what_runs(State {})
+  claim ring_past.notes_what_runs(State {})
   claim ladder.has_distinct_shares(State {})
 }
 
