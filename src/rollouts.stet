@@ -20,7 +20,7 @@ import ./recalls
 import ./ring_past
 import ./rings { Ring }
 import ./room
-import ./state { database, State }
+import ./state { database, gate_keeps_recalls_out, State }
 import ./versions { Version }
 
 pub type Status = pending | applied | canceled
@@ -200,6 +200,7 @@ fn apply(caller: SignedIn<Text>, request: Request, id: Str) -> Response {
     carry_out(edit state, tx, id, rollout)
     proof exposure.gate_foresees_it(before, state, rollout.plan, ring_of(before, rollout.plan))
     proof recalls.gate_leaves_a_way_back(before, state, rollout.plan, ring_of(before, rollout.plan))
+    proof gate_keeps_recalls_out(before, state, rollout.plan, ring_of(before, rollout.plan))
     http.json_of(200, view(id, Rollout { ..rollout, status: :applied }))
   })
 }
