@@ -122,7 +122,8 @@ fn main() {
   for id in [promotion, rollback] { _ = expect_status(approve(shop.approver, id), 200) }
 
   add_ring(manager, "staff", "0.5")
-  fill_memory(bank.approver, request(bank.developer, rollout("lab", banks, `{"promote":"3.0.0"}`)))
+  largest_promotion = request(bank.developer, rollout("lab", banks, `{"promote":"3.0.0"}`))
+  fill_memory(bank.approver, largest_promotion)
   check_others_are_refused(manager, shop, promotion, rollback)
   check_freezes_and_revocations_work(manager)
   eve = check_rings_and_people_are_managed(manager)
@@ -143,13 +144,14 @@ fn main() {
   _ = roll_out(shop.developer, rollout("canary", ["api"], `{"roll_back":"1.0.0"}`))
   fleet.roll_back_all_day(fleets)
 
-  // A restart renews an allowance, though memory is still full.
+  // A restart renews an allowance, even if memory is full.
   eves_removal = rollout("canary", ["web"], `"remove"`)
   for count in 1..=101 {
     _ = send(eve, "/rollouts", eves_removal, if count <= 100 { 201 } else { 507 })
   }
 
   server.restart()
+  fill_memory(bank.approver, largest_promotion)  // The same data may take less after a restart.
   _ = send(eve, "/services", `{"name":"extra","team":"shop"}`, 507)
   _ = request(eve, eves_removal)
 
